@@ -1,0 +1,68 @@
+// One octave of a piano. Each note has three strings, and each string has a pin and may be muted.
+import random
+import ./notes { Note }
+import ./pin { Pin }
+
+pub type Side = left | middle | right
+
+pub data Wire { pin: Pin, is_muted: Bool = false }
+
+pub data Trichord { left: Wire, middle: Wire, right: Wire }
+
+pub fn Trichord.wire(self, side: Side) -> edit Wire {
+  match side {
+    :left => @left
+    :middle => @middle
+    :right => @right
+  }
+}
+
+pub fn Trichord.is_settled(self) -> Bool {
+  @left.pin.is_settled() and @middle.pin.is_settled() and @right.pin.is_settled()
+}
+
+// The hammer hits all three strings, whether or not they're muted.
+pub fn Trichord.strike_hard(edit self) {
+  for side in Side.all { @wire(side).pin.strike_hard() }
+}
+
+// How far the worse of the open outer strings is from the middle one. It's none if both are muted.
+pub fn Trichord.unison_gap(self) -> Int? {
+  open = [@left, @right].filter(wire => not wire.is_muted)
+  open.map(wire => (wire.pin.pitch - @middle.pin.pitch).abs()).max()
+}
+
+pub data Piano { trichords: List<Trichord> } where trichords.size == Note.all.size
+
+pub fn Piano.trichord(self, note: Note) -> edit Trichord { @trichords[Int(note)] }
+
+pub fn Piano.wire(self, note: Note, side: Side) -> Wire { @trichord(note).wire(side) }
+
+// Whether a tuner's felt strip is in, which leaves only the middle string of each note open.
+pub fn Piano.has_strip(self) -> Bool {
+  @trichords.all(it => it.left.is_muted and it.right.is_muted)
+}
+
+// A piano that has been left alone for a year. Most of its notes have gone flat.
+pub fn neglected(seed: Int) -> Piano {
+  var rng = random.new(seed)
+  Piano { trichords: List.filled_by(Note.all.size, _ => drifted_trichord(edit rng)) }
+}
+
+fn drifted_trichord(edit rng: random.Rng) -> Trichord {
+  pitch = drift(edit rng, 30, 80, flat_chance: 0.75)
+  Trichord {
+    left: wire_at(edit rng, pitch + drift(edit rng, 12, 45)),
+    middle: wire_at(edit rng, pitch),
+    right: wire_at(edit rng, pitch + drift(edit rng, 12, 45)),
+  }
+}
+
+fn drift(edit rng: random.Rng, least: Int, most: Int, flat_chance: F64 = 0.5) -> Int {
+  size = rng.between(least, most)
+  if rng.chance(flat_chance) { -size } else { size }
+}
+
+fn wire_at(edit rng: random.Rng, pitch: Int) -> Wire {
+  Wire { pin: Pin(pitch, rng.between(14, 30)) }
+}

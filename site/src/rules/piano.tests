@@ -1,0 +1,36 @@
+import ./overtones { Pitch }
+
+// A piano for tests, with the strip in and every string at true pitch but for the middle ones
+// given.
+pub fn piano_with(pitches: [(Note, Pitch)]) -> Piano {
+  muted = Wire { pin: Pin(0, 20), is_muted: true }
+  trichord = Trichord { left: muted, middle: Wire { pin: Pin(0, 20) }, right: muted }
+  var piano = Piano { trichords: List.filled(13, trichord) }
+  for (note, pitch) in pitches { piano.trichord(note).middle.pin = Pin(pitch, 20) }
+
+  piano
+}
+
+test "a neglected piano needs work on every note and every unison" (seed: Int) {
+  piano = neglected(seed)
+  expect not piano.has_strip()
+  for trichord in piano.trichords {
+    expect 30 <= trichord.middle.pin.pitch.abs() <= 80
+    expect trichord.unison_gap() is some(12..=45)
+    expect trichord.is_settled()
+  }
+}
+
+test "a unison's gap is that of its worse open string" {
+  var trichord = Trichord {
+    left: Wire { pin: Pin(-30, 20) },
+    middle: Wire { pin: Pin(10, 20) },
+    right: Wire { pin: Pin(25, 20) },
+  }
+
+  expect trichord.unison_gap() == 40
+  trichord.left.is_muted = true
+  expect trichord.unison_gap() == 15
+  trichord.right.is_muted = true
+  expect trichord.unison_gap() is none
+}
