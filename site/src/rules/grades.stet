@@ -1,0 +1,60 @@
+// What a grade records, and how it's judged.
+import ./notes { Note, Source }
+import ./overtones { Pitch }
+
+// All of its figures are in tenths of a cent, and are taken after the test blow.
+pub data Grade {
+  note: Note,
+  reference: Source,
+
+  // How far the middle string is from true pitch.
+  error: Pitch,
+
+  // How far the reference was from true pitch, which no amount of counting could have shown.
+  inherited: Pitch,
+
+  // How far the test blow moved the middle string.
+  sprang: Int = 0,
+
+  // This is none if both outer strings were muted.
+  unison_gap: Int? = none,
+}
+
+// The part of the error that's new at this note.
+pub fn Grade.introduced(self) -> Int {
+  claim @inherited + result == @error
+
+  @error - @inherited
+}
+
+pub const clean_limit = 3
+pub const close_limit = 10
+
+pub table Verdict | label: Str {
+  clean           | "Clean"
+  close           | "Close"
+  off             | "Off"
+}
+
+pub fn verdict_on(error: Int) -> Verdict {
+  if error.abs() <= clean_limit {
+    :clean
+  } else if error.abs() <= close_limit {
+    :close
+  } else {
+    :off
+  }
+}
+
+// A note is judged by its own error alone.
+pub fn Grade.verdict(self) -> Verdict {
+  // Nobody is blamed for copying a bad reference faithfully, or praised for a slip that happens to
+  // cancel one.
+  claim if @error == @inherited { result == :clean }
+  claim if @error == 0 and @inherited.abs() > 10 { result == :off }
+
+  verdict_on(@introduced())
+}
+
+expect [0, 3, -3, 4, -10, 11, -11].map(verdict_on)
+  == [:clean, :clean, :clean, :close, :close, :off, :off]

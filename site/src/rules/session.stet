@@ -1,0 +1,124 @@
+// One sitting at one piano: the state of its strings, and the grades given so far.
+import ./grades { Grade }
+import ./notes { Note, Source, interval_between, usual_order }
+import ./overtones { Pitch }
+import ./piano { Piano, Side }
+import ./pin { Turn }
+
+// The grades are in the order that they were given.
+pub type Session { pub readonly piano: Piano, pub readonly grades: List<Grade> }
+  // No note is graded twice, and a grade is never changed or withdrawn.
+  claim every later in 0..@grades.size {
+    every earlier in 0..later { @grades[earlier].note != @grades[later].note }
+  }
+  claim every method {
+    @grades.size >= old @grades.size and @grades[..old @grades.size] == old @grades
+  }
+  // A graded note has no twist left in it, and stays at the pitch that it was graded at.
+  claim every grade in @grades {
+    @piano.trichord(grade.note).is_settled()
+      and @piano.trichord(grade.note).middle.pin.pitch == grade.error
+  }
+  // A note inherits nothing from the fork, and otherwise the error of an earlier note.
+  claim every at in 0..@grades.size { inherits_rightly(@grades, at) }
+
+pub fn inherits_rightly(grades: [Grade], at: Size) -> Bool {
+  require at < grades.size
+
+  match grades[at].reference {
+    :fork => grades[at].inherited == 0
+    :note(note) => any earlier in 0..at {
+      grades[earlier].note == note and grades[earlier].error == grades[at].inherited
+    }
+  }
+}
+
+pub fn Session.new(take piano: Piano) -> Session { Session { piano, grades: [] } }
+
+pub fn Session.grade_of(self, note: Note) -> Grade? { @grades.first_where(it => it.note == note) }
+
+pub fn Session.is_graded(self, note: Note) -> Bool { @grades.any(it => it.note == note) }
+
+pub fn Session.next_note(self) -> Note? { usual_order.first_where(note => not @is_graded(note)) }
+
+// A note can be tuned from the fork or from a graded note, as long as the two have a beat to count.
+pub fn Session.can_guide(self, reference: Source, note: Note) -> Bool {
+  is_fixed = match reference {
+    :fork => true
+    :note(other) => other != note and @is_graded(other)
+  }
+
+  is_fixed and interval_between(reference, :note(note)) is not none
+}
+
+// What `note` can be tuned from, with its usual reference first.
+pub fn Session.references_for(self, note: Note) -> List<Source> {
+  others = Note.all.map(other => Source.note(other)).filter(it => it != note.usual_reference())
+  ([note.usual_reference()] + others).filter(it => @can_guide(it, note))
+}
+
+pub type Stroke = turn(Turn) | settle
+
+// Puts the lever on one pin. A graded note's pins are left alone.
+pub fn Session.work_pin(edit self, note: Note, side: Side, stroke: Stroke) {
+  claim if old @is_graded(note) { identical(self, old self) }
+
+  if @is_graded(note) { return }
+  edit pin = @piano.trichord(note).wire(side).pin
+  match stroke {
+    :turn(amount) => pin.turn(amount)
+    :settle => pin.settle()
+  }
+}
+
+pub fn Session.set_mute(edit self, note: Note, side: Side, is_muted: Bool) {
+  @piano.trichord(note).wire(side).is_muted = is_muted
+}
+
+// Lays or lifts the felt strip, which mutes the outer strings of every note.
+pub fn Session.set_strip(edit self, is_in: Bool) {
+  for note in Note.all {
+    @set_mute(note, :left, is_in)
+    @set_mute(note, :right, is_in)
+  }
+}
+
+// A hard blow for practice, which isn't graded.
+pub fn Session.strike_hard(edit self, note: Note) { @piano.trichord(note).strike_hard() }
+
+pub type Refusal = already_graded | bad_reference | muted
+
+// Gives the note a firm test blow, and then grades what's left.
+pub fn Session.grade(edit self, note: Note, reference: Source) -> Grade {
+  spec middle = (old @piano).wire(note, :middle)
+
+  claim succeeds
+    == (not old @is_graded(note) and old @can_guide(reference, note) and not middle.is_muted)
+  claim if fails { identical(self, old self) } else { @grades == old @grades + [result] }
+  claim if succeeds { result.note == note and result.reference == reference }
+
+  // Twist earns no credit, however right the string sounded before the blow.
+  claim if succeeds {
+    result.error == middle.pin.foot and result.sprang == -middle.pin.twist()
+  }
+
+  if @is_graded(note) { fail Refusal.already_graded }
+  if not @can_guide(reference, note) { fail Refusal.bad_reference }
+  if @piano.wire(note, :middle).is_muted { fail Refusal.muted }
+
+  inherited = @error_of(reference)
+  before = @piano.wire(note, :middle).pin.pitch
+  @strike_hard(note)
+  error = @piano.wire(note, :middle).pin.pitch
+  unison_gap = @piano.trichord(note).unison_gap()
+  grade = Grade { note, reference, error, inherited, sprang: error - before, unison_gap }
+  @grades.push(grade)
+  grade
+}
+
+fn Session.error_of(self, source: Source) -> Pitch {
+  match source {
+    :fork => 0
+    :note(note) => @piano.wire(note, :middle).pin.pitch
+  }
+}

@@ -1,0 +1,64 @@
+import ./piano { neglected, piano_with }
+
+// A session for tests, in which the notes given have been graded at these errors, in this order.
+pub fn graded(links: [(Note, Source, Pitch)]) -> Session {
+  var session = Session(piano_with(links.map(((note, _, error)) => (note, error))))
+  for (note, reference, _) in links { _ = session.grade(note, reference) }
+
+  session
+}
+
+test "a grade is taken after the blow, so a twisted pin loses its twist first" {
+  var session = Session(piano_with([(:a3, -60)]))
+  session.work_pin(:a3, :middle, :turn(60))
+  grade = session.grade(:a3, :fork)
+  expect (grade.error, grade.sprang, grade.verdict()) == (-20, -20, :off)
+}
+
+test "the test blow shakes the outer strings too" {
+  var session = Session(piano_with([]))
+  session.set_mute(:a3, :left, false)
+  session.work_pin(:a3, :left, :turn(35))
+  expect session.grade(:a3, :fork).unison_gap == 15
+}
+
+test "a graded note can't be graded again, or retuned" {
+  var session = graded([(:a3, :fork, 7)])
+  expect session.grade(:a3, :fork) fails :already_graded
+  session.work_pin(:a3, :middle, :turn(-70))
+  expect session.piano.wire(:a3, :middle).pin.pitch == 7
+}
+
+test "a note needs a graded reference that beats with it, and an open middle string" {
+  var session = graded([(:a3, :fork, 0)])
+  expect session.grade(:g3, :note(:d4)) fails :bad_reference
+  expect session.grade(:b3, :note(:a3)) fails :bad_reference
+  expect session.grade(:d4, :fork) fails :bad_reference
+  session.set_mute(:d4, :middle, true)
+  expect session.grade(:d4, :note(:a3)) fails :muted
+}
+
+test "a grade keeps what was inherited apart from what's new" {
+  session = graded([(:a3, :fork, 12), (:d4, :note(:a3), 12), (:g3, :note(:d4), 5)])
+  expect session.grades.map(it => (it.inherited, it.introduced(), it.verdict()))
+    == [(0, 12, :off), (12, 0, :clean), (12, -7, :close)]
+}
+
+test "the usual reference is offered first, and then any other that's been graded" {
+  session = graded([(:a3, :fork, 0), (:d4, :note(:a3), 0), (:c4, :note(:a3), 0)])
+  expect session.references_for(:f3) == [:note(:c4), :note(:a3), :note(:d4)]
+  expect session.references_for(:g_sharp3) == [:note(:c4)]
+  expect session.references_for(:d_sharp4) == [:note(:c4)]
+  expect graded([]).references_for(:d4).is_empty()
+  expect session.next_note() == :g3
+}
+
+test "the strip mutes the outer strings, and leaves the middle ones as they were" {
+  var session = Session(neglected(1))
+  session.set_mute(:c4, :middle, true)
+  session.set_strip(true)
+  expect session.piano.has_strip()
+  session.set_strip(false)
+  expect session.piano.trichords.all(it => not it.left.is_muted and not it.right.is_muted)
+  expect Note.all.filter(note => session.piano.wire(note, :middle).is_muted) == [:c4]
+}
