@@ -11,7 +11,7 @@
   --felt: #ad2c34;
 }
 
-body { background: radial-gradient(ellipse at 50% -10%, #3a2715, #15100b 70%) fixed; }
+body { min-height: 100dvh; background: radial-gradient(ellipse at 50% -10%, #3a2715, #15100b 70%) fixed; }
 
 .workshop {
   display: grid;

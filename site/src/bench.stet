@@ -1,29 +1,44 @@
-// The page's state: the session, where the lever is, and what's being played.
+// The page's state: the sitting, which is saved at each change, and what's being played.
+import storage
 import ./rules/beats { Held }
 import ./rules/notes { Note, Source }
 import ./rules/piano { Side, neglected }
 import ./rules/session { Session }
+import ./rules/sitting { Sitting }
 
-pub var session = Session(neglected(Random.below(1_000_000)))
+var first_sitting = Sitting { session: Session(neglected(Random.below(1_000_000))) }
+live saved = storage.slot("sitting", @first_sitting)
 
-// The lever is on one string of one note.
-pub var note = Note.a3
-pub var side = Side.middle
+pub live sitting = @saved.value
+pub live session = @sitting.session
+pub live note = @sitting.note
+pub live side = @sitting.side
 
-// The page opens with the first pair already ringing, so that there are beats to see.
-pub var held: Held = :pair(:fork, :note(:a3))
+// Unless she picks keys of her own, what's played follows the lever from note to note.
+type Playing = job | own(Held)
+
+// The page opens with a pair already ringing, so that there are beats to see.
+var playing = Playing.job
+
+pub live held = match @playing {
+  :job => @sitting.keys_to_play()
+  :own(keys) => keys
+}
 
 pub live voices = beats.voices(@session.piano, @held)
 
 pub fn move_lever(to_note: Note, to_side: Side) {
-  @note = to_note
-  @side = to_side
+  @saved.change(it => it.move_lever(to_note, to_side))
+  if @held != :nothing { @playing = :job }
 }
 
-pub fn toggle_key(source: Source) { @held = @held.toggled(source) }
+pub fn toggle_key(source: Source) { @playing = :own(@held.toggled(source)) }
 
 pub fn set_mute(of_note: Note, of_side: Side, is_muted: Bool) {
-  @session.set_mute(of_note, of_side, is_muted)
+  @saved.change(it => it.session.set_mute(of_note, of_side, is_muted))
 }
 
-pub fn toggle_strip() { @session.set_strip(not @session.piano.has_strip()) }
+pub fn toggle_strip() {
+  is_in = not @session.piano.has_strip()
+  @saved.change(it => it.session.set_strip(is_in))
+}

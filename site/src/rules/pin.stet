@@ -1,5 +1,6 @@
 // A tuning pin. Its foot is held tight in the wood, so a lever on its head twists it before it
 // turns it. The string follows the head, but only what the foot has turned will last.
+import json { Json }
 import ./overtones { Pitch, pitch_limit }
 
 // How far a pin twists before its foot slips, in tenths of a cent.
@@ -16,6 +17,8 @@ pub type Pin {
   pub readonly found_at: Pitch,
 }
   claim -@grip <= @pitch - @foot <= @grip
+
+pub Pin is Json
 
 pub fn Pin.new(pitch: Pitch, grip: Grip) -> Pin {
   Pin { pitch, foot: pitch, grip, found_at: pitch }

@@ -1,4 +1,5 @@
 // One sitting at one piano: the state of its strings, and the grades given so far.
+import json { Json }
 import ./grades { Grade }
 import ./notes { Note, Source, interval_between, usual_order }
 import ./overtones { Pitch }
@@ -8,6 +9,7 @@ import ./pin { Turn }
 // The grades are in the order that they were given.
 pub type Session { pub readonly piano: Piano, pub readonly grades: List<Grade> }
   // No note is graded twice, and a grade is never changed or withdrawn.
+  // allow(slow-guard): there are only thirteen notes to grade.
   claim every later in 0..@grades.size {
     every earlier in 0..later { @grades[earlier].note != @grades[later].note }
   }
@@ -21,6 +23,8 @@ pub type Session { pub readonly piano: Piano, pub readonly grades: List<Grade> }
   }
   // A note inherits nothing from the fork, and otherwise the error of an earlier note.
   claim every at in 0..@grades.size { inherits_rightly(@grades, at) }
+
+pub Session is Json
 
 pub fn inherits_rightly(grades: [Grade], at: Size) -> Bool {
   require at < grades.size

@@ -1,0 +1,52 @@
+import json
+import test_tabs { BrowserTab, css, open_blank_tab, open_tab }
+import ./rules/session { graded }
+
+with test_tabs
+
+// Opens the page at a sitting that's already under way. Frames are slowed, since waits run them
+// all.
+pub fn open_at(sitting: Sitting) -> BrowserTab {
+  tab = open_blank_tab()
+  tab.store(:local, "sitting", json.encode(sitting))
+  tab.set_frame_rate(4)
+  tab.visit("/")
+  tab
+}
+
+fn lever(tab: BrowserTab) -> Text? { tab.attribute(css(".pin[aria-pressed=true]"), "aria-label") }
+
+fn held_keys(tab: BrowserTab) -> List<Text> { tab.texts(css(".key[aria-pressed=true]")) }
+
+test "the mutes and the lever are where they were after a reload" {
+  tab = open_tab("/")
+  tab.click("Mute C4 right string")
+  tab.click("E4 left pin")
+  tab.reload()
+  expect lever(tab) == "E4 left pin"
+  expect tab.attribute(css(".string[aria-pressed=true]"), "aria-label") == "Mute C4 right string"
+}
+
+test "what's played follows the lever, unless nothing is being played" {
+  tab = open_at(Sitting { session: graded([(:a3, :fork, 0)]) })
+  tab.click("D4 middle pin")
+  expect held_keys(tab) == ["A3", "D4"]
+  tab.click("D4 left pin")
+  expect held_keys(tab) == ["D4"]
+  tab.click("Play D4")
+  tab.click("E4 middle pin")
+  expect held_keys(tab).is_empty()
+}
+
+test "a saved sitting whose grades break the rules is set aside" {
+  text =
+    json.encode(Sitting { session: graded([(:a3, :fork, 7), (:d4, :note(:a3), 9)]), note: :c4 })
+  tab = open_tab("/")
+  tab.store(:local, "sitting", text)
+  tab.reload()
+  expect lever(tab) == "C4 middle pin"
+
+  tab.store(:local, "sitting", text.replace(`"inherited":7`, `"inherited":0`))
+  tab.reload()
+  expect lever(tab) == "A3 middle pin"
+}

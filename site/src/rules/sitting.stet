@@ -1,0 +1,36 @@
+// All that's kept between visits: the session, and where the tuner had got to in it.
+import json { Json }
+import ./beats { Held }
+import ./notes { Note, Source }
+import ./piano { Side }
+import ./session { Session }
+
+// The lever is on one side of one note.
+pub data Sitting {
+  session: Session,
+  note: Note = :a3,
+  side: Side = :middle,
+  chosen_references: Map<Note, Source> = Map(),
+}
+
+pub Sitting is Json
+
+// What the note under the lever is tuned from. It's none until a suitable note has been graded.
+pub fn Sitting.reference(self) -> Source? {
+  if @session.grade_of(@note) is some(grade) { return grade.reference }
+  offered = @session.references_for(@note)
+  offered.first_where(it => it == @chosen_references.get(@note)) else try offered.first()
+}
+
+// What to play for the string under the lever. An outer string is tuned to its own middle one.
+pub fn Sitting.keys_to_play(self) -> Held {
+  match @reference() {
+    some(reference) if @side == :middle => :pair(reference, :note(@note))
+    else => :one(:note(@note))
+  }
+}
+
+pub fn Sitting.move_lever(edit self, note: Note, side: Side) {
+  @note = note
+  @side = side
+}
