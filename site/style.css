@@ -9,6 +9,7 @@
   --brass: #e2ad4e;
   --glow: #ffc861;
   --felt: #ad2c34;
+  --aim: #7cc4b8;
 }
 
 body { min-height: 100dvh; background: radial-gradient(ellipse at 50% -10%, #3a2715, #15100b 70%) fixed; }
@@ -24,3 +25,15 @@ body { min-height: 100dvh; background: radial-gradient(ellipse at 50% -10%, #3a2
 }
 
 h1 { margin: 0; font-size: 1.5rem; font-weight: 500; }
+h2 { margin: 0; font-size: 1.3rem; font-weight: 500; }
+
+.panel {
+  display: flex;
+  flex-direction: column;
+  gap: 0.6rem;
+  min-width: 0;
+  padding: 0.85rem 1rem;
+  border: 1px solid #3b3125;
+  border-radius: var(--radius);
+  background: rgb(30 24 18 / 0.9);
+}

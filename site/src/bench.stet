@@ -26,6 +26,11 @@ pub live held = match @playing {
 }
 
 pub live voices = beats.voices(@session.piano, @held)
+pub live tones = beats.meeting_tones(@session.piano, @held)
+pub live rates = beats.beats(@session.piano, @held).map(beat => beat.rate())
+
+// The keys are struck afresh whenever this changes, but not when a pin is turned.
+pub live strike = @voices.map(voice => voice.label())
 
 pub fn move_lever(to_note: Note, to_side: Side) {
   @saved.change(it => it.move_lever(to_note, to_side))

@@ -14,6 +14,13 @@ pub fn Voice.source(self) -> Source {
   }
 }
 
+pub fn Voice.label(self) -> Text {
+  match self {
+    :fork => "Fork"
+    :string(note, side, _) => "{note.label} {side.name}"
+  }
+}
+
 pub fn Voice.hertz(self, partial: Int) -> F64 {
   match self {
     :fork => fork_hertz
@@ -146,19 +153,11 @@ pub proof fn muted_strings_are_silent(one: Piano, other: Piano, held: Held) {
   claim voices(one, held) == voices(other, held)
 }
 
-// The rate to aim for when `note` is tuned from `reference`, which is the rate that they'd have if
-// the note were exactly as far from true as the reference is. That's how an error gets passed on.
-pub fn aim(piano: Piano, note: Note, reference: Source) -> F64? {
-  (pitch, guide) = match reference {
-    :fork => (0, Voice.fork)
-    :note(other) => {
-      found = piano.wire(other, :middle).pin.pitch
-      (found, Voice.string(other, :middle, found))
-    }
-  }
-
-  held = Held.pair(reference, :note(note))
-  own_hertz = overtone(note, pitch, try held.meeting_partial(:note(note)))
-  guide_hertz = guide.hertz(try held.meeting_partial(reference))
-  if Int(note) > reference.height() { own_hertz - guide_hertz } else { guide_hertz - own_hertz }
+// The rate that the held notes would have if both were true. It's hardly different if both are out
+// by the same amount, which is how an error gets passed on unheard.
+pub fn Held.aim(self) -> F64? {
+  interval = try @interval()
+  :pair(:note(first), :note(second)) = self else return 0.0
+  (lower, upper) = if Int(first) < Int(second) { (first, second) } else { (second, first) }
+  overtone(upper, 0, interval.upper_partial) - overtone(lower, 0, interval.lower_partial)
 }

@@ -50,21 +50,19 @@ test "the overtones that meet are within a fifth of a semitone" (one: Source, ot
   }
 }
 
-test "a note beats at the aim just when it copies its reference's error" (
-  error: Pitch,
-  own: Pitch,
-) {
-  note = each(Note.all)
-  reference = each(Note.all)
-  if note == reference { return }
-  wanted = aim(piano_with([(reference, error), (note, own)]), note, :note(reference)) else return
-  for pitch in [error, own] {
-    heard = beats(piano_with([(reference, error), (note, pitch)]), pair(note, reference))
-    expect heard[0].rate().is_near(wanted, 0.001) == (pitch == error)
-  }
+test "two notes with the same error beat at very nearly the aim" (error: Pitch) {
+  (one, other) = (each(Note.all), each(Note.all))
+  if one == other { return }
+  aim = pair(one, other).aim() else return
+  expect beats(piano_with([]), pair(one, other))[0].rate().is_near(aim, 1e-9)
+
+  // A quarter of a semitone, which is the most that they can be out, is 1.5% in frequency.
+  heard = beats(piano_with([(one, error), (other, error)]), pair(one, other))
+  expect heard[0].rate().is_near(aim, 0.015 * aim.abs() + 1e-9)
 }
 
-expect aim(piano_with([(:a3, 50)]), :a3, :fork)?.abs().to_fixed(2) == "0.00"
+expect Held.pair(:note(:a3), :fork).aim() == 0.0
+expect pair(:a3, :b3).aim() is none
 
 test "a third key takes the place of the one held longest" {
   held = Held.nothing.toggled(:note(:a3)).toggled(:note(:d4))

@@ -1,0 +1,48 @@
+// What's being played, and how fast it beats.
+import ../bench
+import ../wording { held_text, rate_text }
+import ./trace { Trace }
+
+pub view Scope() {
+  <section class="panel scope" aria-label="The beats">
+    <header>
+      <hgroup>
+        <h2>{held_text(bench.held)}</h2>
+        <p>{description()}</p>
+      </hgroup>
+      <Figures/>
+    </header>
+    <Trace/>
+  </section>
+}
+
+fn description() -> Text {
+  if bench.held == :nothing { return "Hold two keys, or a key and the fork." }
+  if bench.voices.is_empty() { return "Every string is muted." }
+  if bench.voices.size == 1 { return "One tone has nothing to beat with." }
+  interval = bench.held.interval() else return "No low overtones of these two nearly agree."
+  if bench.rates.size > 1 { return "{bench.rates.size} beats are tangled together." }
+
+  // If all of one key is muted, what's left may be two strings of the other.
+  if bench.tones[0].voice.source() == bench.tones[1].voice.source() { return "A unison." }
+  if interval is :octave | :fork_octave { "An octave." } else { "A {interval.label}." }
+}
+
+view Figures() {
+  <dl class="figures">
+    if bench.held.aim() is some(aim) {
+      <div><dt>"Aim"</dt><dd class="aim">{rate_text(aim, bench.held)}</dd></div>
+    }
+    <div><dt>"Beats a second"</dt><dd class="rate">{heard_text()}</dd></div>
+  </dl>
+}
+
+fn heard_text() -> Text {
+  speeds = bench.rates.map(rate => rate.abs()).sorted()
+  match speeds {
+    [] => "—"
+    [_] if bench.tones[0].voice.source() == bench.tones[1].voice.source() => speeds[0].to_fixed(2)
+    [_] => rate_text(bench.rates[0], bench.held)
+    else => "{speeds[0].to_fixed(2)} to {speeds[speeds.size - 1].to_fixed(2)}"
+  }
+}

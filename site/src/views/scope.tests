@@ -1,0 +1,45 @@
+import test_tabs { BrowserTab, css }
+import ../bench { open_at }
+import ../rules/session { graded }
+import ../rules/sitting { Sitting }
+
+with test_tabs
+
+fn readout(tab: BrowserTab) -> List<Text> {
+  tab.texts(css(".scope h2, .scope hgroup p, .scope dd"))
+}
+
+// A3 is four cents flat, and all else is true. The rates were worked out apart from this code.
+fn open_with_flat_a3() -> BrowserTab {
+  open_at(Sitting { session: graded([(:a3, :fork, -40)]), note: :d4 })
+}
+
+test "the figures are those of whichever keys are held" {
+  tab = open_with_flat_a3()
+  expect readout(tab) == ["A3 with D4", "A fourth.", "0.83 wide", "2.87 wide"]
+  tab.click("Play G3")
+  expect readout(tab) == ["G3 with D4", "A fifth.", "0.58 narrow", "0.58 narrow"]
+  tab.click("Play A3")
+  expect readout(tab) == ["G3 with A3", "No low overtones of these two nearly agree.", "—"]
+  tab.click("Sound the fork")
+  expect readout(tab) == ["A3 with the fork", "An octave.", "0.00", "1.02"]
+}
+
+test "a string counts only while it's open" {
+  tab = open_with_flat_a3()
+  tab.click("Mute A3 left string")
+  expect readout(tab)[1..] == ["3 beats are tangled together.", "0.83 wide", "0.83 to 2.87"]
+  tab.click("Mute A3 middle string")
+  expect readout(tab)[1..] == ["A fourth.", "0.83 wide", "0.83 wide"]
+  tab.click("Mute A3 left string")
+  expect readout(tab)[1..] == ["One tone has nothing to beat with.", "0.83 wide", "—"]
+  tab.click("Mute D4 middle string")
+  expect readout(tab)[1..] == ["Every string is muted.", "0.83 wide", "—"]
+}
+
+test "with all of one key muted, the other's strings beat as a unison" {
+  tab = open_with_flat_a3()
+  tab.click("Mute A3 left string")
+  tab.click("Mute D4 middle string")
+  expect readout(tab)[1..] == ["A unison.", "0.83 wide", "2.03"]
+}

@@ -1,0 +1,27 @@
+// How figures and names are put into words.
+import ./rules/beats { Held }
+
+// A rate with its side of pure, such as "0.83 wide". A unison or the fork has no such sides.
+pub fn rate_text(rate: F64, held: Held) -> Text {
+  figure = rate.abs().to_fixed(2)
+  if figure == "0.00" or held.interval() is some(:unison | :fork_octave) { return figure }
+  if rate > 0.0 { "{figure} wide" } else { "{figure} narrow" }
+}
+
+pub fn held_text(held: Held) -> Text {
+  match held {
+    :nothing => "Nothing is playing"
+    :one(:fork) => "The fork alone"
+    :one(only) => "{only.label()} alone"
+    :pair(:fork, other) | :pair(other, :fork) => "{other.label()} with the fork"
+    :pair(first, second) => {
+      sources = [first, second].sorted_by(it => it.height())
+      "{sources[0].label()} with {sources[1].label()}"
+    }
+  }
+}
+
+expect rate_text(-0.004, :pair(:note(:f3), :note(:f4))) == "0.00"
+expect rate_text(-0.579, :pair(:note(:d4), :note(:g3))) == "0.58 narrow"
+expect rate_text(-1.5, :one(:note(:d4))) == "1.50"
+expect held_text(:pair(:note(:d4), :note(:g3))) == "G3 with D4"
