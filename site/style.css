@@ -10,6 +10,8 @@
   --glow: #ffc861;
   --felt: #ad2c34;
   --aim: #7cc4b8;
+  --fresh: #f58a5b;
+  --inherited: #7fa7e0;
 }
 
 body { min-height: 100dvh; background: radial-gradient(ellipse at 50% -10%, #3a2715, #15100b 70%) fixed; }
@@ -25,7 +27,7 @@ body { min-height: 100dvh; background: radial-gradient(ellipse at 50% -10%, #3a2
 }
 
 h1 { margin: 0; font-size: 1.5rem; font-weight: 500; }
-h2 { margin: 0; font-size: 1.3rem; font-weight: 500; }
+h2 { margin: 0; font-family: var(--font-heading); font-size: 1.3rem; font-weight: 500; }
 
 .panel {
   display: flex;
@@ -37,3 +39,5 @@ h2 { margin: 0; font-size: 1.3rem; font-weight: 500; }
   border-radius: var(--radius);
   background: rgb(30 24 18 / 0.9);
 }
+
+.bench { display: grid; grid-template-columns: minmax(0, 1fr) 18rem; gap: 0.75rem; }

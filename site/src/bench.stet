@@ -3,7 +3,7 @@ import storage
 import ./rules/beats { Held }
 import ./rules/notes { Note, Source }
 import ./rules/piano { Side, neglected }
-import ./rules/session { Session }
+import ./rules/session { Session, Stroke }
 import ./rules/sitting { Sitting }
 
 var first_sitting = Sitting { session: Session(neglected(Random.below(1_000_000))) }
@@ -13,6 +13,12 @@ pub live sitting = @saved.value
 pub live session = @sitting.session
 pub live note = @sitting.note
 pub live side = @sitting.side
+pub live wire = @session.piano.wire(@note, @side)
+pub live grade = @session.grade_of(@note)
+
+// How far the last hard blow moved the string under the lever, until the lever is used again.
+pub var sprang: Int? = none
+var blows = 0
 
 // Unless she picks keys of her own, what's played follows the lever from note to note.
 type Playing = job | own(Held)
@@ -30,10 +36,11 @@ pub live tones = beats.meeting_tones(@session.piano, @held)
 pub live rates = beats.beats(@session.piano, @held).map(beat => beat.rate())
 
 // The keys are struck afresh whenever this changes, but not when a pin is turned.
-pub live strike = @voices.map(voice => voice.label())
+pub live strike = (@voices.map(voice => voice.label()), @blows)
 
 pub fn move_lever(to_note: Note, to_side: Side) {
   @saved.change(it => it.move_lever(to_note, to_side))
+  @sprang = none
   if @held != :nothing { @playing = :job }
 }
 
@@ -46,4 +53,17 @@ pub fn set_mute(of_note: Note, of_side: Side, is_muted: Bool) {
 pub fn toggle_strip() {
   is_in = not @session.piano.has_strip()
   @saved.change(it => it.session.set_strip(is_in))
+}
+
+pub fn work_pin(stroke: Stroke) {
+  (at_note, at_side) = (@note, @side)
+  @saved.change(it => it.session.work_pin(at_note, at_side, stroke))
+  @sprang = none
+}
+
+pub fn strike_hard() {
+  (at_note, before) = (@note, @wire.pin.pitch)
+  @saved.change(it => it.session.strike_hard(at_note))
+  @sprang = @wire.pin.pitch - before
+  @blows += 1
 }

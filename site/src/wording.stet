@@ -1,6 +1,19 @@
 // How figures and names are put into words.
 import ./rules/beats { Held }
 
+// These three take tenths of a cent.
+pub fn cents(tenths: Int) -> Text { "{tenths.abs() / 10}.{tenths.abs() % 10}¢" }
+
+pub fn signed_cents(tenths: Int) -> Text {
+  sign = if tenths > 0 { "+" } else if tenths < 0 { "−" } else { "" }
+  "{sign}{cents(tenths)}"
+}
+
+pub fn sharp_or_flat(tenths: Int) -> Text {
+  if tenths == 0 { return "true" }
+  if tenths > 0 { "{cents(tenths)} sharp" } else { "{cents(tenths)} flat" }
+}
+
 // A rate with its side of pure, such as "0.83 wide". A unison or the fork has no such sides.
 pub fn rate_text(rate: F64, held: Held) -> Text {
   figure = rate.abs().to_fixed(2)
@@ -25,3 +38,5 @@ expect rate_text(-0.004, :pair(:note(:f3), :note(:f4))) == "0.00"
 expect rate_text(-0.579, :pair(:note(:d4), :note(:g3))) == "0.58 narrow"
 expect rate_text(-1.5, :one(:note(:d4))) == "1.50"
 expect held_text(:pair(:note(:d4), :note(:g3))) == "G3 with D4"
+expect [-7, 0, 123].map(signed_cents) == ["−0.7¢", "0.0¢", "+12.3¢"]
+expect [-7, 0, 10].map(sharp_or_flat) == ["0.7¢ flat", "true", "1.0¢ sharp"]

@@ -1,0 +1,115 @@
+// A close view of the pin that's being tuned, with the ways to move it.
+import icons { Icon }
+import ../bench
+import ../rules/pin { Turn }
+import ../wording { cents, sharp_or_flat, signed_cents }
+
+// The lever is geared down, so that a hand can move it by a tenth of a cent.
+const units_per_tenth = 2.0
+const degrees_per_tenth = 0.25
+const width = 280.0
+
+pub view Lever() {
+  live is_locked = bench.grade is not none
+
+  <section class="panel lever" aria-label="The lever">
+    <h2>"{bench.note.label}, {bench.side.name} pin"</h2>
+    <Handle key={(bench.note, bench.side)} is_locked={@is_locked}/>
+    <fieldset disabled={@is_locked} aria-label="Move the pin">
+      <div class="nudges">
+        <Nudge amount={-10}/><Nudge amount={-1}/><Nudge amount={1}/><Nudge amount={10}/>
+      </div>
+      <TwistGauge/>
+      <div class="strokes">
+        <button on.click={bench.work_pin(:settle)}><Icon name={icons.vibrate}/>"Settle"</button>
+        <button on.click={bench.strike_hard()}><Icon name={icons.hammer}/>"Hard blow"</button>
+      </div>
+    </fieldset>
+  </section>
+}
+
+view Nudge(amount: Turn) {
+  <button
+    aria-label="{if amount < 0 { "Lower" } else { "Raise" }} {cents(amount)}"
+    on.click={bench.work_pin(:turn(amount))}
+  >
+    {signed_cents(amount)}
+  </button>
+}
+
+// `x` is where the pointer was when it last moved the pin.
+data Drag { pointer: Int, x: F64 }
+
+view Handle(is_locked: Bool) {
+  var drag: Drag? = none
+
+  fn grab(event: PointerEvent) {
+    if event.button == 0 { @drag = Drag { pointer: event.id, x: event.client_x } }
+  }
+
+  fn pull(event: PointerEvent) {
+    held = @drag else return
+    if event.id != held.pointer { return }
+    pixels_per_tenth = units_per_tenth * event.width / width
+    amount = ((event.client_x - held.x) / pixels_per_tenth).trunc().to_int_clamped(-500, 500)
+    if amount == 0 { return }
+    @drag = Drag { ..held, x: held.x + F64(amount) * pixels_per_tenth }
+    bench.work_pin(:turn(amount))
+  }
+
+  // The angles are measured from how the pin was found, so they don't give true pitch away.
+  pin = bench.wire.pin
+
+  <svg
+    class="handle"
+    viewBox="-140 -118 {width} 150"
+    role="img"
+    aria-label="The tuning lever"
+    class.is-locked={is_locked}
+    on.pointerdown={grab(event)}
+    on.pointermove={pull(event)}
+    on.pointerup={@drag = none}
+    on.pointercancel={@drag = none}
+  >
+    <path class="sweep" d="M -104 -20 A 106 106 0 0 1 104 -20"/>
+    <text x="-108" y="2">"♭"</text>
+    <text x="108" y="2">"♯"</text>
+    if not is_locked { <text class="hint" x="-84" y="24">"Drag sideways"</text> }
+    <circle class="bushing" r="25"/>
+    <path
+      class="foot"
+      d="M 0 0 V -112"
+      style.rotate="{F64(pin.foot - pin.found_at) * degrees_per_tenth}deg"
+    />
+    <g class="head" style.rotate="{F64(pin.pitch - pin.found_at) * degrees_per_tenth}deg">
+      <rect class="shank" x="-4" y="-56" width="8" height="56"/>
+      <path class="grip" d="M -6 -50 L -10 -98 A 10 12 0 0 1 10 -98 L 6 -50 Z"/>
+      <rect class="ferrule" x="-7" y="-54" width="14" height="8" rx="2"/>
+      <circle class="shank" r="14"/>
+      <rect class="square" x="-6" y="-6" width="12" height="12" rx="1"/>
+    </g>
+  </svg>
+}
+
+// A tuner feels twist through the lever. Here it's a bar that fills as far as the pin can twist.
+view TwistGauge() {
+  live share = 50.0 * F64(bench.wire.pin.twist()) / F64(bench.wire.pin.grip)
+
+  <div class="twist" class.is-twisted={not bench.wire.pin.is_settled()}>
+    <div class="gauge">
+      <div style.left="{50.0 + min(@share, 0.0)}%" style.width="{@share.abs()}%"></div>
+    </div>
+    <p>{twist_text()}</p>
+  </div>
+}
+
+fn twist_text() -> Text {
+  if bench.grade is not none { return "Graded, so it stays as it is" }
+  pin = bench.wire.pin
+  if not pin.is_settled() { return "Twisted {sharp_or_flat(pin.twist())}" }
+  match bench.sprang {
+    none => "No twist in the pin"
+    some(0) => "It held"
+    some(moved) => "It sprang back {sharp_or_flat(moved)}"
+  }
+}

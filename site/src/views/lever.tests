@@ -1,0 +1,67 @@
+import test_tabs { BrowserTab, css, role }
+import ../bench { open_at }
+import ../rules/piano { piano_with }
+import ../rules/session { Session, graded }
+import ../rules/sitting { Sitting }
+
+with test_tabs
+
+// A3 is six cents flat, and its pin twists by two. Each cent is 0.254 beats a second with the fork.
+fn open_flat() -> BrowserTab {
+  open_at(Sitting { session: Session(piano_with([(:a3, -60)])) })
+}
+
+fn rate_and_twist(tab: BrowserTab) -> List<Text> { tab.texts(css(".rate, .twist p")) }
+
+test "a twisted pin springs back under a hard blow" {
+  tab = open_flat()
+  expect rate_and_twist(tab) == ["1.52", "No twist in the pin"]
+  for _ in 0..6 { tab.click("Raise 1.0¢") }
+  expect rate_and_twist(tab) == ["0.00", "Twisted 2.0¢ sharp"]
+  tab.click("Hard blow")
+  expect rate_and_twist(tab) == ["0.51", "It sprang back 2.0¢ flat"]
+}
+
+test "a settled pin holds" {
+  tab = open_flat()
+  for _ in 0..6 { tab.click("Raise 1.0¢") }
+  tab.click("Settle")
+  expect rate_and_twist(tab) == ["0.13", "No twist in the pin"]
+  tab.click("Hard blow")
+  expect rate_and_twist(tab) == ["0.13", "It held"]
+}
+
+test "each button moves the pin as far as it says" {
+  tab = open_flat()
+  for button in ["Lower 1.0¢", "Lower 0.1¢", "Lower 0.1¢", "Raise 0.1¢"] { tab.click(button) }
+  expect rate_and_twist(tab) == ["1.80", "Twisted 1.1¢ flat"]
+}
+
+test "turning a muted string's pin changes no beat" {
+  tab = open_flat()
+  tab.click("A3 left pin")
+  tab.click("Sound the fork")
+  tab.click("Raise 1.0¢")
+  expect rate_and_twist(tab) == ["1.52", "Twisted 1.0¢ sharp"]
+}
+
+test "the lever follows a drag, and only while it's held" {
+  tab = open_flat()
+  lever = role(:img, "The tuning lever")
+  tab.point_at(lever, 0.0, -50.0)
+  tab.pointer_down()
+  for x in [1.0, 15.0, 31.0] { tab.point_at(lever, x, -50.0) }
+  tab.pointer_up()
+  tab.point_at(lever, 100.0, -50.0)
+  expect tab.texts(css(".twist p")) == ["Twisted 1.5¢ sharp"]
+}
+
+test "a graded note's pin can't be moved" {
+  tab = open_at(Sitting { session: graded([(:a3, :fork, -60)]) })
+  expect tab.is_disabled("Raise 1.0¢") and tab.is_disabled("Settle")
+  lever = role(:img, "The tuning lever")
+  tab.point_at(lever, 0.0, -50.0)
+  tab.pointer_down()
+  tab.point_at(lever, 60.0, -50.0)
+  expect rate_and_twist(tab) == ["1.52", "Graded, so it stays as it is"]
+}
