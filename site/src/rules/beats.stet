@@ -39,6 +39,10 @@ pub fn Held.has(self, source: Source) -> Bool {
   }
 }
 
+pub fn Held.is_same_as(self, other: Held) -> Bool {
+  self == other or (self is :pair(first, second) and other == :pair(second, first))
+}
+
 // Lets go of a source that's held, or else holds it in place of the one that's been held longest.
 pub fn Held.toggled(self, source: Source) -> Held {
   claim result.has(source) == not @has(source)

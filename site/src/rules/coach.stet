@@ -1,0 +1,58 @@
+// What a teacher at her elbow would say next.
+import ./beats { Held }
+import ./grades { clean_limit }
+import ./notes { Note }
+import ./piano { Piano, Side }
+import ./sitting { Sitting }
+
+pub type Advice =
+  | move_on
+  | find_reference
+  | unmute(note: Note, side: Side)
+  | play
+  | mute(note: Note, side: Side)
+  | raise
+  | lower
+  | settle
+  | ready
+
+pub fn advise(sitting: Sitting, held: Held) -> Advice {
+  // The coach never says to grade a pin that would spring back.
+  claim if result == :ready {
+    sitting.session.piano.wire(sitting.note, sitting.side).pin.is_settled()
+  }
+
+  (piano, note, side) = (sitting.session.piano, sitting.note, sitting.side)
+  if sitting.session.is_graded(note) { return :move_on }
+  if piano.wire(note, side).is_muted { return :unmute(note, side) }
+
+  // The guide is the note whose middle string she's listening to. It's none for the fork.
+  guide: Note? = match sitting.reference() {
+    _ if side != :middle => note
+    none => return :find_reference
+    some(:fork) => none
+    some(:note(other)) => other
+  }
+
+  if guide is some(other) and piano.wire(other, :middle).is_muted { return :unmute(other, :middle) }
+  if not held.is_same_as(sitting.keys_to_play()) { return :play }
+  if stray_string(piano, note, side) is some(stray) { return :mute(note, stray) }
+  if guide is some(other) and stray_string(piano, other, side) is some(stray) {
+    return :mute(other, stray)
+  }
+
+  pin = piano.wire(note, side).pin
+  gap = pin.pitch - (guide.map(other => piano.wire(other, :middle).pin.pitch) else 0)
+  if gap < -clean_limit { return :raise }
+  if gap > clean_limit { return :lower }
+  if pin.is_settled() { :ready } else { :settle }
+}
+
+// An open string that disagrees with its middle one, and so muddles the beat.
+fn stray_string(piano: Piano, note: Note, being_tuned: Side) -> Side? {
+  middle = piano.wire(note, :middle).pin.pitch
+  Side.all.first_where(side => {
+    wire = piano.wire(note, side)
+    side != being_tuned and not wire.is_muted and (wire.pin.pitch - middle).abs() > clean_limit
+  })
+}

@@ -1,0 +1,47 @@
+import ./piano { neglected, piano_with }
+import ./session { Session, graded }
+
+// Does as the coach says until it has no more to say about this string.
+fn obey(edit sitting: Sitting) {
+  for _ in 0..300 {
+    match advise(sitting, sitting.keys_to_play()) {
+      :unmute(note, side) => sitting.session.set_mute(note, side, false)
+      :mute(note, side) => sitting.session.set_mute(note, side, true)
+      :raise => sitting.session.work_pin(sitting.note, sitting.side, :turn(2))
+      :lower => sitting.session.work_pin(sitting.note, sitting.side, :turn(-2))
+      :settle => sitting.session.work_pin(sitting.note, sitting.side, :settle)
+      :ready => return
+      else => break
+    }
+  }
+
+  panic("the coach never said that the string was ready")
+}
+
+test "doing as the coach says tunes every note and unison of any piano cleanly" (seed: Int) {
+  var sitting = Sitting { session: Session(neglected(seed)) }
+  while sitting.session.next_note() is some(note) {
+    for side in [Side.middle, Side.left, Side.right] {
+      sitting.move_lever(note, side)
+      obey(edit sitting)
+    }
+
+    grade = sitting.session.grade(note, note.usual_reference())
+    expect grade.verdict() == :clean and grade.sprang == 0
+    expect grade.unison_gap is some(0..=3)
+  }
+}
+
+test "the coach steers toward the reference, since that's all that she can hear" {
+  sitting = Sitting { session: graded([(:a3, :fork, 30)]), note: :d4 }
+  expect advise(sitting, :pair(:note(:d4), :note(:a3))) == :raise
+  expect advise(sitting, :one(:note(:d4))) == :play
+}
+
+test "the coach notices a missing reference, and a muted one" {
+  expect advise(Sitting { session: Session(piano_with([])), note: :d4 }, :nothing)
+    == :find_reference
+  var sitting = Sitting { session: graded([(:a3, :fork, 0)]), note: :d4 }
+  sitting.session.set_mute(:a3, :middle, true)
+  expect advise(sitting, :nothing) == :unmute(:a3, :middle)
+}
