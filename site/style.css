@@ -40,4 +40,8 @@ h2 { margin: 0; font-family: var(--font-heading); font-size: 1.3rem; font-weight
   background: rgb(30 24 18 / 0.9);
 }
 
-.bench { display: grid; grid-template-columns: minmax(0, 1fr) 18rem; gap: 0.75rem; }
+.bench { display: grid; grid-template-columns: 19rem minmax(0, 1fr) 18rem; gap: 0.75rem; }
+
+.verdict-clean { --verdict: #8fd19a; }
+.verdict-close { --verdict: #f0cd6a; }
+.verdict-off { --verdict: #ff8a80; }

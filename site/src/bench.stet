@@ -1,6 +1,8 @@
 // The page's state: the sitting, which is saved at each change, and what's being played.
 import storage
+import widgets/dialog
 import ./rules/beats { Held }
+import ./rules/coach
 import ./rules/notes { Note, Source }
 import ./rules/piano { Side, neglected }
 import ./rules/session { Session, Stroke }
@@ -14,6 +16,7 @@ pub live session = @sitting.session
 pub live note = @sitting.note
 pub live side = @sitting.side
 pub live wire = @session.piano.wire(@note, @side)
+pub live reference = @sitting.reference()
 pub live grade = @session.grade_of(@note)
 
 // How far the last hard blow moved the string under the lever, until the lever is used again.
@@ -38,10 +41,30 @@ pub live rates = beats.beats(@session.piano, @held).map(beat => beat.rate())
 // The keys are struck afresh whenever this changes, but not when a pin is turned.
 pub live strike = (@voices.map(voice => voice.label()), @blows)
 
+pub live is_playing_job = @held.is_same_as(@sitting.keys_to_play())
+pub live advice = coach.advise(@sitting, @held)
+
+pub live can_grade =
+  @grade is none and @reference is not none and not @session.piano.wire(@note, :middle).is_muted
+
 pub fn move_lever(to_note: Note, to_side: Side) {
   @saved.change(it => it.move_lever(to_note, to_side))
   @sprang = none
   if @held != :nothing { @playing = :job }
+}
+
+pub fn go_to_next_note() {
+  if @session.next_note() is some(next) { move_lever(next, :middle) }
+}
+
+pub fn choose_reference(source: Source) {
+  at_note = @note
+  @saved.change(it => it.chosen_references[at_note] = source)
+  if @held != :nothing { @playing = :job }
+}
+
+pub fn toggle_playing() {
+  @playing = if @is_playing_job { :own(:nothing) } else { :job }
 }
 
 pub fn toggle_key(source: Source) { @playing = :own(@held.toggled(source)) }
@@ -65,5 +88,25 @@ pub fn strike_hard() {
   (at_note, before) = (@note, @wire.pin.pitch)
   @saved.change(it => it.session.strike_hard(at_note))
   @sprang = @wire.pin.pitch - before
+  @blows += 1
+}
+
+// A grade is final, so this asks first if the pin seems not to have been tuned at all.
+pub action grade_note() {
+  skip if running
+
+  at_note = @note
+  source = @reference else return
+  if not @can_grade { return }
+  pin = @session.piano.wire(at_note, :middle).pin
+  if pin.pitch == pin.found_at {
+    detail = "Its middle string is just as you found it, and a note is graded only once."
+    if not await dialog.confirm("Grade {at_note.label} already?", detail, accept: "Grade it") {
+      return
+    }
+  }
+
+  // It's refused only if another tab has just got there first, and the page then shows that.
+  @saved.change(it => _ = it.session.grade(at_note, source) catch _ { return })
   @blows += 1
 }

@@ -16,7 +16,7 @@ pub fn open_at(sitting: Sitting) -> BrowserTab {
 
 fn lever(tab: BrowserTab) -> Text? { tab.attribute(css(".pin[aria-pressed=true]"), "aria-label") }
 
-fn held_keys(tab: BrowserTab) -> List<Text> { tab.texts(css(".key[aria-pressed=true]")) }
+fn held_keys(tab: BrowserTab) -> List<Text> { tab.texts(css(".key[aria-pressed=true] .name")) }
 
 test "the mutes and the lever are where they were after a reload" {
   tab = open_tab("/")

@@ -84,10 +84,11 @@
   top: 0;
   height: 100%;
   display: flex;
-  align-items: end;
-  justify-content: center;
-  gap: 0.35rem;
-  padding: 0 0 0.5rem;
+  flex-direction: column-reverse;
+  align-items: center;
+  justify-content: start;
+  gap: 0;
+  padding: 0 0 0.2rem;
   border: 1px solid #1a120a;
   border-top: 0;
   border-radius: 0 0 6px 6px;
@@ -99,6 +100,8 @@
 }
 .key.is-black { z-index: 1; height: 60%; background: linear-gradient(#0d0b0a, #2b2724); color: #d9cfbc; box-shadow: 0 3px 4px rgb(0 0 0 / 0.5); }
 .key[aria-pressed="true"] { background: linear-gradient(#c9963a, #ffd98a); color: #2a1c08; }
+
+.mark { padding: 0 0.4rem; border-radius: 1rem; background: var(--verdict); color: #15100b; font-size: 0.7rem; line-height: 1.35; }
 
 .legend { grid-column: 2; display: flex; flex-wrap: wrap; gap: 0 1.5rem; margin: 0; color: var(--muted-foreground); font-size: 0.8rem; }
 

@@ -95,7 +95,10 @@ view Key(note: Note) {
     aria-pressed={bench.held.has(:note(note))}
     on.click={bench.toggle_key(:note(note))}
   >
-    {note.label}
+    <span class="name">{note.label}</span>
+    if bench.session.grade_of(note) is some(grade) {
+      <span class="mark verdict-{grade.verdict().name}">{grade.verdict().label}</span>
+    }
   </button>
 }
 

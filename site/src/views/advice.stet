@@ -1,0 +1,74 @@
+// The coach's advice, in words.
+import ../bench
+import ../rules/coach { Advice }
+
+pub view AdviceBox() {
+  (headline, detail) = words_for(bench.advice)
+
+  <div class="advice">
+    <p role="status"><strong>{headline}</strong></p>
+    <p>{detail}</p>
+    if bench.advice is :mute(_, _) and bench.side == :middle {
+      <button class="primary" on.click={bench.toggle_strip()}>"Lay the felt strip"</button>
+    }
+    if bench.advice is :unmute(note, side) {
+      <button on.click={bench.set_mute(note, side, false)}>"Take out that mute"</button>
+    }
+    if bench.advice == :find_reference {
+      <button on.click={bench.go_to_next_note()}>"Go to a note that's ready"</button>
+    }
+  </div>
+}
+
+fn words_for(advice: Advice) -> (Text, Text) {
+  match advice {
+    :move_on => ("This note is graded.", "Go on to the next.")
+    :find_reference => (
+      "There's nothing to tune this from yet.",
+      "A reference has to be a graded note that beats with this one.",
+    )
+    :unmute(note, side) => (
+      "The {side.name} string of {note.label} is muted.",
+      "A muted string makes no sound, so it has no beat.",
+    )
+    :play => ("Press Play.", "The beat is there only while the right keys are held.")
+    :mute(note, side) if bench.side != :middle => (
+      "Mute the {side.name} string of {note.label}.",
+      "Tune one string at a time to the middle one.",
+    )
+    :mute(_, _) => (
+      "Mute the outer strings.",
+      "A key has three strings, and these disagree. Felt leaves just the middle one, and one beat to count.",
+    )
+    :raise => ("Raise the pitch with the lever.", what_to_expect())
+    :lower => ("Lower the pitch with the lever.", what_to_expect())
+    :settle => (
+      "Now settle the pin.",
+      "It's twisted, so a hard blow would spring it back. Settling lets the pitch slip a little, so listen again afterward.",
+    )
+    :ready if bench.side != :middle =>
+      ("That unison is clean.", "Go on to the other outer string, or grade the note.")
+    :ready => (
+      "That's close, and the pin is settled.",
+      "Grade it, or get closer still. What's left is passed on to each note that's tuned from this one.",
+    )
+  }
+}
+
+fn what_to_expect() -> Text {
+  aim = bench.held.aim() else 0.0
+  [rate] = bench.rates else return "Bring the beats to the pace of the aim."
+  if aim.abs() < 0.005 {
+    return "The beats will slow down. Go on until they stand still."
+  }
+
+  if rate * aim < 0.0 {
+    return "It's on the wrong side of pure. The beats will slow to a stop, and then pick up toward the aim."
+  }
+
+  if rate.abs() > aim.abs() {
+    "The beats will slow down toward the aim."
+  } else {
+    "The beats will speed up toward the aim."
+  }
+}

@@ -1,0 +1,19 @@
+p { margin: 0; }
+.progress { color: var(--muted-foreground); font-size: 0.8rem; }
+
+.references { display: flex; flex-wrap: wrap; align-items: center; gap: 0.25rem; color: var(--muted-foreground); font-size: 0.85rem; }
+.references button { padding-inline: 0.5rem; }
+
+footer { display: flex; gap: 0.35rem; margin-top: auto; }
+footer button { white-space: nowrap; }
+footer button:last-child { flex: 1; }
+
+.result { display: grid; gap: 0.5rem; }
+.verdict { color: var(--verdict); font: 500 2rem/1.1 var(--font-heading); }
+dl { display: grid; gap: 0.2rem; margin: 0; }
+dl > div { display: flex; justify-content: space-between; }
+dt, dd { margin: 0; color: inherit; font-variant-numeric: tabular-nums; }
+.inherited { color: var(--inherited); }
+.fresh { color: var(--fresh); }
+.total { padding-top: 0.2rem; border-top: 1px solid #4a3e2e; }
+.remark { color: #cfc4b2; font-size: 0.875rem; }

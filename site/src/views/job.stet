@@ -1,0 +1,100 @@
+// The note in hand: what it's tuned from, what to do next, and at last its grade.
+import icons { Icon }
+import ../bench
+import ../rules/grades { Grade }
+import ../rules/notes { Note, Source, interval_between }
+import ../wording { cents, sharp_or_flat, signed_cents }
+import ./advice { AdviceBox }
+
+pub view Job() {
+  <section class="panel job" aria-label="The note in hand" tabindex="-1">
+    <hgroup>
+      <p class="progress">"{bench.session.grades.size} of {Note.all.size} notes graded"</p>
+      <h2>{title()}</h2>
+    </hgroup>
+    if bench.grade is some(grade) { <Result grade={grade}/> } else { <Work/> }
+  </section>
+}
+
+fn title() -> Text {
+  name = bench.note.label
+  if bench.grade is none and bench.side != :middle { return "Tune the unison of {name}" }
+  reference = bench.reference else return "Tune {name}"
+  if bench.grade is none {
+    "Tune {name} from {reference.label()}"
+  } else {
+    "{name}, from {reference.label()}"
+  }
+}
+
+view Work() {
+  live offered = bench.session.references_for(bench.note)
+
+  if @offered.size > 1 and bench.side == :middle {
+    <div class="references" role="group" aria-label="Reference note">
+      "From"
+      for source in @offered key source.height() { <Reference source={source}/> }
+    </div>
+  }
+  <AdviceBox/>
+  <footer>
+    <button on.click={bench.toggle_playing()}>
+      if bench.is_playing_job {
+        <Icon name={icons.square}/>"Stop"
+      } else {
+        <Icon name={icons.play}/>"Play"
+      }
+    </button>
+    <button
+      class.primary={bench.advice == :ready}
+      disabled={not bench.can_grade}
+      on.click={bench.grade_note()}
+    >
+      "Test blow and grade"
+    </button>
+  </footer>
+}
+
+view Reference(source: Source) {
+  interval = interval_between(source, :note(bench.note)) else return
+
+  <button
+    class="small"
+    aria-label="Tune from {source.label()}"
+    aria-pressed={bench.reference == source}
+    data-tip={interval.label}
+    on.click={bench.choose_reference(source)}
+  >
+    {source.label()}
+  </button>
+}
+
+view Result(grade: Grade) {
+  <div class="result" role="status">
+    <p class="verdict verdict-{grade.verdict().name}">{grade.verdict().label}</p>
+    <dl>
+      <div class="inherited">
+        <dt>"Inherited from {grade.reference.label()}"</dt><dd>{signed_cents(grade.inherited)}</dd>
+      </div>
+      <div class="fresh"><dt>"New here"</dt><dd>{signed_cents(grade.introduced())}</dd></div>
+      <div class="total"><dt>"From true pitch"</dt><dd>{signed_cents(grade.error)}</dd></div>
+    </dl>
+    <p class="remark">{remark(grade)}</p>
+  </div>
+  <footer>
+    if bench.session.next_note() is some(next) {
+      <button class="primary" on.click={bench.go_to_next_note()}>"Next: {next.label}"</button>
+    }
+  </footer>
+}
+
+fn remark(grade: Grade) -> Text {
+  blow = if grade.sprang == 0 {
+    "It held under the test blow."
+  } else {
+    "The pin wasn't settled, and the test blow knocked it {sharp_or_flat(grade.sprang)}."
+  }
+
+  gap = grade.unison_gap else return blow
+  "{blow} Its open outer strings are up to {cents(gap)} from the middle one."
+}

@@ -1,0 +1,108 @@
+import test_tabs { BrowserTab, css, open_tab }
+import ../bench { open_at }
+import ../rules/piano { piano_with }
+import ../rules/session { Session, graded }
+import ../rules/sitting { Sitting }
+
+with test_tabs
+
+fn advice(tab: BrowserTab) -> List<Text> { tab.texts(css(".advice p")) }
+
+fn result(tab: BrowserTab) -> List<Text> { tab.texts(css(".verdict, .result dd")) }
+
+fn open_flat() -> BrowserTab {
+  open_at(Sitting { session: Session(piano_with([(:a3, -60)])) })
+}
+
+test "a first note, from the felt strip to its grade" {
+  tab = open_flat()
+  tab.click("Felt strip")
+  expect advice(tab)[0] == "Mute the outer strings."
+  tab.click("Lay the felt strip")
+  expect advice(tab)[0] == "Raise the pitch with the lever."
+  for _ in 0..6 { tab.click("Raise 1.0¢") }
+  expect advice(tab)[0] == "Now settle the pin."
+  tab.click("Settle")
+  for _ in 0..3 { tab.click("Raise 0.1¢") }
+  tab.click("Settle")
+  expect advice(tab)[0] == "That's close, and the pin is settled."
+  tab.click("Test blow and grade")
+  expect result(tab) == ["Clean", "0.0¢", "−0.2¢", "−0.2¢"]
+  expect tab.is_visible("It held under the test blow.") and tab.is_visible("1 of 13 notes graded")
+  tab.click("Next: D4")
+  expect tab.texts(css(".job h2")) == ["Tune D4 from A3"]
+}
+
+test "a pin that's graded while twisted springs back first, and there's no second try" {
+  tab = open_flat()
+  for _ in 0..6 { tab.click("Raise 1.0¢") }
+  tab.double_click("Test blow and grade")
+  tab.reload()
+  expect result(tab) == ["Off", "0.0¢", "−2.0¢", "−2.0¢"]
+  expect tab.is_visible("The pin wasn't settled, and the test blow knocked it 2.0¢ flat.")
+  expect tab.texts(css(".rate, .mark")) == ["0.51", "Off"]
+  expect not tab.is_visible("Test blow and grade")
+}
+
+test "a note inherits from the reference that she chose" {
+  session = graded([(:a3, :fork, 12), (:d4, :note(:a3), -9)])
+  tab = open_at(Sitting { session, note: :f3 })
+  tab.click("Tune from D4")
+  tab.click("G3 middle pin")
+  tab.click("F3 middle pin")
+  expect tab.texts(css(".job h2, .scope h2")) == ["Tune F3 from D4", "F3 with D4"]
+  tab.click("Lower 1.0¢")
+  tab.click("Settle")
+  tab.click("Test blow and grade")
+  expect result(tab) == ["Clean", "−0.9¢", "+0.1¢", "−0.8¢"]
+}
+
+test "grading an untouched note has to be confirmed" {
+  tab = open_flat()
+  tab.click("Test blow and grade")
+  tab.press("escape")
+  expect tab.is_visible("0 of 13 notes graded")
+  tab.click("Test blow and grade")
+  tab.click("Grade it")
+  expect result(tab) == ["Off", "0.0¢", "−6.0¢", "−6.0¢"]
+}
+
+test "two tabs that grade the same note give it one grade" {
+  tab = open_flat()
+  other = open_tab("/")
+  tab.click("Test blow and grade")
+  other.click("Raise 1.0¢")
+  other.click("Settle")
+  other.click("Test blow and grade")
+  tab.click("Grade it")
+  expect result(tab) == ["Off", "0.0¢", "−5.2¢", "−5.2¢"] and result(other) == result(tab)
+  expect tab.is_visible("1 of 13 notes graded")
+}
+
+test "a note can't be graded while it's muted, or has no reference" {
+  tab = open_flat()
+  tab.click("Mute A3 middle string")
+  expect tab.is_disabled("Test blow and grade")
+  tab.click("Take out that mute")
+  expect not tab.is_disabled("Test blow and grade")
+  tab.click("B3 middle pin")
+  expect tab.is_disabled("Test blow and grade")
+  tab.click("Go to a note that's ready")
+  expect tab.texts(css(".job h2")) == ["Tune A3 from the fork"]
+}
+
+// D4 is true, and a fourth's aim is 1.6 cents wide of pure.
+test "the coach says how the beats will change" {
+  for (a3, expected) in [
+    (-30, "The beats will slow down toward the aim."),
+    (10, "The beats will speed up toward the aim."),
+    (
+      30,
+      "It's on the wrong side of pure. The beats will slow to a stop, and then pick up toward the aim.",
+    ),
+  ] {
+    tab = open_at(Sitting { session: graded([(:a3, :fork, a3)]), note: :d4 })
+    expect advice(tab)[1] == expected
+    tab.close()
+  }
+}
