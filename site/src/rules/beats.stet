@@ -21,6 +21,10 @@ pub fn Voice.label(self) -> Text {
   }
 }
 
+pub fn Voice.partial_count(self) -> Int {
+  if self == :fork { 1 } else { overtones.partial_count }
+}
+
 pub fn Voice.hertz(self, partial: Int) -> F64 {
   match self {
     :fork => fork_hertz

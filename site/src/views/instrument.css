@@ -86,7 +86,7 @@
   display: flex;
   flex-direction: column-reverse;
   align-items: center;
-  justify-content: start;
+  justify-content: flex-start;
   gap: 0;
   padding: 0 0 0.2rem;
   border: 1px solid #1a120a;

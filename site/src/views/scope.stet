@@ -1,6 +1,7 @@
 // What's being played, and how fast it beats.
 import ../bench
 import ../wording { held_text, rate_text }
+import ./ladder { Ladder }
 import ./trace { Trace }
 
 pub view Scope() {
@@ -13,6 +14,7 @@ pub view Scope() {
       <Figures/>
     </header>
     <Trace/>
+    <Ladder/>
   </section>
 }
 
@@ -25,7 +27,8 @@ fn description() -> Text {
 
   // If all of one key is muted, what's left may be two strings of the other.
   if bench.tones[0].voice.source() == bench.tones[1].voice.source() { return "A unison." }
-  if interval is :octave | :fork_octave { "An octave." } else { "A {interval.label}." }
+  article = if interval is :octave | :fork_octave { "An" } else { "A" }
+  "{article} {interval.label}, where partials {interval.lower_partial} and {interval.upper_partial} nearly agree."
 }
 
 view Figures() {
