@@ -21,7 +21,11 @@ pub live grade = @session.grade_of(@note)
 
 // How far the last hard blow moved the string under the lever, until the lever is used again.
 pub var sprang: Int? = none
-var blows = 0
+pub var blows = 0
+
+// Until she has chosen, the sound comes on with the first key that she plays.
+var sound_choice: Bool? = none
+pub live is_sound_on = @sound_choice == true
 
 // Unless she picks keys of her own, what's played follows the lever from note to note.
 type Playing = job | own(Held)
@@ -39,7 +43,7 @@ pub live tones = beats.meeting_tones(@session.piano, @held)
 pub live rates = beats.beats(@session.piano, @held).map(beat => beat.rate())
 
 // The keys are struck afresh whenever this changes, but not when a pin is turned.
-pub live strike = (@voices.map(voice => voice.label()), @blows)
+pub live strike = (@voices.map(voice => voice.label()), @blows, @is_sound_on)
 
 pub live is_playing_job = @held.is_same_as(@sitting.keys_to_play())
 pub live advice = coach.advise(@sitting, @held)
@@ -63,11 +67,18 @@ pub fn choose_reference(source: Source) {
   if @held != :nothing { @playing = :job }
 }
 
-pub fn toggle_playing() {
-  @playing = if @is_playing_job { :own(:nothing) } else { :job }
+pub fn toggle_sound() { @sound_choice = not @is_sound_on }
+
+fn play(what: Playing) {
+  @playing = what
+  if @sound_choice is none and @held != :nothing { @sound_choice = true }
 }
 
-pub fn toggle_key(source: Source) { @playing = :own(@held.toggled(source)) }
+pub fn toggle_playing() {
+  play(if @is_playing_job { :own(:nothing) } else { :job })
+}
+
+pub fn toggle_key(source: Source) { play(:own(@held.toggled(source))) }
 
 pub fn set_mute(of_note: Note, of_side: Side, is_muted: Bool) {
   @saved.change(it => it.session.set_mute(of_note, of_side, is_muted))
@@ -88,6 +99,7 @@ pub fn strike_hard() {
   (at_note, before) = (@note, @wire.pin.pitch)
   @saved.change(it => it.session.strike_hard(at_note))
   @sprang = @wire.pin.pitch - before
+  if not @held.has(:note(at_note)) { play(:job) }
   @blows += 1
 }
 

@@ -1,0 +1,52 @@
+import test_tabs
+import ./bench { open_at }
+import ./rules/session { graded }
+import ./rules/sitting { Sitting }
+
+type FakeSpeaker {}
+
+FakeSpeaker is Speaker {
+  fn strike(self, _sines: [Sine], _is_hard: Bool) {}
+  fn retune(self, _sines: [Sine]) {}
+}
+
+with test_tabs, Speaker = FakeSpeaker {}
+
+fn struck() -> List<Sine> { Speaker.strike.calls.last()?.args.sines else [] }
+
+test "the page is silent until she asks, and then plays only the open strings" {
+  tab = open_at(Sitting { session: graded([(:a3, :fork, 0)]), note: :d4 })
+  expect struck().is_empty()
+  tab.click("Turn sound on")
+  expect struck().size == 12
+  tab.click("Mute D4 middle string")
+  expect struck().size == 6
+  tab.click("Stop")
+  expect struck().is_empty()
+}
+
+test "turning a pin slides the pitch, and a hard blow strikes again" {
+  tab = open_at(Sitting { session: graded([(:a3, :fork, 0)]), note: :d4 })
+  tab.click("Turn sound on")
+  strikes = Speaker.strike.calls.size
+  tab.click("Raise 1.0¢")
+  slid = Speaker.retune.calls.last()?.args.sines else []
+  expect Speaker.strike.calls.size == strikes
+  expect (slid[8].hertz - slid[3].hertz).to_fixed(2) == "1.34"
+  tab.click("Hard blow")
+  expect Speaker.strike.calls.last()?.args.is_hard == true
+  expect (struck()[8].hertz - struck()[3].hertz).to_fixed(2) == "0.83"
+}
+
+test "a key turns the sound on, unless she has turned it off, and a hidden tab is silent" {
+  tab = open_at(Sitting { session: graded([]) })
+  tab.click("Play D4")
+  expect struck().size == 12
+  tab.hide()
+  expect struck().is_empty()
+  tab.show()
+  expect struck().size == 12
+  tab.click("Turn sound off")
+  tab.click("Play G3")
+  expect struck().is_empty()
+}

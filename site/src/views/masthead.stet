@@ -1,0 +1,18 @@
+// The title, and the controls that belong to no one note.
+import icons { Icon }
+import ../bench
+
+pub view Masthead() {
+  <header class="masthead">
+    <h1>"Tuning by Counting Beats"</h1>
+    <div class="controls">
+      <button class="sound" class.is-off={not bench.is_sound_on} on.click={bench.toggle_sound()}>
+        if bench.is_sound_on {
+          <Icon name={icons.volume_2}/>"Turn sound off"
+        } else {
+          <Icon name={icons.volume_x}/>"Turn sound on"
+        }
+      </button>
+    </div>
+  </header>
+}
