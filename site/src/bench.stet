@@ -15,6 +15,7 @@ pub live sitting = @saved.value
 pub live session = @sitting.session
 pub live note = @sitting.note
 pub live side = @sitting.side
+pub live is_by_ear = @sitting.is_by_ear
 pub live wire = @session.piano.wire(@note, @side)
 pub live reference = @sitting.reference()
 pub live grade = @session.grade_of(@note)
@@ -66,6 +67,8 @@ pub fn choose_reference(source: Source) {
   @saved.change(it => it.chosen_references[at_note] = source)
   if @held != :nothing { @playing = :job }
 }
+
+pub fn set_by_ear(is_on: Bool) { @saved.change(it => it.is_by_ear = is_on) }
 
 pub fn toggle_sound() { @sound_choice = not @is_sound_on }
 

@@ -11,6 +11,7 @@ pub type Advice =
   | unmute(note: Note, side: Side)
   | play
   | mute(note: Note, side: Side)
+  | count
   | raise
   | lower
   | settle
@@ -41,6 +42,7 @@ pub fn advise(sitting: Sitting, held: Held) -> Advice {
     return :mute(other, stray)
   }
 
+  if sitting.is_by_ear { return :count }
   pin = piano.wire(note, side).pin
   gap = pin.pitch - (guide.map(other => piano.wire(other, :middle).pin.pitch) else 0)
   if gap < -clean_limit { return :raise }

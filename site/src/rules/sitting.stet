@@ -11,6 +11,9 @@ pub data Sitting {
   note: Note = :a3,
   side: Side = :middle,
   chosen_references: Map<Note, Source> = Map(),
+
+  // By ear, nothing says how fast the beats are or which way to turn.
+  is_by_ear: Bool = false,
 }
 
 pub Sitting is Json

@@ -40,6 +40,10 @@ fn words_for(advice: Advice) -> (Text, Text) {
       "Mute the outer strings.",
       "A key has three strings, and these disagree. Felt leaves just the middle one, and one beat to count.",
     )
+    :count => (
+      "Match the beats to the aim.",
+      "Tap along to time them. To tell wide from narrow, nudge the pin and hear whether they quicken. Settle it before you grade.",
+    )
     :raise => ("Raise the pitch with the lever.", what_to_expect())
     :lower => ("Lower the pitch with the lever.", what_to_expect())
     :settle => (

@@ -32,7 +32,9 @@ view Row(voice: Voice) {
         </span>
       }
     </div>
-    <span class="hertz">{hertz_text(voice.source())}</span>
+    <span class="hertz">
+      if not bench.is_by_ear { {hertz_text(voice.source())} }
+    </span>
   </div>
 }
 

@@ -6,6 +6,15 @@ pub view Masthead() {
   <header class="masthead">
     <h1>"Tuning by Counting Beats"</h1>
     <div class="controls">
+      <label class="by-ear" data-tip="Hide the beat rate and the coach's directions">
+        <input
+          type="checkbox"
+          role="switch"
+          checked={bench.is_by_ear}
+          on.change={bench.set_by_ear(checked)}
+        />
+        "By ear"
+      </label>
       <button class="sound" class.is-off={not bench.is_sound_on} on.click={bench.toggle_sound()}>
         if bench.is_sound_on {
           <Icon name={icons.volume_2}/>"Turn sound off"

@@ -8,3 +8,7 @@ dt { color: var(--muted-foreground); font-size: 0.75rem; }
 dd { margin: 0; font-size: 1.4rem; line-height: 1.25; font-variant-numeric: tabular-nums; white-space: nowrap; }
 .aim { color: var(--aim); }
 .rate { color: var(--glow); font-weight: 600; }
+
+.count { display: flex; align-items: center; gap: 0.75rem; }
+.count button { flex: none; touch-action: manipulation; }
+.count p { margin: 0; color: #cfc4b2; font-size: 0.85rem; font-variant-numeric: tabular-nums; }

@@ -1,5 +1,6 @@
 // What's being played, and how fast it beats.
 import ../bench
+import ../counting
 import ../wording { held_text, rate_text }
 import ./ladder { Ladder }
 import ./trace { Trace }
@@ -15,6 +16,7 @@ pub view Scope() {
     </header>
     <Trace/>
     <Ladder/>
+    <Count/>
   </section>
 }
 
@@ -36,7 +38,12 @@ view Figures() {
     if bench.held.aim() is some(aim) {
       <div><dt>"Aim"</dt><dd class="aim">{rate_text(aim, bench.held)}</dd></div>
     }
-    <div><dt>"Beats a second"</dt><dd class="rate">{heard_text()}</dd></div>
+    <div>
+      <dt>"Beats a second"</dt>
+      <dd class="rate">
+        if bench.is_by_ear { "?" } else { {heard_text()} }
+      </dd>
+    </div>
   </dl>
 }
 
@@ -48,4 +55,23 @@ fn heard_text() -> Text {
     [_] => rate_text(bench.rates[0], bench.held)
     else => "{speeds[0].to_fixed(2)} to {speeds[speeds.size - 1].to_fixed(2)}"
   }
+}
+
+view Count() {
+  <div class="count">
+    <button disabled={not counting.can_count} on.click={counting.tap(event.time_stamp)}>
+      "Tap the beat"
+    </button>
+    <p>{count_text()}</p>
+  </div>
+}
+
+fn count_text() -> Text {
+  watch = counting.watch
+  if watch.taps == 0 {
+    return "Tap as each swell reaches the lamp, to time it yourself."
+  }
+
+  rate = watch.rate() else return "Counting…"
+  "You counted {watch.beats().with_noun("beat", "beats")} in {watch.seconds().to_fixed(1)} s, which is {rate.to_fixed(2)} a second."
 }

@@ -1,4 +1,4 @@
-import test_tabs { BrowserTab, css }
+import test_tabs { BrowserTab, css, wait }
 import ../bench { open_at }
 import ../rules/session { graded }
 import ../rules/sitting { Sitting }
@@ -46,4 +46,30 @@ test "with all of one key muted, the other's strings beat as a unison" {
   tab.click("Mute A3 left string")
   tab.click("Mute D4 middle string")
   expect readout(tab)[1..] == ["A unison.", "0.83 wide", "2.03"]
+}
+
+test "tapping times the beat, until the pin is moved" {
+  tab = open_with_flat_a3()
+  tab.click("Tap the beat")
+  for _ in 0..4 {
+    wait(1250ms)
+    tab.click("Tap the beat")
+  }
+
+  expect tab.texts(css(".count p")) == ["You counted 4 beats in 5.0 s, which is 0.80 a second."]
+  tab.click("Raise 0.1¢")
+  expect tab.texts(css(".count p")) == ["Tap as each swell reaches the lamp, to time it yourself."]
+  tab.click("Stop")
+  expect tab.is_disabled("Tap the beat")
+}
+
+test "by ear, she's given the aim, but not the rate, the frequencies or the way to turn" {
+  tab = open_with_flat_a3()
+  given = css(".aim, .rate, .advice strong")
+  expect tab.texts(given) == ["Lower the pitch with the lever.", "0.83 wide", "2.87 wide"]
+  expect tab.has_text(css(".ladder"), "Hz")
+  tab.click("By ear")
+  tab.reload()
+  expect tab.texts(given) == ["Match the beats to the aim.", "0.83 wide", "?"]
+  expect not tab.has_text(css(".ladder"), "Hz")
 }
