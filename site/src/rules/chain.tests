@@ -1,0 +1,52 @@
+import ./notes { usual_order }
+import ./overtones { Pitch }
+import ./session { graded }
+
+// The chain forks at A3. One branch slips at G3 and passes that on, and the other stays nearly
+// true.
+pub fn branching() -> Session {
+  graded([
+    (:a3, :fork, 2),
+    (:d4, :note(:a3), -1),
+    (:g3, :note(:d4), 17),
+    (:e4, :note(:a3), 2),
+    (:c4, :note(:g3), 19),
+    (:b3, :note(:e4), -4),
+    (:f3, :note(:c4), 12),
+    (:a_sharp3, :note(:f3), 12),
+    (:f4, :note(:c4), 22),
+  ])
+}
+
+test "a note's lineage follows its references, and not the order of work" {
+  expect lineage(branching(), :c4).map(it => (it.note, it.introduced()))
+    == [(:a3, 2), (:d4, -3), (:g3, 18), (:c4, 2)]
+  expect lineage(branching(), :b3).map(it => it.note) == [:a3, :e4, :b3]
+  expect lineage(branching(), :f_sharp3).is_empty()
+}
+
+test "an error is passed down its own branch alone" {
+  expect heirs(branching(), :g3) == [:c4, :f3, :a_sharp3, :f4]
+  expect heirs(branching(), :e4) == [:b3]
+  expect heirs(branching(), :f4).is_empty()
+}
+
+test "the worst slip is where an error began, and not where it's largest" {
+  expect worst_slip(branching())?.note == :g3
+  expect worst_slip(graded([(:a3, :fork, 0)])) is none
+  expect worst_slip(graded([])) is none
+}
+
+test "of two equal slips, the earlier is named" {
+  expect worst_slip(graded([(:a3, :fork, 5), (:d4, :note(:a3), 0)]))?.note == :a3
+}
+
+test "a tenth of a cent at each step adds up where the circle closes" {
+  links: List<(Note, notes.Source, Pitch)> =
+    List.filled_by(13, at => (usual_order[at], usual_order[at].usual_reference(), at))
+  expect seams(graded(links)) == [
+    Seam { lower: :a3, upper: :e4, excess: 11 },
+    Seam { lower: :c4, upper: :f4, excess: 9 },
+    Seam { lower: :a_sharp3, upper: :f4, excess: 7 },
+  ]
+}
