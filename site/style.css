@@ -45,3 +45,5 @@ h2 { margin: 0; font-family: var(--font-heading); font-size: 1.3rem; font-weight
 .verdict-clean { --verdict: #8fd19a; }
 .verdict-close { --verdict: #f0cd6a; }
 .verdict-off { --verdict: #ff8a80; }
+
+.workshop [role="tabpanel"] { margin: 0; padding: 0; }

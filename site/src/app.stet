@@ -1,8 +1,11 @@
 // Tuning by Counting Beats: a piano to practice on.
 import widgets/dialog
+import widgets/tabs
 import widgets/tooltips
+import ./bench
 import ./sound
 import ./speaker { Speaker, WebAudio }
+import ./views/debrief { Debrief }
 import ./views/instrument { Instrument }
 import ./views/job { Job }
 import ./views/lever { Lever }
@@ -14,8 +17,12 @@ with Speaker = WebAudio {}
 view Page() {
   <main class="dark workshop">
     <Masthead/>
-    <div class="bench"><Job/><Scope/><Lever/></div>
-    <Instrument/>
+    <tabs.Panel id="screens">
+      match bench.screen {
+        :bench => <div class="bench"><Job/><Scope/><Lever/><Instrument/></div>
+        :debrief => <Debrief/>
+      }
+    </tabs.Panel>
     <dialog.ConfirmDialog/>
     <tooltips.Tooltips/>
   </main>

@@ -34,7 +34,15 @@ type Playing = job | own(Held)
 // The page opens with a pair already ringing, so that there are beats to see.
 var playing = Playing.job
 
-pub live held = match @playing {
+pub table Screen | label: Str {
+  bench          | "Bench"
+  debrief        | "Debrief"
+}
+
+pub var screen = Screen.bench
+
+pub live held: Held = match @playing {
+  _ if @screen == :debrief => :nothing
   :job => @sitting.keys_to_play()
   :own(keys) => keys
 }
@@ -52,6 +60,8 @@ pub live advice = coach.advise(@sitting, @held)
 pub live can_grade =
   @grade is none and @reference is not none and not @session.piano.wire(@note, :middle).is_muted
 
+pub fn show(next: Screen) { @screen = next }
+
 pub fn move_lever(to_note: Note, to_side: Side) {
   @saved.change(it => it.move_lever(to_note, to_side))
   @sprang = none
@@ -59,7 +69,7 @@ pub fn move_lever(to_note: Note, to_side: Side) {
 }
 
 pub fn go_to_next_note() {
-  if @session.next_note() is some(next) { move_lever(next, :middle) }
+  if @session.next_note() is some(next) { move_lever(next, :middle) } else { show(:debrief) }
 }
 
 pub fn choose_reference(source: Source) {

@@ -1,5 +1,6 @@
 // How figures and names are put into words.
 import ./rules/beats { Held }
+import ./rules/notes { Note }
 
 // These three take tenths of a cent.
 pub fn cents(tenths: Int) -> Text { "{tenths.abs() / 10}.{tenths.abs() % 10}¢" }
@@ -21,6 +22,12 @@ pub fn rate_text(rate: F64, held: Held) -> Text {
   if rate > 0.0 { "{figure} wide" } else { "{figure} narrow" }
 }
 
+pub fn note_list(all: [Note]) -> Text {
+  names = all.map(note => note.label)
+  last = names.last() else return ""
+  if names.size == 1 { last } else { "{names[..names.size - 1].join(", ")} and {last}" }
+}
+
 pub fn held_text(held: Held) -> Text {
   match held {
     :nothing => "Nothing is playing"
@@ -40,3 +47,4 @@ expect rate_text(-1.5, :one(:note(:d4))) == "1.50"
 expect held_text(:pair(:note(:d4), :note(:g3))) == "G3 with D4"
 expect [-7, 0, 123].map(signed_cents) == ["−0.7¢", "0.0¢", "+12.3¢"]
 expect [-7, 0, 10].map(sharp_or_flat) == ["0.7¢ flat", "true", "1.0¢ sharp"]
+expect note_list([:a3]) == "A3" and note_list([:a3, :d4, :g3]) == "A3, D4 and G3"

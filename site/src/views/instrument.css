@@ -1,4 +1,5 @@
 .instrument {
+  grid-column: 1 / -1;
   display: grid;
   grid-template-columns: 6.5rem minmax(0, 1fr);
   gap: 0.5rem 0.75rem;

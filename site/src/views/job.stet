@@ -38,13 +38,7 @@ view Work() {
   }
   <AdviceBox/>
   <footer>
-    <button on.click={bench.toggle_playing()}>
-      if bench.is_playing_job {
-        <Icon name={icons.square}/>"Stop"
-      } else {
-        <Icon name={icons.play}/>"Play"
-      }
-    </button>
+    <PlayButton/>
     <button
       class.primary={bench.advice == :ready}
       disabled={not bench.can_grade}
@@ -53,6 +47,16 @@ view Work() {
       "Test blow and grade"
     </button>
   </footer>
+}
+
+view PlayButton() {
+  <button on.click={bench.toggle_playing()}>
+    if bench.is_playing_job {
+      <Icon name={icons.square}/>"Stop"
+    } else {
+      <Icon name={icons.play}/>"Play"
+    }
+  </button>
 }
 
 view Reference(source: Source) {
@@ -82,9 +86,10 @@ view Result(grade: Grade) {
     <p class="remark">{remark(grade)}</p>
   </div>
   <footer>
-    if bench.session.next_note() is some(next) {
-      <button class="primary" on.click={bench.go_to_next_note()}>"Next: {next.label}"</button>
-    }
+    <PlayButton/>
+    <button class="primary" on.click={bench.go_to_next_note()}>
+      if bench.session.next_note() is some(next) { "Next: {next.label}" } else { "See the debrief" }
+    </button>
   </footer>
 }
 

@@ -1,10 +1,20 @@
 // The title, and the controls that belong to no one note.
 import icons { Icon }
-import ../bench
+import widgets/tabs
+import ../bench { Screen }
 
 pub view Masthead() {
   <header class="masthead">
     <h1>"Tuning by Counting Beats"</h1>
+    <tabs.Tabs
+      id="screens"
+      aria-label="Screens"
+      items={Screen.all}
+      selected={bench.screen}
+      on.select={bench.show(value)}
+    >
+      view label(screen) { {screen.label} }
+    </tabs.Tabs>
     <div class="controls">
       <label class="by-ear" data-tip="Hide the beat rate and the coach's directions">
         <input

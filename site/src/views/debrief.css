@@ -1,0 +1,12 @@
+.debrief { display: grid; grid-template-columns: minmax(0, 1fr); gap: 0.75rem; }
+
+.summary { flex-flow: row wrap; align-items: center; justify-content: space-between; gap: 0.75rem 2rem; }
+hgroup { flex: 1 1 26rem; }
+hgroup p, dt { margin: 0; color: var(--muted-foreground); font-size: 0.8rem; }
+.summary h2 { font-size: 1.45rem; text-wrap: pretty; }
+dl { display: flex; gap: 1.75rem; margin: 0; }
+dl > div { display: block; }
+dd { margin: 0; color: var(--glow); font-size: 1.4rem; font-variant-numeric: tabular-nums; }
+
+.waiting { align-items: center; padding-block: 5rem; text-align: center; }
+.waiting p { max-width: 28rem; margin: 0; color: #cfc4b2; }

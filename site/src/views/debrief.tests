@@ -1,0 +1,75 @@
+import test_tabs { BrowserTab, css }
+import ../bench { open_at }
+import ../rules/chain { branching }
+import ../rules/piano { piano_with }
+import ../rules/session { Session, graded }
+import ../rules/sitting { Sitting }
+
+with test_tabs
+
+pub fn open_debrief(session: Session) -> BrowserTab {
+  tab = open_at(Sitting { session })
+  tab.click("Debrief")
+  tab
+}
+
+fn story(tab: BrowserTab) -> List<Text> { tab.texts(css(".story h2, .story li, .story p")) }
+
+test "the debrief opens on where the largest error began, and names its heirs" {
+  tab = open_debrief(branching())
+  expect tab.texts(css(".summary p, .summary h2, .summary dd")) == [
+    "So far, with 9 of 13 notes graded",
+    "The largest error began at G3, which you set 1.8¢ sharp against D4. 4 later notes inherited it.",
+    "6 of 9",
+    "2.2¢",
+    "0",
+  ]
+  expect story(tab) == [
+    "G3 ended 1.7¢ sharp",
+    "Fork true",
+    "A3 +0.2¢",
+    "D4 −0.3¢",
+    "G3 +1.8¢",
+    "It inherited −0.1¢ from D4. A new error of +1.8¢ began here, and was passed on to C4, F3, A♯3 and F4.",
+  ]
+}
+
+test "any note can be followed" {
+  tab = open_debrief(branching())
+  tab.click(css(".ledger button", text: "B3"))
+  expect story(tab) == [
+    "B3 ended 0.4¢ flat",
+    "Fork true",
+    "A3 +0.2¢",
+    "E4 0.0¢",
+    "B3 −0.6¢",
+    "It inherited +0.2¢ from E4. A new error of −0.6¢ began here, and went no further.",
+  ]
+  tab.click(css(".ledger button", text: "A♯3"))
+  expect story(tab).last() == "It inherited +1.2¢ from F3. Nothing new began here."
+}
+
+test "the table keeps each inherited error apart from each new one" {
+  var session = Session(piano_with([(:a3, 6), (:d4, -12)]))
+  _ = session.grade(:a3, :fork)
+  session.work_pin(:d4, :middle, :turn(30))
+  session.set_mute(:d4, :right, false)
+  _ = session.grade(:d4, :note(:a3))
+  tab = open_debrief(session)
+  expect tab.texts(css(".ledger td")) == [
+    "A3", "the fork", "0.0¢", "+0.6¢", "+0.6¢", "held", "muted", "Close",
+    "D4", "A3", "+0.6¢", "−0.8¢", "−0.2¢", "−2.0¢", "0.2¢", "Close",
+  ]
+  expect tab.texts(css(".summary dd")) == ["0 of 2", "0.6¢", "1"]
+  expect tab.has_text(css(".story p"), "the test blow moved it by −2.0¢.")
+}
+
+test "the debrief has words for no grades, and for no errors" {
+  tab = open_debrief(graded([]))
+  expect tab.is_visible("Nothing to trace yet")
+  tab.click("Back to the bench")
+  tab.click("Test blow and grade")
+  tab.click("Grade it")
+  tab.click("Debrief")
+  expect tab.is_visible("No error began anywhere. Every graded note is true.")
+}

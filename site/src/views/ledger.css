@@ -1,0 +1,3 @@
+.inherited { color: var(--inherited); }
+.fresh { color: var(--fresh); }
+.grade { color: var(--verdict); }

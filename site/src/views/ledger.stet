@@ -1,0 +1,70 @@
+// Every grade, in a table.
+import fields
+import extra/data_table { column }
+import ../bench
+import ../rules/grades { Grade, Verdict }
+import ../rules/notes { Note }
+import ../wording { cents, signed_cents }
+
+data Entry {
+  note: Note,
+  reference: Text,
+  inherited: Int,
+  introduced: Int,
+  error: Int,
+  sprang: Int,
+  unison_gap: Int?,
+  verdict: Verdict,
+}
+
+Entry is fields.Fields
+
+fn entry_for(grade: Grade) -> Entry {
+  Entry {
+    note: grade.note,
+    reference: grade.reference.label(),
+    inherited: grade.inherited,
+    introduced: grade.introduced(),
+    error: grade.error,
+    sprang: grade.sprang,
+    unison_gap: grade.unison_gap,
+    verdict: grade.verdict(),
+  }
+}
+
+pub view Ledger(on.pick: Note) {
+  live columns = [
+    column("note", "Note"),
+    column("reference", "Tuned from", sortable: false),
+    column("inherited", "Inherited"),
+    column("introduced", "New here"),
+    column("error", "From true"),
+    column("sprang", "Test blow"),
+    column("unison_gap", "Unison gap"),
+    column("verdict", "Grade"),
+  ]
+  live table = data_table.table(
+    bench.session.grades.map(entry_for),
+    entry => entry.note.name,
+    @columns,
+    is_paged: false,
+  )
+
+  <section class="panel ledger">
+    <h2>"Every grade"</h2>
+    <data_table.Table table={@table} label="Grades">
+      view cell(entry, field) {
+        match field {
+          "note" => <button class="link" on.click={on.pick(entry.note)}>{entry.note.label}</button>
+          "reference" => "{entry.reference}"
+          "inherited" => <span class="inherited">{signed_cents(entry.inherited)}</span>
+          "introduced" => <span class="fresh">{signed_cents(entry.introduced)}</span>
+          "error" => "{signed_cents(entry.error)}"
+          "sprang" => if entry.sprang == 0 { "held" } else { {signed_cents(entry.sprang)} }
+          "unison_gap" => if entry.unison_gap is some(gap) { {cents(gap)} } else { "muted" }
+          else => <span class="grade verdict-{entry.verdict.name}">{entry.verdict.label}</span>
+        }
+      }
+    </data_table.Table>
+  </section>
+}
