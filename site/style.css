@@ -47,3 +47,8 @@ h2 { margin: 0; font-family: var(--font-heading); font-size: 1.3rem; font-weight
 .verdict-off { --verdict: #ff8a80; }
 
 .workshop [role="tabpanel"] { margin: 0; padding: 0; }
+
+/* Each entry sets --kin to the color that it explains. */
+.color-key { display: flex; flex-wrap: wrap; justify-content: center; gap: 0 1.25rem; margin: 0; padding: 0; color: #cfc4b2; font-size: 0.8rem; list-style: none; }
+.color-key li { margin: 0; }
+.color-key li::before { content: ""; display: inline-block; width: 0.65rem; height: 0.65rem; margin-inline-end: 0.4rem; border-radius: 2px; background: var(--kin); }

@@ -10,3 +10,8 @@ dd { margin: 0; color: var(--glow); font-size: 1.4rem; font-variant-numeric: tab
 
 .waiting { align-items: center; padding-block: 5rem; text-align: center; }
 .waiting p { max-width: 28rem; margin: 0; color: #cfc4b2; }
+
+.pictures { display: grid; grid-template-columns: minmax(0, 2fr) minmax(0, 3fr); gap: 0.75rem; }
+.build-up { display: grid; grid-template: 1fr auto / minmax(0, 1fr); gap: 0.75rem; }
+
+@media (max-width: 56rem) { .pictures { grid-template-columns: minmax(0, 1fr); } }

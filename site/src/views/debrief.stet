@@ -4,6 +4,8 @@ import ../rules/chain
 import ../rules/grades { Grade }
 import ../rules/notes { Note }
 import ../wording { cents, sharp_or_flat }
+import ./cascade { Cascade }
+import ./circle { Circle }
 import ./ledger { Ledger }
 import ./story { Story }
 
@@ -15,7 +17,13 @@ pub view Debrief() {
   if @followed is some(grade) {
     <div class="debrief">
       <Summary/>
-      <Story grade={grade}/>
+      <div class="pictures">
+        <Circle followed={grade.note} on.pick={@picked = value}/>
+        <div class="build-up">
+          <Cascade followed={grade.note} on.pick={@picked = value}/>
+          <Story grade={grade}/>
+        </div>
+      </div>
       <Ledger on.pick={@picked = value}/>
     </div>
   } else {
