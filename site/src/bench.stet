@@ -93,6 +93,11 @@ pub fn toggle_playing() {
 
 pub fn toggle_key(source: Source) { play(:own(@held.toggled(source))) }
 
+pub fn listen_to(lower: Note, upper: Note) {
+  show(:bench)
+  play(:own(:pair(:note(lower), :note(upper))))
+}
+
 pub fn set_mute(of_note: Note, of_side: Side, is_muted: Bool) {
   @saved.change(it => it.session.set_mute(of_note, of_side, is_muted))
 }

@@ -7,6 +7,7 @@ import ../wording { cents, sharp_or_flat }
 import ./cascade { Cascade }
 import ./circle { Circle }
 import ./ledger { Ledger }
+import ./seams { Seams }
 import ./story { Story }
 
 pub view Debrief() {
@@ -19,12 +20,18 @@ pub view Debrief() {
       <Summary/>
       <div class="pictures">
         <Circle followed={grade.note} on.pick={@picked = value}/>
-        <div class="build-up">
+        <div id="build-up" class="build-up">
           <Cascade followed={grade.note} on.pick={@picked = value}/>
           <Story grade={grade}/>
         </div>
       </div>
-      <Ledger on.pick={@picked = value}/>
+      <Seams/>
+      <Ledger
+        on.pick={
+          @picked = value
+          Window.scroll_into_view("build-up")
+        }
+      />
     </div>
   } else {
     <section class="panel waiting">
@@ -76,7 +83,7 @@ fn headline() -> Text {
     else return "No error began anywhere. Every graded note is true."
   passed_on = match chain.heirs(bench.session, worst.note).size {
     0 => "No later note inherited it."
-    count => "{count.with_noun("later note", "later notes")} inherited it."
+    count => "It was inherited by {count.with_noun("later note", "later notes")}."
   }
 
   "The largest error began at {worst.note.label}, which you set {sharp_or_flat(worst.introduced())} against {worst.reference.label()}. {passed_on}"

@@ -19,7 +19,7 @@ test "the debrief opens on where the largest error began, and names its heirs" {
   tab = open_debrief(branching())
   expect tab.texts(css(".summary p, .summary h2, .summary dd")) == [
     "So far, with 9 of 13 notes graded",
-    "The largest error began at G3, which you set 1.8¢ sharp against D4. 4 later notes inherited it.",
+    "The largest error began at G3, which you set 1.8¢ sharp against D4. It was inherited by 4 later notes.",
     "6 of 9",
     "2.2¢",
     "0",

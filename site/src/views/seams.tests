@@ -1,0 +1,23 @@
+import test_tabs { css }
+import ../rules/session { graded }
+import ./debrief { open_debrief }
+
+with test_tabs
+
+test "the pairs that were never tuned directly are listed, and can be heard" {
+  tab = open_debrief(graded([
+    (:a3, :fork, 0),
+    (:d4, :note(:a3), 0),
+    (:g3, :note(:d4), 0),
+    (:c4, :note(:a3), -20),
+    (:f3, :note(:a3), -25),
+  ]))
+  expect tab.texts(css(".seams li span"))
+    == ["G3 with C4 is 2.0¢ too narrow", "F3 with C4 is 0.5¢ too wide"]
+  tab.click("Listen to G3 with C4")
+  expect tab.texts(css(".scope h2, .scope dd")) == ["G3 with C4", "0.79 wide", "0.11 narrow"]
+}
+
+test "a chain that doesn't close has nothing to list" {
+  expect open_debrief(graded([(:a3, :fork, 5), (:d4, :note(:a3), 0)])).count(css(".seams")) == 0
+}
