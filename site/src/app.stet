@@ -3,6 +3,7 @@ import widgets/dialog
 import widgets/tabs
 import widgets/tooltips
 import ./bench
+import ./commands
 import ./sound
 import ./speaker { Speaker, WebAudio }
 import ./views/debrief { Debrief }
@@ -15,7 +16,7 @@ import ./views/scope { Scope }
 with Speaker = WebAudio {}
 
 view Page() {
-  <main class="dark workshop">
+  <main class="dark workshop" on.keydown={commands.press(event)}>
     <Masthead/>
     <tabs.Panel id="screens">
       match bench.screen {

@@ -2,16 +2,21 @@
 import icons { Icon }
 import widgets/tabs
 import ../bench { Screen }
+import ./help { Help }
 
 pub view Masthead() {
+  var shows_help = false
+
   <header class="masthead">
     <h1>"Tuning by Counting Beats"</h1>
+    // The arrow keys move between the tabs here, and mustn't turn a pin as well.
     <tabs.Tabs
       id="screens"
       aria-label="Screens"
       items={Screen.all}
       selected={bench.screen}
       on.select={bench.show(value)}
+      on.keydown={if event.key.starts_with("Arrow") { event.stop_propagation() }}
     >
       view label(screen) { {screen.label} }
     </tabs.Tabs>
@@ -32,6 +37,10 @@ pub view Masthead() {
           <Icon name={icons.volume_x}/>"Turn sound on"
         }
       </button>
+      <button class="ghost" on.click={@shows_help = true}>
+        <Icon name={icons.book_open}/>"How to tune"
+      </button>
     </div>
   </header>
+  if @shows_help { <Help on.close={@shows_help = false}/> }
 }

@@ -1,0 +1,41 @@
+// The keyboard's shortcuts.
+import widgets/shortcuts { Command }
+import ./bench
+import ./counting
+import ./rules/pin { Turn }
+
+pub type Action = turn(Turn) | settle | hard_blow | grade | next | play | strip | tap
+
+pub const at_bench: List<Command<Action>> = [
+  Command { id: :turn(-1), label: "Lower a tenth of a cent", keys: "left" },
+  Command { id: :turn(1), label: "Raise a tenth of a cent", keys: "right" },
+  Command { id: :turn(-10), label: "Lower a cent", keys: "shift+left" },
+  Command { id: :turn(10), label: "Raise a cent", keys: "shift+right" },
+  Command { id: :settle, label: "Settle the pin", keys: "s" },
+  Command { id: :hard_blow, label: "Hard blow", keys: "h" },
+  Command { id: :grade, label: "Test blow and grade", keys: "g" },
+  Command { id: :next, label: "Next note", keys: "n" },
+  Command { id: :play, label: "Play or stop", keys: "p" },
+  Command { id: :strip, label: "Lay or lift the felt strip", keys: "m" },
+  Command { id: :tap, label: "Tap the beat", keys: "t" },
+]
+
+var listener = shortcuts.Listener()
+
+pub fn press(key: KeyEvent) {
+  if bench.screen != :bench { return }
+  wanted = @listener.press(key, at_bench) else return
+
+  // Holding a key down keeps the lever moving, but does anything else just once.
+  if key.repeat and wanted is not :turn(_) { return }
+  match wanted {
+    :turn(amount) => bench.work_pin(:turn(amount))
+    :settle => bench.work_pin(:settle)
+    :hard_blow => bench.strike_hard()
+    :grade => bench.grade_note()
+    :next => bench.go_to_next_note()
+    :play => bench.toggle_playing()
+    :strip => bench.toggle_strip()
+    :tap => counting.tap(key.time_stamp)
+  }
+}

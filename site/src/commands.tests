@@ -1,0 +1,39 @@
+import test_tabs { css }
+import ./bench { open_at }
+import ./rules/piano { piano_with }
+import ./rules/session { Session }
+import ./rules/sitting { Sitting }
+
+with test_tabs
+
+const flat_a3 = Sitting { session: Session(piano_with([(:a3, -60)])) }
+
+test "a note can be tuned and graded from the keyboard" {
+  tab = open_at(flat_a3)
+  for _ in 0..7 { tab.press("shift+right") }
+  for key in ["shift+left", "left", "left", "right", "s", "h"] { tab.press(key) }
+  expect tab.is_visible("It held")
+  tab.press("g")
+  expect tab.texts(css(".result .total dd")) == ["−0.3¢"]
+  tab.press("n")
+  expect tab.texts(css(".job h2")) == ["Tune D4 from A3"]
+  tab.press("m")
+  expect tab.count(css(".wire.is-ringing")) == 6
+  tab.press("t")
+  expect tab.is_visible("Counting…")
+  tab.press("p")
+  expect tab.is_visible("Nothing is playing")
+}
+
+test "the arrow keys leave the pin alone in the help, the debrief and the row of tabs" {
+  tab = open_at(flat_a3)
+  tab.click("How to tune")
+  expect tab.is_visible("Raise a cent")
+  tab.press("right")
+  tab.click("Close")
+  tab.press_in("Bench", "right")
+  expect tab.is_visible("Nothing to trace yet")
+  tab.press_in("Back to the bench", "right")
+  tab.press_in("Debrief", "left")
+  expect tab.texts(css(".rate, .twist p")) == ["1.52", "No twist in the pin"]
+}

@@ -1,0 +1,44 @@
+// A short lesson, and the list of shortcuts.
+import widgets/dialog
+import widgets/shortcuts
+import ../commands
+import ../rules/grades { clean_limit, close_limit }
+import ../wording { cents }
+
+pub view Help(on.close) {
+  <dialog.Dialog class="help" aria-label="How to tune" on.close={on.close()}>
+    <header>
+      <h2>"How to tune"</h2>
+      <button on.click={on.close()}>"Close"</button>
+    </header>
+    <div class="pages">
+      <div>
+        <p>
+          "A string rings with a ladder of overtones, called partials. When a partial of one string nearly agrees with one of another, the two swell and fade together. Those are beats, and a tuner sets each note by timing them."
+        </p>
+        <ol>
+          <li><b>"Mute "</b>"the outer strings, to leave one for each key."</li>
+          <li>
+            <b>"Turn "</b>
+            "the pin until the beats match the aim. Fourths should be a little wider than pure, and fifths a little narrower. Both beat more slowly as they near pure, so mind which side you're on."
+          </li>
+          <li>
+            <b>"Settle "</b>
+            "the pin. It twists before it turns, and a hard blow shakes any twist out. Settling keeps three quarters of it. Or pull past the pitch, and ease back until there's none."
+          </li>
+          <li>
+            <b>"Grade "</b>
+            "the note. It gets a test blow and one grade, and can then be a reference for others."
+          </li>
+        </ol>
+        <p>
+          "A cent (¢) is a hundredth of a semitone. A note is clean if it adds no more than {cents(clean_limit)} to its reference's error, and close up to {cents(close_limit)}."
+        </p>
+        <p>
+          "For more practice, tune a note's outer strings to its middle one before you grade it, choose other references, or go by ear."
+        </p>
+      </div>
+      <shortcuts.Sheet commands={commands.at_bench}/>
+    </div>
+  </dialog.Dialog>
+}
