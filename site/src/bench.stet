@@ -8,7 +8,9 @@ import ./rules/piano { Side, neglected }
 import ./rules/session { Session, Stroke }
 import ./rules/sitting { Sitting }
 
-var first_sitting = Sitting { session: Session(neglected(Random.below(1_000_000))) }
+fn new_session() -> Session { Session(neglected(Random.below(1_000_000))) }
+
+var first_sitting = Sitting { session: new_session() }
 live saved = storage.slot("sitting", @first_sitting)
 
 pub live sitting = @saved.value
@@ -139,4 +141,23 @@ pub action grade_note() {
   // It's refused only if another tab has just got there first, and the page then shows that.
   @saved.change(it => _ = it.session.grade(at_note, source) catch _ { return })
   @blows += 1
+}
+
+pub action ask_for_new_piano() {
+  skip if running
+
+  detail = "Your work on this one, and its debrief, will be gone."
+  if not await dialog.confirm(
+    "Start on a new piano?",
+    detail,
+    accept: "Start again",
+    is_destructive: true,
+  ) {
+    return
+  }
+
+  @saved.set(Sitting { session: new_session(), is_by_ear: @is_by_ear })
+  @sprang = none
+  @playing = :job
+  show(:bench)
 }

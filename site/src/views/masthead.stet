@@ -40,6 +40,9 @@ pub view Masthead() {
       <button class="ghost" on.click={@shows_help = true}>
         <Icon name={icons.book_open}/>"How to tune"
       </button>
+      <button class="ghost" on.click={bench.ask_for_new_piano()}>
+        <Icon name={icons.piano}/>"New piano"
+      </button>
     </div>
   </header>
   if @shows_help { <Help on.close={@shows_help = false}/> }

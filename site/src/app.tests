@@ -1,0 +1,63 @@
+import test_tabs { BrowserTab, css, open_tab }
+import ./bench { open_at }
+import ./rules/chain { branching }
+import ./rules/sitting { Sitting }
+
+with test_tabs
+
+// Does as the coach says, going by its words alone, and then grades the note.
+fn tune_as_told(tab: BrowserTab) {
+  var step = "1.0¢", last_advice = ""
+  for _ in 0..60 {
+    advice = tab.texts(css(".advice strong"))[0]
+    match advice {
+      "Mute the outer strings." => tab.click("Lay the felt strip")
+      "Raise the pitch with the lever." | "Lower the pitch with the lever." => {
+        // Once she has gone past the aim, or settled the pin, she makes smaller moves.
+        if last_advice != "" and last_advice != advice { step = "0.1¢" }
+        last_advice = advice
+        tab.click("{advice.cut(' ').0} {step}")
+      }
+      "Now settle the pin." => {
+        step = "0.1¢"
+        tab.click("Settle")
+      }
+      else => break
+    }
+  }
+
+  tab.click("Test blow and grade")
+}
+
+test "following the coach sets the whole octave cleanly, and leads to the debrief" {
+  set_time_limit(120s)
+  tab = open_tab("/")
+  for next in ["D4", "G3", "C4", "F3", "A♯3", "D♯4", "G♯3", "C♯4", "F♯3", "B3", "E4", "F4"] {
+    tune_as_told(tab)
+    tab.click("Next: {next}")
+  }
+
+  tune_as_told(tab)
+  tab.click("See the debrief")
+  expect tab.is_visible("The octave is set")
+  expect tab.texts(css(".summary dd"))[0] == "13 of 13"
+  expect tab.texts(css(".seams li b")).sorted() == ["A3 with E4", "A♯3 with F4", "C4 with F4"]
+}
+
+test "a new piano replaces the old one only if she agrees" {
+  tab = open_at(Sitting { session: branching(), note: :f4, is_by_ear: true })
+  tab.click("New piano")
+  tab.press("escape")
+  expect tab.is_visible("9 of 13 notes graded")
+  tab.click("Debrief")
+  tab.click("New piano")
+  tab.click("Start again")
+  expect tab.texts(css(".job hgroup *")) == ["0 of 13 notes graded", "Tune A3 from the fork"]
+  expect tab.is_checked("By ear")
+}
+
+test "pressing things at random never breaks the page" {
+  set_time_limit(120s)
+  tab = open_at(Sitting { session: branching(), note: :d_sharp4 })
+  tab.run_random_steps(120)
+}
