@@ -52,3 +52,15 @@ h2 { margin: 0; font-family: var(--font-heading); font-size: 1.3rem; font-weight
 .color-key { display: flex; flex-wrap: wrap; justify-content: center; gap: 0 1.25rem; margin: 0; padding: 0; color: #cfc4b2; font-size: 0.8rem; list-style: none; }
 .color-key li { margin: 0; }
 .color-key li::before { content: ""; display: inline-block; width: 0.65rem; height: 0.65rem; margin-inline-end: 0.4rem; border-radius: 2px; background: var(--kin); }
+
+@media (max-width: 70rem) {
+  .bench { grid-template-columns: minmax(0, 1fr) 17rem; }
+  .bench > .job { grid-column: 1 / -1; }
+}
+
+@media (max-width: 46rem) {
+  .workshop { padding-inline: 0.5rem; }
+  .bench { grid-template-columns: minmax(0, 1fr); gap: 0.5rem; }
+  .panel { padding: 0.7rem 0.75rem; }
+  h1 { font-size: 1.2rem; }
+}

@@ -1,4 +1,4 @@
-import test_tabs { BrowserTab, css, open_tab }
+import test_tabs { BrowserTab, css, open_tab, wait }
 import ./bench { open_at }
 import ./rules/chain { branching }
 import ./rules/sitting { Sitting }
@@ -32,6 +32,7 @@ fn tune_as_told(tab: BrowserTab) {
 test "following the coach sets the whole octave cleanly, and leads to the debrief" {
   set_time_limit(120s)
   tab = open_tab("/")
+  tab.set_frame_rate(4)
   for next in ["D4", "G3", "C4", "F3", "A♯3", "D♯4", "G♯3", "C♯4", "F♯3", "B3", "E4", "F4"] {
     tune_as_told(tab)
     tab.click("Next: {next}")
@@ -60,4 +61,27 @@ test "pressing things at random never breaks the page" {
   set_time_limit(120s)
   tab = open_at(Sitting { session: branching(), note: :d_sharp4 })
   tab.run_random_steps(120)
+}
+
+test "both screens fit a phone, where the piano scrolls to the note in hand" {
+  tab = open_at(Sitting { session: branching(), note: :a3 })
+  tab.resize(360, 740)
+  tab.click("Next: D♯4")
+  wait(1s)
+  expect 0.0 < tab.bounding_box("D♯4 middle pin").x < 330.0
+  expect not tab.overflows_horizontally(css("html"))
+  tab.click("Debrief")
+  expect not tab.overflows_horizontally(css("html"))
+}
+
+fn depth_of_lever(tab: BrowserTab) -> F64 {
+  tab.bounding_box("Settle").y - tab.bounding_box(css("h1")).y
+}
+
+test "new advice doesn't move the lever's buttons" {
+  tab = open_tab("/")
+  tab.resize(each(360, 900, 1280), 800)
+  before = depth_of_lever(tab)
+  tab.click("Lay the felt strip")
+  expect depth_of_lever(tab) == before
 }

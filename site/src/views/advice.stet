@@ -51,7 +51,7 @@ fn words_for(advice: Advice) -> (Text, Text) {
       "It's twisted, so a hard blow would spring it back. Settling lets the pitch slip a little, so listen again afterward.",
     )
     :ready if bench.side != :middle =>
-      ("That unison is clean.", "Go on to the other outer string, or grade the note.")
+      ("That unison is clean.", "Go on to the other outer string, or back to the middle one.")
     :ready => (
       "That's close, and the pin is settled.",
       "Grade it, or get closer still. What's left is passed on to each note that's tuned from this one.",

@@ -20,7 +20,7 @@ pub view Help(on.close) {
           <li><b>"Mute "</b>"the outer strings, to leave one for each key."</li>
           <li>
             <b>"Turn "</b>
-            "the pin until the beats match the aim. Fourths should be a little wider than pure, and fifths a little narrower. Both beat more slowly as they near pure, so mind which side you're on."
+            "the pin until the beats match the aim. A pure interval has no beats. Fourths should be a little wider than that and fifths a little narrower, and the two sides sound alike, so mind which you're on."
           </li>
           <li>
             <b>"Settle "</b>

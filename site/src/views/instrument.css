@@ -30,7 +30,7 @@
 .plate {
   display: grid;
   grid-template-columns: repeat(13, 1fr) 0.75fr;
-  height: 10.5rem;
+  height: clamp(10.5rem, 100dvh - 38.5rem, 15rem);
   /* From the top, these are the iron plate, the pressure bar and the soundboard. */
   background: linear-gradient(#97752f, #6d511e 4.3rem, #d9c48d 4.3rem, #77653c 4.7rem, #1f140b 4.7rem, #43291499 6rem, #4b2f17);
   border-bottom: 5px solid var(--felt);
@@ -69,7 +69,7 @@
 .string::after {
   content: "";
   position: absolute;
-  inset: 1.4rem 1px 1.4rem;
+  inset: calc(50% - 1.4rem) 1px;
   background: linear-gradient(90deg, #d04548, var(--felt) 60%, #781c22);
   clip-path: polygon(0 0, 100% 0, 72% 100%, 28% 100%);
   opacity: 0;

@@ -5,8 +5,17 @@ import ../rules/piano { Side }
 
 // Each note has one column. The last white key sticks out past its own by three quarters of one.
 const columns = 13.75
+const narrowest_column_pixels = 65
 
 pub view Instrument() {
+  // On a narrow screen the piano scrolls sideways, and this keeps the lever's note in sight.
+  task follow_lever {
+    restart on bench.note
+
+    await next_draw()
+    Window.scroll("case", max(Int(bench.note) - 2, 0) * narrowest_column_pixels, 0)
+  }
+
   <section class="instrument" aria-label="The piano">
     <div class="tools">
       <button
@@ -18,7 +27,7 @@ pub view Instrument() {
       </button>
       <Fork/>
     </div>
-    <div class="case">
+    <div id="case" class="case">
       <div class="action">
         <div class="plate">
           for note in Note.all { <Trichord note={note}/> }

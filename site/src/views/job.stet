@@ -36,11 +36,16 @@ view Work() {
       for source in @offered key source.height() { <Reference source={source}/> }
     </div>
   }
+  if bench.session.grades.is_empty() and bench.advice is :mute(_, _) {
+    <p class="remark">
+      "Strings that nearly agree pulse, or beat. Time those beats to tune this octave."
+    </p>
+  }
   <AdviceBox/>
   <footer>
     <PlayButton/>
     <button
-      class.primary={bench.advice == :ready}
+      class.primary={bench.advice == :ready and bench.side == :middle}
       disabled={not bench.can_grade}
       on.click={bench.grade_note()}
     >

@@ -52,7 +52,7 @@ pub view Ledger(on.pick: Note) {
 
   <section class="panel ledger">
     <h2>"Every grade"</h2>
-    <data_table.Table table={@table} label="Grades">
+    <data_table.Table table={@table} label="Grades" cards={false} class="pin-first">
       view cell(entry, field) {
         match field {
           "note" => <button class="link" on.click={on.pick(entry.note)}>{entry.note.label}</button>

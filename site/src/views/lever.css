@@ -27,3 +27,5 @@ button { padding-inline: 0.25rem; white-space: nowrap; touch-action: manipulatio
   background: linear-gradient(90deg, #0a0806 49.5%, #a39d92 49.5% 50.5%, #0a0806 50.5%);
 }
 .gauge > div { position: absolute; height: 100%; background: var(--fresh); }
+
+@media (max-width: 46rem) { .handle { max-width: 14rem; } }

@@ -32,16 +32,16 @@ pub view Masthead() {
       </label>
       <button class="sound" class.is-off={not bench.is_sound_on} on.click={bench.toggle_sound()}>
         if bench.is_sound_on {
-          <Icon name={icons.volume_2}/>"Turn sound off"
+          <Icon name={icons.volume_2}/><span class="words">"Turn sound off"</span>
         } else {
-          <Icon name={icons.volume_x}/>"Turn sound on"
+          <Icon name={icons.volume_x}/><span class="words">"Turn sound on"</span>
         }
       </button>
       <button class="ghost" on.click={@shows_help = true}>
-        <Icon name={icons.book_open}/>"How to tune"
+        <Icon name={icons.book_open}/><span class="words">"How to tune"</span>
       </button>
       <button class="ghost" on.click={bench.ask_for_new_piano()}>
-        <Icon name={icons.piano}/>"New piano"
+        <Icon name={icons.piano}/><span class="words">"New piano"</span>
       </button>
     </div>
   </header>

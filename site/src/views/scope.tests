@@ -17,15 +17,14 @@ fn open_with_flat_a3() -> BrowserTab {
 test "the figures are those of whichever keys are held" {
   tab = open_with_flat_a3()
   expect readout(tab)
-    == ["A3 with D4", "A fourth, where partials 4 and 3 nearly agree.", "0.83 wide", "2.87 wide"]
+    == ["A3 with D4", "A fourth. Partials 4 and 3 meet.", "0.83 wide", "2.87 wide"]
   tab.click("Play G3")
   expect readout(tab)
-    == ["G3 with D4", "A fifth, where partials 3 and 2 nearly agree.", "0.58 narrow", "0.58 narrow"]
+    == ["G3 with D4", "A fifth. Partials 3 and 2 meet.", "0.58 narrow", "0.58 narrow"]
   tab.click("Play A3")
-  expect readout(tab) == ["G3 with A3", "No low overtones of these two nearly agree.", "—"]
+  expect readout(tab) == ["G3 with A3", "No low partials of these two meet.", "—"]
   tab.click("Sound the fork")
-  expect readout(tab)
-    == ["A3 with the fork", "An octave, where partials 2 and 1 nearly agree.", "0.00", "1.02"]
+  expect readout(tab) == ["A3 with the fork", "An octave. Partials 2 and 1 meet.", "0.00", "1.02"]
 }
 
 test "a string counts only while it's open" {
@@ -33,8 +32,7 @@ test "a string counts only while it's open" {
   tab.click("Mute A3 left string")
   expect readout(tab)[1..] == ["3 beats are tangled together.", "0.83 wide", "0.83 to 2.87"]
   tab.click("Mute A3 middle string")
-  expect readout(tab)[1..]
-    == ["A fourth, where partials 4 and 3 nearly agree.", "0.83 wide", "0.83 wide"]
+  expect readout(tab)[1..] == ["A fourth. Partials 4 and 3 meet.", "0.83 wide", "0.83 wide"]
   tab.click("Mute A3 left string")
   expect readout(tab)[1..] == ["One tone has nothing to beat with.", "0.83 wide", "—"]
   tab.click("Mute D4 middle string")
