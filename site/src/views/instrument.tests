@@ -29,3 +29,12 @@ test "the lever is on one pin at a time" {
   tab.click("E4 right pin")
   expect tab.attribute(css(".pin[aria-pressed=true]"), "aria-label") == "E4 right pin"
 }
+
+test "each key lies under its own middle string" {
+  tab = open_tab("/")
+  for note in Note.all {
+    (key, pin) =
+      (tab.bounding_box("Play {note.label}"), tab.bounding_box("{note.label} middle pin"))
+    expect key.x < pin.x and pin.x + pin.width < key.x + key.width
+  }
+}

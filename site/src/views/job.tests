@@ -106,3 +106,16 @@ test "the coach says how the beats will change" {
     tab.close()
   }
 }
+
+test "an outer string is tuned to the middle one, and its gap is reported with the grade" {
+  tab = open_flat()
+  tab.click("A3 left pin")
+  tab.click("Take out that mute")
+  expect tab.texts(css(".job h2, .scope h2, .advice strong"))
+    == ["Tune the unison of A3", "Lower the pitch with the lever.", "A3 alone"]
+  for _ in 0..6 { tab.click("Lower 1.0¢") }
+  tab.click("Test blow and grade")
+  tab.click("Grade it")
+  expect tab.texts(css(".remark"))
+    == ["It held under the test blow. Its open outer strings are up to 2.0¢ from the middle one."]
+}

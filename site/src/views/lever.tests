@@ -65,3 +65,26 @@ test "a graded note's pin can't be moved" {
   tab.point_at(lever, 60.0, -50.0)
   expect rate_and_twist(tab) == ["1.52", "Graded, so it stays as it is"]
 }
+
+fn style_of(tab: BrowserTab, part: Str) -> Text {
+  (tab.attribute(css(part), "style") else "").replace(" ", "")
+}
+
+test "the head turns ahead of the foot, and the gauge fills on the side of the twist" {
+  tab = open_flat()
+  for _ in 0..4 { tab.click("Raise 1.0¢") }
+  expect (style_of(tab, ".head"), style_of(tab, ".foot")) == ("rotate:10deg;", "rotate:5deg;")
+  expect style_of(tab, ".gauge div") == "left:50%;width:50%;"
+  for _ in 0..3 { tab.click("Lower 1.0¢") }
+  expect style_of(tab, ".gauge div") == "left:25%;width:25%;"
+}
+
+test "a drag ends if the lever is moved to another pin" {
+  tab = open_at(Sitting { session: graded([(:a3, :fork, 0)]), note: :e4 })
+  lever = role(:img, "The tuning lever")
+  tab.point_at(lever, 0.0, -50.0)
+  tab.pointer_down()
+  tab.press("n")
+  tab.point_at(lever, 60.0, -50.0)
+  expect tab.texts(css(".lever h2, .twist p")) == ["D4, middle pin", "No twist in the pin"]
+}

@@ -5,10 +5,14 @@ import ../rules/sitting { Sitting }
 
 with test_tabs
 
+fn top_edge(tab: BrowserTab, lane: Str) -> List<F64> {
+  path = tab.attribute(css(lane), "d") else panic("the lane isn't drawn")
+  path.words().list()[1..=541].filter_map(point => (try point.cut(',').1).to_float())
+}
+
 // Where a lane of the drawing pinches in, from left to right.
 fn pinches(tab: BrowserTab, lane: Str) -> List<Int> {
-  path = tab.attribute(css(lane), "d") else panic("the lane isn't drawn")
-  top = path.words().list()[1..=541].map(point => (point.cut(',').1 else "").to_float() else 0.0)
+  top = top_edge(tab, lane)
   deepest = top.max() else 0.0
   var found = List<Int>()
   for at in 1..540 {
@@ -35,4 +39,20 @@ test "the swells flow toward the lamp at the pace of the clock" {
   before = pinches(tab, ".heard")[1]
   wait(1s)
   expect pinches(tab, ".heard").has(before - 135)
+}
+
+// F3 and A3 beat 6.74 times a second, so two seconds hold 13 pinches.
+test "a third's fast beats are spread over two seconds" {
+  tab = open_at(Sitting { session: graded([(:a3, :fork, 0)]), note: :f3 })
+  expect tab.texts(css(".trace text")) == ["now", "1 s", "Aim"]
+  expect pinches(tab, ".heard").size == 13
+}
+
+test "the lamp is as bright as the swell that has reached it" {
+  tab = open_at(Sitting { session: graded([(:a3, :fork, -40)]) })
+  wait(750ms)
+  brightness =
+    (tab.attribute(css(".lamp"), "opacity") else "").to_float() else panic("there's no lamp")
+  expect brightness < 0.9
+  expect brightness.is_near((62.0 - top_edge(tab, ".heard")[0]) / 52.0, 0.01)
 }
