@@ -3,7 +3,7 @@ import ./bench
 import ./rules/timbre { Sine }
 import ./speaker { Speaker }
 
-var is_in_view = true
+pub var is_in_view = true
 
 live sines: List<Sine> = if bench.is_sound_on and @is_in_view {
   timbre.sines(bench.voices, bench.held)

@@ -53,7 +53,7 @@ fn words_for(advice: Advice) -> (Text, Text) {
     :ready if bench.side != :middle =>
       ("That unison is clean.", "Go on to the other outer string, or back to the middle one.")
     :ready => (
-      "That's close, and the pin is settled.",
+      "That's clean, and the pin is settled.",
       "Grade it, or get closer still. What's left is passed on to each note that's tuned from this one.",
     )
   }

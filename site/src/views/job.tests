@@ -25,7 +25,7 @@ test "a first note, from the felt strip to its grade" {
   tab.click("Settle")
   for _ in 0..3 { tab.click("Raise 0.1¢") }
   tab.click("Settle")
-  expect advice(tab)[0] == "That's close, and the pin is settled."
+  expect advice(tab)[0] == "That's clean, and the pin is settled."
   tab.click("Test blow and grade")
   expect result(tab) == ["Clean", "0.0¢", "−0.2¢", "−0.2¢"]
   expect tab.is_visible("It held under the test blow.") and tab.is_visible("1 of 13 notes graded")

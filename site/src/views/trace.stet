@@ -2,6 +2,7 @@
 // them flow the swells to aim for.
 import ../bench
 import ../rules/pulse { Pulse }
+import ../sound
 
 const width = 600
 const lamp_x = 60
@@ -18,7 +19,7 @@ pub view Trace() {
 
   task flow {
     run while not @frequencies.is_empty()
-    restart on bench.strike
+    restart on bench.strike, sound.is_in_view
 
     @heard = Pulse()
     @wanted = Pulse()

@@ -56,3 +56,12 @@ test "the lamp is as bright as the swell that has reached it" {
   expect brightness < 0.9
   expect brightness.is_near((62.0 - top_edge(tab, ".heard")[0]) / 52.0, 0.01)
 }
+
+test "the trace starts afresh with the sound when she comes back to the tab" {
+  tab = open_at(Sitting { session: graded([(:a3, :fork, 0)]), note: :d4 })
+  wait(1s)
+  expect pinches(tab, ".heard") != [81, 243, 405]
+  tab.hide()
+  tab.show()
+  expect pinches(tab, ".heard") == [81, 243, 405]
+}
