@@ -48,8 +48,8 @@ Your work is kept in the browser until you ask for a new piano.
 - Proved: what a note inherits is its reference's graded error, or nothing from the fork, and that
   and its new error add up to its whole error. A note that copies its reference exactly is graded
   clean, however wrong the reference was. The chain that's traced for a note runs from the fork to
-  it, one reference at a time, and the new errors along it add up to the note's own. The debrief
-  opens on a note whose new error is as large as any.
+  it, one reference at a time, and the new errors along it add up to the note's own. The note
+  that's picked out as the worst slip has a new error as large as any.
 - Only tested: the list of a note's heirs, and the pairs where the circle closes.
 
 Nothing that's drawn is proved. Page tests read back the figures, the trace, the debrief's drawings
