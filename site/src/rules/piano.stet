@@ -40,7 +40,37 @@ pub fn Piano.wire(self, note: Note, side: Side) -> Wire { @trichord(note).wire(s
 
 // Whether a tuner's felt strip is in, which leaves only the middle string of each note open.
 pub fn Piano.has_strip(self) -> Bool {
+  claim result == every note: Note { @wire(note, :left).is_muted and @wire(note, :right).is_muted }
+
   @trichords.all(it => it.left.is_muted and it.right.is_muted)
+}
+
+// Whether the strings of `note` have lost their twist, and nothing else about the piano has
+// changed.
+pub spec fn is_struck(was: Piano, now: Piano, note: Note) -> Bool {
+  every other: Note {
+    every side: Side {
+      (a, b) = (was.wire(other, side), now.wire(other, side))
+      if other == note {
+        b.pin.pitch == a.pin.foot
+          and b.pin.foot == a.pin.foot
+          and b.is_muted == a.is_muted
+          and b.pin.grip == a.pin.grip
+          and b.pin.found_at == a.pin.found_at
+      } else {
+        b == a
+      }
+    }
+  }
+}
+
+// Whether no string differs between the two pianos, unless it's this one.
+pub spec fn differ_only_at(was: Piano, now: Piano, note: Note, side: Side) -> Bool {
+  every other: Note {
+    every its_side: Side {
+      (other == note and its_side == side) or now.wire(other, its_side) == was.wire(other, its_side)
+    }
+  }
 }
 
 // A piano that has been left alone for a year. Most of its notes have gone flat.

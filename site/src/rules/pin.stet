@@ -17,6 +17,7 @@ pub type Pin {
   pub readonly found_at: Pitch,
 }
   claim -@grip <= @pitch - @foot <= @grip
+  claim every method { @grip == old @grip and @found_at == old @found_at }
 
 pub Pin is Json
 
@@ -34,6 +35,9 @@ pub fn Pin.turn(edit self, amount: Turn) {
   // The foot stays where it is until the pin has twisted as far as its grip allows.
   claim @foot == old @foot or @twist().abs() == @grip
   claim if (@pitch - old @foot).abs() <= @grip { @foot == old @foot }
+
+  // The foot is only ever dragged along behind the head.
+  claim min(old @foot, @pitch) <= @foot <= max(old @foot, @pitch)
 
   @pitch = (@pitch + amount).clamp(-pitch_limit, pitch_limit)
   @foot = @foot.clamp(@pitch - @grip, @pitch + @grip)

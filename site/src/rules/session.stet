@@ -3,8 +3,8 @@ import json { Json }
 import ./grades { Grade }
 import ./notes { Note, Source, interval_between, usual_order }
 import ./overtones { Pitch }
-import ./piano { Piano, Side }
-import ./pin { Turn }
+import ./piano { Piano, Side, Wire, differ_only_at, is_struck }
+import ./pin { Pin, Turn }
 
 // The grades are in the order that they were given.
 pub type Session { pub readonly piano: Piano, pub readonly grades: List<Grade> }
@@ -20,6 +20,20 @@ pub type Session { pub readonly piano: Piano, pub readonly grades: List<Grade> }
   claim every grade in @grades {
     @piano.trichord(grade.note).is_settled()
       and @piano.trichord(grade.note).middle.pin.pitch == grade.error
+  }
+  // Whichever method is added later, it can't move a graded note's pins, or give a grade for a
+  // pitch that a hard blow wouldn't have left.
+  claim every method {
+    every grade in old @grades {
+      every side: Side {
+        @piano.wire(grade.note, side).pin == (old @piano).wire(grade.note, side).pin
+      }
+    }
+  }
+  claim every method {
+    every grade in @grades {
+      grade.error == (old @piano).wire(grade.note, :middle).pin.foot
+    }
   }
   // A note inherits nothing from the fork, and otherwise the error of an earlier note.
   claim every at in 0..@grades.size { inherits_rightly(@grades, at) }
@@ -63,9 +77,23 @@ pub fn Session.references_for(self, note: Note) -> List<Source> {
 
 pub type Stroke = turn(Turn) | settle
 
+// Whether `now` is `was` after that stroke of the lever.
+spec fn is_worked(was: Pin, now: Pin, stroke: Stroke) -> Bool {
+  now.grip == was.grip and now.found_at == was.found_at and match stroke {
+    :turn(amount) => now.pitch == (was.pitch + amount).clamp(-250, 250)
+      and now.foot == was.foot.clamp(now.pitch - was.grip, now.pitch + was.grip)
+    :settle => now.pitch == was.pitch - (was.pitch - was.foot) / 4 and now.foot == now.pitch
+  }
+}
+
 // Puts the lever on one pin. A graded note's pins are left alone.
 pub fn Session.work_pin(edit self, note: Note, side: Side, stroke: Stroke) {
+  spec was = (old @piano).wire(note, side)
+
   claim if old @is_graded(note) { identical(self, old self) }
+  claim if not old @is_graded(note) { is_worked(was.pin, @piano.wire(note, side).pin, stroke) }
+  claim @piano.wire(note, side).is_muted == was.is_muted
+  claim differ_only_at(old @piano, @piano, note, side) and @grades == old @grades
 
   if @is_graded(note) { return }
   edit pin = @piano.trichord(note).wire(side).pin
@@ -76,11 +104,23 @@ pub fn Session.work_pin(edit self, note: Note, side: Side, stroke: Stroke) {
 }
 
 pub fn Session.set_mute(edit self, note: Note, side: Side, is_muted: Bool) {
+  claim @piano.wire(note, side) == Wire { pin: (old @piano).wire(note, side).pin, is_muted }
+  claim differ_only_at(old @piano, @piano, note, side) and @grades == old @grades
+
   @piano.trichord(note).wire(side).is_muted = is_muted
 }
 
 // Lays or lifts the felt strip, which mutes the outer strings of every note.
 pub fn Session.set_strip(edit self, is_in: Bool) {
+  claim every note: Note {
+    every side: Side {
+      was = (old @piano).wire(note, side)
+      @piano.wire(note, side) == if side == :middle { was } else { Wire { ..was, is_muted: is_in } }
+    }
+  }
+
+  claim @piano.has_strip() == is_in and @grades == old @grades
+
   for note in Note.all {
     @set_mute(note, :left, is_in)
     @set_mute(note, :right, is_in)
@@ -88,7 +128,11 @@ pub fn Session.set_strip(edit self, is_in: Bool) {
 }
 
 // A hard blow for practice, which isn't graded.
-pub fn Session.strike_hard(edit self, note: Note) { @piano.trichord(note).strike_hard() }
+pub fn Session.strike_hard(edit self, note: Note) {
+  claim is_struck(old @piano, @piano, note) and @grades == old @grades
+
+  @piano.trichord(note).strike_hard()
+}
 
 pub type Refusal = already_graded | bad_reference | muted
 
@@ -102,6 +146,7 @@ pub fn Session.grade(edit self, note: Note, reference: Source) -> Grade {
   claim if succeeds { result.note == note and result.reference == reference }
 
   // Twist earns no credit, however right the string sounded before the blow.
+  claim if succeeds { is_struck(old @piano, @piano, note) }
   claim if succeeds {
     result.error == middle.pin.foot and result.sprang == -middle.pin.twist()
   }
