@@ -17,11 +17,33 @@ pub type Advice =
   | settle
   | ready
 
+spec fn would_be_clean(sitting: Sitting) -> Bool {
+  (session, note) = (sitting.session, sitting.note)
+  wire = session.piano.wire(note, :middle)
+  reference = sitting.reference() else return false
+  is_near = match reference {
+    :fork => wire.pin.foot.abs() <= 3
+    :note(other) =>
+      session.grade_of(other) is some(grade) and (wire.pin.foot - grade.error).abs() <= 3
+  }
+
+  is_near
+    and not wire.is_muted
+    and not session.is_graded(note)
+    and session.can_guide(reference, note)
+}
+
 pub fn advise(sitting: Sitting, held: Held) -> Advice {
   // The coach never says to grade a pin that would spring back.
   claim if result == :ready {
     sitting.session.piano.wire(sitting.note, sitting.side).pin.is_settled()
   }
+
+  // Nor does it call a middle string ready if grading would be refused, or wouldn't say clean.
+  claim if result == :ready and sitting.side == :middle { would_be_clean(sitting) }
+
+  // By ear, it doesn't give away which way to turn, or when to stop.
+  claim if sitting.is_by_ear { result is not (:raise | :lower | :settle | :ready) }
 
   (piano, note, side) = (sitting.session.piano, sitting.note, sitting.side)
   if sitting.session.is_graded(note) { return :move_on }

@@ -53,14 +53,39 @@ pub fn inherits_rightly(grades: [Grade], at: Size) -> Bool {
 
 pub fn Session.new(take piano: Piano) -> Session { Session { piano, grades: [] } }
 
-pub fn Session.grade_of(self, note: Note) -> Grade? { @grades.first_where(it => it.note == note) }
+pub fn Session.grade_of(self, note: Note) -> Grade? {
+  claim every grade: Grade {
+    (result == grade) == (@grades.has(grade) and grade.note == note)
+  }
 
-pub fn Session.is_graded(self, note: Note) -> Bool { @grades.any(it => it.note == note) }
+  @grades.first_where(it => it.note == note)
+}
 
-pub fn Session.next_note(self) -> Note? { usual_order.first_where(note => not @is_graded(note)) }
+pub fn Session.is_graded(self, note: Note) -> Bool {
+  claim result == (@grade_of(note) is not none)
+
+  @grades.any(it => it.note == note)
+}
+
+pub fn Session.next_note(self) -> Note? {
+  // Whatever order she has worked in, she's never left with a note that nothing can guide.
+  claim match result {
+    none => every note: Note { @is_graded(note) }
+    some(next) => not @is_graded(next) and @can_guide(next.usual_reference(), next)
+  }
+
+  usual_order.first_where(note => not @is_graded(note))
+}
 
 // A note can be tuned from the fork or from a graded note, as long as the two have a beat to count.
 pub fn Session.can_guide(self, reference: Source, note: Note) -> Bool {
+  // The distances are those of the two thirds, the fourth, the fifth, the major sixth and the
+  // octave.
+  claim result == match reference {
+    :fork => note == :a3
+    :note(other) => @is_graded(other) and (Int(other) - Int(note)).abs() is 3 | 4 | 5 | 7 | 9 | 12
+  }
+
   is_fixed = match reference {
     :fork => true
     :note(other) => other != note and @is_graded(other)
@@ -71,8 +96,27 @@ pub fn Session.can_guide(self, reference: Source, note: Note) -> Bool {
 
 // What `note` can be tuned from, with its usual reference first.
 pub fn Session.references_for(self, note: Note) -> List<Source> {
+  claim every source: Source { result.has(source) == @can_guide(source, note) }
+  claim if @can_guide(note.usual_reference(), note) { result.first() == note.usual_reference() }
+
   others = Note.all.map(other => Source.note(other)).filter(it => it != note.usual_reference())
-  ([note.usual_reference()] + others).filter(it => @can_guide(it, note))
+  prove every other: Note { Note.all[Int(other)] == other }
+  prove every other: Note {
+    Note.all.map(it => Source.note(it))[Int(other)] == :note(other)
+  }
+
+  prove every other: Note {
+    others.has(:note(other)) or note.usual_reference() == :note(other)
+  }
+
+  prove if @can_guide(:fork, note) { note.usual_reference() == :fork }
+  candidates = [note.usual_reference()] + others
+  prove every other: Note { candidates.has(:note(other)) }
+  prove every source: Source {
+    if @can_guide(source, note) { candidates.has(source) }
+  }
+
+  candidates.filter(it => @can_guide(it, note))
 }
 
 pub type Stroke = turn(Turn) | settle
@@ -150,6 +194,8 @@ pub fn Session.grade(edit self, note: Note, reference: Source) -> Grade {
   claim if succeeds {
     result.error == middle.pin.foot and result.sprang == -middle.pin.twist()
   }
+
+  claim if succeeds { result.unison_gap == @piano.trichord(note).unison_gap() }
 
   if @is_graded(note) { fail Refusal.already_graded }
   if not @can_guide(reference, note) { fail Refusal.bad_reference }

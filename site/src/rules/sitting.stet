@@ -20,6 +20,20 @@ pub Sitting is Json
 
 // What the note under the lever is tuned from. It's none until a suitable note has been graded.
 pub fn Sitting.reference(self) -> Source? {
+  // A graded note shows the reference that it was graded from, whatever has been chosen since.
+  claim match @session.grade_of(@note) {
+    some(grade) => result == grade.reference
+    none => match result {
+      some(source) => @session.can_guide(source, @note)
+      none => every source: Source { not @session.can_guide(source, @note) }
+    }
+  }
+
+  // Her own choice is never passed over, if it's allowed.
+  claim if not @session.is_graded(@note) and @chosen_references.get(@note) is some(chosen) {
+    (result == chosen) == @session.can_guide(chosen, @note)
+  }
+
   if @session.grade_of(@note) is some(grade) { return grade.reference }
   offered = @session.references_for(@note)
   offered.first_where(it => it == @chosen_references.get(@note)) else try offered.first()
