@@ -51,7 +51,7 @@ pub live held: Held = match @playing {
 
 pub live voices = beats.voices(@session.piano, @held)
 pub live tones = beats.meeting_tones(@session.piano, @held)
-pub live rates = beats.beats(@session.piano, @held).map(beat => beat.rate())
+pub live rates = beats.rates(@session.piano, @held)
 
 // The keys are struck afresh whenever this changes, but not when a pin is turned.
 pub live strike = (@voices.map(voice => voice.label()), @blows, @is_sound_on)

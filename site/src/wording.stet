@@ -1,6 +1,7 @@
 // How figures and names are put into words.
-import ./rules/beats { Held }
+import ./rules/beats { Held, have_same_open_strings }
 import ./rules/notes { Note }
+import ./rules/piano { Piano }
 
 // These three take tenths of a cent.
 pub fn cents(tenths: Int) -> Text { "{tenths.abs() / 10}.{tenths.abs() % 10}¢" }
@@ -20,6 +21,26 @@ pub fn rate_text(rate: F64, held: Held) -> Text {
   figure = rate.abs().to_fixed(2)
   if figure == "0.00" or held.interval() is some(:unison | :fork_octave) { return figure }
   if rate > 0.0 { "{figure} wide" } else { "{figure} narrow" }
+}
+
+// The figure under "Beats a second".
+pub fn heard_text(piano: Piano, held: Held) -> Text {
+  (tones, rates) = (beats.meeting_tones(piano, held), beats.rates(piano, held))
+  speeds = rates.map(rate => rate.abs()).sorted()
+  match speeds {
+    [] => "—"
+    [_] if tones[0].voice.source() == tones[1].voice.source() => speeds[0].to_fixed(2)
+    [_] => rate_text(rates[0], held)
+    else => "{speeds[0].to_fixed(2)} to {speeds[speeds.size - 1].to_fixed(2)}"
+  }
+}
+
+pub proof fn muted_strings_change_no_figure(one: Piano, other: Piano, held: Held) {
+  require have_same_open_strings(one, other)
+
+  claim heard_text(one, held) == heard_text(other, held)
+
+  beats.muted_strings_are_silent(one, other, held)
 }
 
 pub fn note_list(all: [Note]) -> Text {

@@ -72,10 +72,45 @@ pub fn Held.interval(self) -> Interval? {
 
 // The partial of `source` that nearly agrees with one of the other thing that's held.
 pub fn Held.meeting_partial(self, source: Source) -> Int? {
+  claim if self is :one(:note(_)) { result == 4 }
+
   interval = try @interval()
   :pair(first, second) = self else return interval.lower_partial
   is_lower = source.height() == min(first.height(), second.height())
   if is_lower { interval.lower_partial } else { interval.upper_partial }
+}
+
+// The textbook's equal temperament, in hundredths of a hertz. Only the proof below reads it.
+spec fn textbook(source: Source) -> Int {
+  :note(note) = source else return 44000
+  [17461, 18500, 19600, 20765, 22000, 23308, 24694, 26163, 27718, 29366, 31113, 32963, 34923][Int(
+    note
+  )]
+}
+
+spec fn has_partial(source: Source, partial: Int) -> Bool {
+  if source == :fork { partial == 1 } else { 1 <= partial <= 6 }
+}
+
+// Whether both have those partials, and they're within 1% of each other.
+spec fn nearly_agree(one: Source, its_partial: Int, other: Source, other_partial: Int) -> Bool {
+  (a, b) = (its_partial * textbook(one), other_partial * textbook(other))
+  has_partial(one, its_partial) and has_partial(other, other_partial) and 100 * (a - b).abs() <= a
+}
+
+// The partials that are picked do nearly agree, and none are picked only if no two would.
+pub proof fn the_right_partials_meet(one: Source, other: Source) {
+  require one != other
+
+  spec held = Held.pair(one, other)
+
+  claim match (held.meeting_partial(one), held.meeting_partial(other)) {
+    (some(a), some(b)) => nearly_agree(one, a, other, b)
+    (none, none) => every a in 1..=6 {
+      every b in 1..=6 { not nearly_agree(one, a, other, b) }
+    }
+    else => false
+  }
 }
 
 spec fn is_ringing(piano: Piano, held: Held, voice: Voice) -> Bool {
@@ -88,14 +123,26 @@ spec fn is_ringing(piano: Piano, held: Held, voice: Voice) -> Bool {
   }
 }
 
+// Voices are listed from the lowest key to the highest, and from left to right within a key.
+spec fn rank(voice: Voice) -> Int {
+  match voice {
+    :fork => 3 * 16
+    :string(note, side, _) => 3 * Int(note) + Int(side)
+  }
+}
+
 pub fn voices(piano: Piano, held: Held) -> List<Voice> {
   // These are exactly the open strings of the keys that are held, at the pitches that they have
   // now.
   claim every voice: Voice { result.has(voice) == is_ringing(piano, held, voice) }
+  claim every later in 0..result.size {
+    every earlier in 0..later { rank(result[earlier]) < rank(result[later]) }
+  }
 
   match held {
     :nothing => []
     :one(only) => voices_of(piano, only)
+    :pair(first, second) if first == second => voices_of(piano, first)
     :pair(first, second) if first.height() <= second.height() =>
       voices_of(piano, first) + voices_of(piano, second)
     :pair(first, second) => voices_of(piano, second) + voices_of(piano, first)
@@ -119,9 +166,20 @@ pub data Tone { voice: Voice, partial: Int }
 
 pub fn Tone.hertz(self) -> F64 { @voice.hertz(@partial) }
 
+spec fn is_meeting(piano: Piano, held: Held, tone: Tone) -> Bool {
+  is_ringing(piano, held, tone.voice) and held.meeting_partial(tone.voice.source()) == tone.partial
+}
+
+spec fn is_in_order(tones: [Tone]) -> Bool {
+  every later in 0..tones.size {
+    every earlier in 0..later { rank(tones[earlier].voice) < rank(tones[later].voice) }
+  }
+}
+
 // The overtones that beat with each other, with the lower note's first.
 pub fn meeting_tones(piano: Piano, held: Held) -> List<Tone> {
-  claim every tone in result { is_ringing(piano, held, tone.voice) }
+  claim every tone: Tone { result.has(tone) == is_meeting(piano, held, tone) }
+  claim is_in_order(result)
 
   voices(piano, held).filter_map(voice => {
     Tone { voice, partial: try held.meeting_partial(voice.source()) }
@@ -134,31 +192,100 @@ pub data Beat { lower: Tone, upper: Tone }
 // Beats a second. It's positive if the interval is wider than pure, and negative if it's narrower.
 pub fn Beat.rate(self) -> F64 { @upper.hertz() - @lower.hertz() }
 
+spec fn has_no_repeats(all: [Beat]) -> Bool {
+  every later in 0..all.size {
+    every earlier in 0..later { all[earlier] != all[later] }
+  }
+}
+
 // There's a beat between every two overtones that meet, even two from the same key.
 pub fn beats(piano: Piano, held: Held) -> List<Beat> {
-  claim every beat in result {
-    is_ringing(piano, held, beat.lower.voice) and is_ringing(piano, held, beat.upper.voice)
+  claim every beat: Beat {
+    result.has(beat)
+      == (is_meeting(piano, held, beat.lower)
+        and is_meeting(piano, held, beat.upper)
+        and rank(beat.lower.voice) < rank(beat.upper.voice))
   }
 
-  tones = meeting_tones(piano, held)
+  claim has_no_repeats(result)
+
+  pairs_among(meeting_tones(piano, held))
+}
+
+spec fn is_paired(tones: [Tone], beat: Beat) -> Bool {
+  tones.has(beat.lower) and rank(beat.lower.voice) < rank(beat.upper.voice)
+}
+
+fn pairs_among(tones: [Tone]) -> List<Beat> {
+  proved require is_in_order(tones)
+  claim every beat: Beat {
+    result.has(beat) == (tones.has(beat.upper) and is_paired(tones, beat))
+  }
+
+  claim has_no_repeats(result)
+
   var found = List<Beat>()
   for later, upper in tones {
-    for lower in tones[..later] { found.push(Beat { lower, upper }) }
+    invariant every beat: Beat {
+      found.has(beat) == (tones[..later].has(beat.upper) and is_paired(tones, beat))
+    }
+
+    invariant has_no_repeats(found)
+
+    for earlier, lower in tones[..later] {
+      invariant every beat: Beat {
+        found.has(beat)
+          == ((tones[..later].has(beat.upper) and is_paired(tones, beat))
+            or (beat.upper == upper and tones[..earlier].has(beat.lower)))
+      }
+
+      invariant has_no_repeats(found)
+
+      found.push(Beat { lower, upper })
+    }
   }
 
   found
 }
 
-// Nothing that's done to a muted string can change what's heard.
-pub proof fn muted_strings_are_silent(one: Piano, other: Piano, held: Held) {
-  require every note: Note {
-    every side: Side {
-      (a, b) = (one.wire(note, side), other.wire(note, side))
-      (a.is_muted and b.is_muted) or a == b
-    }
+// A tone's frequency, going by the piano and not by the pitch that the tone has noted.
+spec fn hertz_now(piano: Piano, tone: Tone) -> F64 {
+  match tone.voice {
+    :fork => 440.0
+    :string(note, side, _) => overtone(note, piano.wire(note, side).pin.pitch, tone.partial)
+  }
+}
+
+// The rates that are shown, one for each beat.
+pub fn rates(piano: Piano, held: Held) -> List<F64> {
+  spec all = beats(piano, held)
+
+  claim result.size == all.size
+  claim every at, beat in all {
+    identical(result[at], hertz_now(piano, beat.upper) - hertz_now(piano, beat.lower))
   }
 
+  beats(piano, held).map(beat => beat.rate())
+}
+
+// Whether the same strings are open on both pianos, at the same pitches. Their muted strings, and
+// the twist in any pin, may differ in any way.
+pub spec fn have_same_open_strings(one: Piano, other: Piano) -> Bool {
+  every note: Note {
+    every side: Side {
+      (a, b) = (one.wire(note, side), other.wire(note, side))
+      a.is_muted == b.is_muted and (a.is_muted or a.pin.pitch == b.pin.pitch)
+    }
+  }
+}
+
+// Nothing that's done to a muted string can change what's heard, or any rate.
+pub proof fn muted_strings_are_silent(one: Piano, other: Piano, held: Held) {
+  require have_same_open_strings(one, other)
+
   claim voices(one, held) == voices(other, held)
+  claim meeting_tones(one, held) == meeting_tones(other, held)
+  claim identical(rates(one, held), rates(other, held))
 }
 
 // The rate that the held notes would have if both were true. It's hardly different if both are out

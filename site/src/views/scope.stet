@@ -1,7 +1,7 @@
 // What's being played, and how fast it beats.
 import ../bench
 import ../counting
-import ../wording { held_text, rate_text }
+import ../wording { heard_text, held_text, rate_text }
 import ./ladder { Ladder }
 import ./trace { Trace }
 
@@ -41,20 +41,10 @@ view Figures() {
     <div>
       <dt>"Beats a second"</dt>
       <dd class="rate">
-        if bench.is_by_ear { "?" } else { {heard_text()} }
+        if bench.is_by_ear { "?" } else { {heard_text(bench.session.piano, bench.held)} }
       </dd>
     </div>
   </dl>
-}
-
-fn heard_text() -> Text {
-  speeds = bench.rates.map(rate => rate.abs()).sorted()
-  match speeds {
-    [] => "—"
-    [_] if bench.tones[0].voice.source() == bench.tones[1].voice.source() => speeds[0].to_fixed(2)
-    [_] => rate_text(bench.rates[0], bench.held)
-    else => "{speeds[0].to_fixed(2)} to {speeds[speeds.size - 1].to_fixed(2)}"
-  }
 }
 
 view Count() {
