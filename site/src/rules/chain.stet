@@ -26,6 +26,7 @@ pub fn lineage(session: Session, note: Note) -> List<Grade> {
 fn lineage_at(session: Session, at: Size) -> List<Grade> {
   require at < session.grades.size
   decreases at
+  claim never panics except ["deep recursion"]
   claim is_chain(result) and result.last() == session.grades[at]
   claim every link in result { session.grades.has(link) }
   claim result.sum(link => link.introduced()) == session.grades[at].error
@@ -37,11 +38,73 @@ fn lineage_at(session: Session, at: Size) -> List<Grade> {
   lineage_at(session, parent) + [grade]
 }
 
+// Whether `found` has each of these notes just when it was tuned from `note`, or from another
+// that's been found.
+spec fn passes_down(grades: [Grade], note: Note, found: [Note]) -> Bool {
+  every grade in grades {
+    found.has(grade.note) == (grade.reference is :note(from) and (from == note or found.has(from)))
+  }
+}
+
+spec fn is_in_order_of_work(session: Session, all: [Note]) -> Bool {
+  every later in 0..all.size {
+    every earlier in 0..later {
+      place_of(session, all[earlier]) < place_of(session, all[later])
+    }
+  }
+}
+
+spec fn place_of(session: Session, note: Note) -> Int {
+  session.grades.find_where(grade => grade.note == note) else -1
+}
+
 // The later notes that inherited whatever began at `note`, in the order that they were graded.
 pub fn heirs(session: Session, note: Note) -> List<Note> {
-  session.grades.map(grade => grade.note).filter(later => {
-    later != note and lineage(session, later).any(link => link.note == note)
-  })
+  claim passes_down(session.grades, note, result)
+  claim every heir in result { session.is_graded(heir) }
+  claim is_in_order_of_work(session, result)
+
+  // No note is said to have inherited from itself, or from one that hadn't been graded yet.
+  claim every at, grade in session.grades {
+    if result.has(grade.note) { session.grades[..at].any(earlier => earlier.note == note) }
+  }
+
+  var found = List<Note>()
+  for done, grade in session.grades {
+    invariant is_in_order_of_work(session, found)
+    invariant passes_down(session.grades[..done], note, found)
+    invariant every heir in found { session.grades[..done].any(it => it.note == heir) }
+    invariant every at, it in session.grades {
+      if found.has(it.note) { session.grades[..at].any(earlier => earlier.note == note) }
+    }
+
+    if grade.reference is :note(from) and (from == note or found.has(from)) {
+      found.push(grade.note)
+    }
+  }
+
+  found
+}
+
+// The two halves of the debrief agree: a note is an heir just when its chain passes through `note`.
+pub proof fn heirs_agree_with_lineage(session: Session, note: Note, later: Note) {
+  spec links = lineage(session, later)
+
+  claim heirs(session, note).has(later) == (later != note and links.any(link => link.note == note))
+
+  if links.size > 0 { passes_along(session, note, heirs(session, note), links) }
+}
+
+proof fn passes_along(session: Session, note: Note, found: [Note], links: [Grade]) {
+  require passes_down(session.grades, note, found)
+  require is_chain(links) and every link in links { session.grades.has(link) }
+  decreases links.size
+
+  spec before = links[..links.size - 1]
+
+  claim found.has(links[links.size - 1].note) == before.any(link => link.note == note)
+
+  if before.size > 0 { passes_along(session, note, found, before) }
 }
 
 // The grade at which the largest error began. It's none if no error began anywhere.
@@ -61,12 +124,37 @@ pub fn worst_slip(session: Session) -> Grade? {
 // it is than it should be, in tenths of a cent.
 pub data Seam { lower: Note, upper: Note, excess: Int }
 
+spec fn closes_circle(session: Session, seam: Seam) -> Bool {
+  lower = session.grade_of(seam.lower) else return false
+  upper = session.grade_of(seam.upper) else return false
+  Int(seam.upper) - Int(seam.lower) is 5 | 7
+    and lower.reference != :note(seam.upper)
+    and upper.reference != :note(seam.lower)
+    and seam.excess == upper.error - lower.error
+}
+
 // The seams are where the circle has to close, and so where errors come to light. The worst is
 // first.
 pub fn seams(session: Session) -> List<Seam> {
+  claim every seam: Seam { result.has(seam) == closes_circle(session, seam) }
+  claim every at in 1..result.size { result[at - 1].excess.abs() >= result[at].excess.abs() }
+
   var found = List<Seam>()
-  for lower in session.grades {
-    for upper in session.grades {
+  for row, lower in session.grades {
+    invariant every seam: Seam {
+      found.has(seam)
+        == (closes_circle(session, seam) and session.grades[..row].any(it => it.note == seam.lower))
+    }
+
+    for column, upper in session.grades {
+      invariant every seam: Seam {
+        found.has(seam)
+          == (closes_circle(session, seam)
+            and (session.grades[..row].any(it => it.note == seam.lower)
+              or (seam.lower == lower.note
+                and session.grades[..column].any(it => it.note == seam.upper))))
+      }
+
       if is_seam(lower, upper) {
         found.push(Seam { lower: lower.note, upper: upper.note, excess: upper.error - lower.error })
       }

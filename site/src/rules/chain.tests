@@ -50,3 +50,39 @@ test "a tenth of a cent at each step adds up where the circle closes" {
     Seam { lower: :a_sharp3, upper: :f4, excess: 7 },
   ]
 }
+
+// Each step grades one of the notes that can be graded next, from one of its possible references.
+pub data Pick { note: u8, reference: u8, error: Pitch }
+
+pub fn any_chain(picks: [Pick]) -> List<(Note, notes.Source, Pitch)> {
+  var links = List<(Note, notes.Source, Pitch)>()
+  for pick in picks {
+    session = graded(links)
+    open = Note.all.filter(it => not session.is_graded(it) and session.references_for(it).size > 0)
+    if open.is_empty() { break }
+    note = open[Int(pick.note) % open.size]
+    offered = session.references_for(note)
+    links.push((note, offered[Int(pick.reference) % offered.size], pick.error))
+  }
+
+  links
+}
+
+test "a further slip at one note would have moved that note and its heirs alone" (
+  picks: List<Pick>,
+) {
+  session = graded(any_chain(picks))
+  for slip in session.grades {
+    // The same work is done again, with every other note as far from its reference as before.
+    var errors = Map<notes.Source, Int>()
+    errors[:fork] = 0
+    for grade in session.grades {
+      own = grade.error - grade.inherited + if grade.note == slip.note { 1 } else { 0 }
+      errors[:note(grade.note)] =
+        (errors.get(grade.reference) else panic("it's graded earlier")) + own
+    }
+
+    moved = session.grades.filter(it => errors.get(:note(it.note)) != it.error).map(it => it.note)
+    expect moved == [slip.note] + heirs(session, slip.note)
+  }
+}
