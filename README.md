@@ -67,6 +67,9 @@ and its table. What's sent to the loudspeaker is tested, but nobody has listened
   Grading locks all three of its pins. Unisons are optional, and their gap is reported but doesn't
   change the grade.
 - Settling keeps three quarters of a pin's twist, so it takes a round or two to land on a pitch.
+- A finger has to slide 16 pixels sideways before the lever moves, so that scrolling the page from
+  there turns no pin. The lever follows one finger at a time, and a drag that's interrupted leaves
+  the pin where it had got to.
 - Held notes don't die away, and the partials that meet are played louder than a piano's.
 - The lamp holds steady for beats faster than three a second. If the device asks for reduced motion,
   the trace stands still too.

@@ -37,24 +37,48 @@ view Nudge(amount: Turn) {
   </button>
 }
 
-// `x` is where the pointer was when it last moved the pin.
-data Drag { pointer: Int, x: F64 }
+// A finger on the lever may only be scrolling the page, and the browser takes about this many
+// pixels to tell. So it has to slide that far sideways before the pin moves.
+const finger_slack = 16.0
+
+// `x` is where the pointer was when it last moved the pin, and `y` is where it went down.
+data Drag { pointer: Int, x: F64, y: F64, has_slack: Bool }
 
 view Handle(is_locked: Bool) {
   var drag: Drag? = none
 
+  // The lever belongs to the first pointer that takes it, until that one lets go.
   fn grab(event: PointerEvent) {
-    if event.button == 0 { @drag = Drag { pointer: event.id, x: event.client_x } }
+    if event.button != 0 or (@drag is some(held) and held.pointer != event.id) { return }
+    @drag = Drag {
+      pointer: event.id,
+      x: event.client_x,
+      y: event.client_y,
+      has_slack: event.touch or event.pen,
+    }
+  }
+
+  fn let_go(event: PointerEvent) {
+    if @drag?.pointer == event.id { @drag = none }
   }
 
   fn pull(event: PointerEvent) {
-    held = @drag else return
+    var held = @drag else return
     if event.id != held.pointer { return }
+    if held.has_slack {
+      sideways = event.client_x - held.x
+      if sideways.abs() <= max(finger_slack, (event.client_y - held.y).abs()) { return }
+      held = Drag {
+        ..held,
+        x: held.x + sideways.clamp(-finger_slack, finger_slack),
+        has_slack: false,
+      }
+    }
+
     pixels_per_tenth = units_per_tenth * event.width / width
     amount = ((event.client_x - held.x) / pixels_per_tenth).trunc().to_int_clamped(-500, 500)
-    if amount == 0 { return }
     @drag = Drag { ..held, x: held.x + F64(amount) * pixels_per_tenth }
-    bench.work_pin(:turn(amount))
+    if amount != 0 { bench.work_pin(:turn(amount)) }
   }
 
   // The angles are measured from how the pin was found, so they don't give true pitch away.
@@ -68,8 +92,8 @@ view Handle(is_locked: Bool) {
     class.is-locked={is_locked}
     on.pointerdown={grab(event)}
     on.pointermove={pull(event)}
-    on.pointerup={@drag = none}
-    on.pointercancel={@drag = none}
+    on.pointerup={let_go(event)}
+    on.pointercancel={let_go(event)}
   >
     <path class="sweep" d="M -104 -20 A 106 106 0 0 1 104 -20"/>
     <text x="-108" y="2">"♭"</text>

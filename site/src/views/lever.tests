@@ -88,3 +88,66 @@ test "a drag ends if the lever is moved to another pin" {
   tab.point_at(lever, 60.0, -50.0)
   expect tab.texts(css(".lever h2, .twist p")) == ["D4, middle pin", "No twist in the pin"]
 }
+
+const handle = css(".handle")
+
+// On a phone the lever is 224 pixels wide. So a finger's slack is 20 units of the drawing, and
+// after that each two units are a tenth of a cent.
+fn open_on_phone() -> BrowserTab {
+  tab = open_flat()
+  tab.resize(360, 500)
+  tab
+}
+
+fn twist(tab: BrowserTab) -> Text { tab.texts(css(".twist p"))[0] }
+
+test "a finger drags the lever either way, once it has taken up the slack" {
+  tab = open_on_phone()
+  tab.finger_down(handle, 0.0, -50.0)
+  tab.finger_move(handle, 21.0, -50.0)
+  expect twist(tab) == "No twist in the pin"
+  tab.finger_move(handle, 51.0, -50.0)
+  expect rate_and_twist(tab) == ["1.14", "Twisted 1.5¢ sharp"]
+
+  // There's no more slack until it's lifted, and it may wander up or down.
+  tab.finger_move(handle, 45.0, -110.0)
+  expect twist(tab) == "Twisted 1.3¢ sharp"
+  tab.finger_up()
+  tab.finger_down(handle, 0.0, -50.0)
+  tab.finger_move(handle, -61.0, -50.0)
+  expect twist(tab) == "Twisted 0.7¢ flat"
+}
+
+test "a finger that scrolls the page from the lever leaves the pin alone" {
+  tab = open_on_phone()
+  tab.finger_down(handle, 0.0, 0.0)
+  top = tab.bounding_box(handle).y
+  (x, y) = each((10.0, -80.0), (-70.0, -80.0), (200.0, -300.0))
+  tab.finger_move(handle, x, y)
+  tab.finger_up()
+  expect tab.bounding_box(handle).y < top - 20.0
+  expect rate_and_twist(tab) == ["1.52", "No twist in the pin"]
+}
+
+test "a drag that's canceled leaves the pin where it had got to, and the lever free" {
+  tab = open_on_phone()
+  tab.finger_down(handle, 0.0, -50.0)
+  tab.finger_move(handle, 41.0, -50.0)
+  tab.cancel_touch()
+  expect twist(tab) == "Twisted 1.0¢ sharp"
+  tab.finger_down(handle, -60.0, -50.0)
+  tab.finger_move(handle, -29.0, -50.0)
+  expect twist(tab) == "Twisted 1.5¢ sharp"
+}
+
+test "a second finger neither moves the lever nor ends the drag" {
+  tab = open_on_phone()
+  tab.finger_down(handle, 0.0, -50.0)
+  tab.finger_move(handle, 41.0, -50.0)
+  tab.finger_down(handle, -60.0, 0.0, finger: 2)
+  tab.finger_move(handle, -120.0, 0.0, finger: 2)
+  tab.finger_up(2)
+  expect twist(tab) == "Twisted 1.0¢ sharp"
+  tab.finger_move(handle, 51.0, -50.0)
+  expect twist(tab) == "Twisted 1.5¢ sharp"
+}
