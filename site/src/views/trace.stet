@@ -1,15 +1,18 @@
 // The pulsing itself. The swells that are about to be heard flow leftward into a lamp, and beneath
 // them flow the swells to aim for.
+import browser
 import ../bench
 import ../rules/pulse { Pulse }
 import ../sound
 
 const width = 600
 const lamp_x = 60
+const reduced_motion = "(prefers-reduced-motion: reduce)"
 
 pub view Trace() {
   var heard = Pulse()
   var wanted = Pulse()
+  var wants_stillness = Window.matches_media(reduced_motion)
 
   live frequencies = bench.tones.map(tone => tone.hertz())
   live aim: List<F64> = if bench.held.aim() is some(rate) { [0.0, rate] } else { [] }
@@ -17,13 +20,18 @@ pub view Trace() {
   // Fast beats are spread out, so that they can be told apart.
   live seconds_shown = if bench.held.interval()?.is_fast() else false { 2 } else { 4 }
 
+  task follow_reduced_motion {
+    query = window.match_media(reduced_motion)
+    loop { @wants_stillness = (await query.next_change()).matches }
+  }
+
   task flow {
     run while not @frequencies.is_empty()
-    restart on bench.strike, sound.is_in_view
+    restart on bench.strike, sound.is_in_view, @wants_stillness
 
     @heard = Pulse()
     @wanted = Pulse()
-    if Window.matches_media("(prefers-reduced-motion: reduce)") { return }
+    if @wants_stillness { return }
     var last_frame = await Window.next_frame()
     loop {
       now = await Window.next_frame()

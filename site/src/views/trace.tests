@@ -65,3 +65,37 @@ test "the trace starts afresh with the sound when she comes back to the tab" {
   tab.show()
   expect pinches(tab, ".heard") == [81, 243, 405]
 }
+
+fn drawing(tab: BrowserTab) -> List<Text?> {
+  [
+    tab.attribute(css(".heard"), "d"), tab.attribute(css(".wanted"), "d"),
+    tab.attribute(css(".lamp"), "opacity"),
+  ]
+}
+
+test "with reduced motion the trace and the lamp stand still, but show the strings as they are" {
+  tab = open_at(Sitting { session: graded([(:a3, :fork, 0)]), note: :d4 })
+  tab.set_reduced_motion(true)
+  tab.reload()
+  before = drawing(tab)
+  wait(750ms)
+  expect drawing(tab) == before and pinches(tab, ".heard") == [81, 243, 405]
+
+  // A cent sharp, D4 beats 1.34 times a second.
+  tab.click("Raise 1.0¢")
+  wait(750ms)
+  expect pinches(tab, ".heard") == [50, 151, 251, 352, 453]
+}
+
+test "the trace stops and starts with reduced motion, even while a note is held" {
+  tab = open_at(Sitting { session: graded([(:a3, :fork, 0)]), note: :d4 })
+  wait(500ms)
+  tab.set_reduced_motion(true)
+  wait(500ms)
+  before = drawing(tab)
+  wait(750ms)
+  expect drawing(tab) == before
+  tab.set_reduced_motion(false)
+  wait(750ms)
+  expect drawing(tab) != before
+}
