@@ -4,6 +4,7 @@ import widgets/tabs
 import widgets/tooltips
 import ./bench
 import ./commands
+import ./rules/session { Session }
 import ./sound
 import ./speaker { Speaker, WebAudio }
 import ./views/debrief { Debrief }
@@ -14,6 +15,10 @@ import ./views/masthead { Masthead }
 import ./views/scope { Scope }
 
 with Speaker = WebAudio {}
+
+// Starting a session over would wipe its grades, so only a first visit and "New piano" may do that.
+claim never uses Session.new except [bench.new_session]
+claim never uses bench.new_session except [bench.first_sitting, bench.ask_for_new_piano]
 
 view Page() {
   <main class="dark workshop" on.keydown={commands.press(event)}>

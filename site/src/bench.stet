@@ -8,7 +8,7 @@ import ./rules/piano { Side, neglected }
 import ./rules/session { Session, Stroke }
 import ./rules/sitting { Sitting }
 
-fn new_session() -> Session { Session(neglected(Random.below(1_000_000))) }
+pub fn new_session() -> Session { Session(neglected(Random.below(1_000_000))) }
 
 var first_sitting = Sitting { session: new_session() }
 live saved = storage.slot("sitting", @first_sitting)
