@@ -85,3 +85,11 @@ test "new advice doesn't move the lever's buttons" {
   tab.click("Lay the felt strip")
   expect depth_of_lever(tab) == before
 }
+
+test "the page can be reloaded while the real loudspeaker is sounding" {
+  tab = open_tab("/")
+  tab.click("Play A3")
+  expect tab.is_visible("Turn sound off")
+  tab.reload()
+  expect tab.is_visible("Turn sound on")
+}

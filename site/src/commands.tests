@@ -37,3 +37,22 @@ test "the arrow keys leave the pin alone in the help, the debrief and the row of
   tab.press_in("Debrief", "left")
   expect tab.texts(css(".rate, .twist p")) == ["1.52", "No twist in the pin"]
 }
+
+test "a key that's held down keeps the lever moving, but does anything else once" {
+  tab = open_at(flat_a3)
+  tab.key_down("right")
+  for _ in 0..2 { tab.key_repeat("right") }
+  tab.key_up("right")
+  expect tab.is_visible("Twisted 0.3¢ sharp")
+  tab.key_down("p")
+  tab.key_repeat("p")
+  tab.key_up("p")
+  expect tab.is_visible("Nothing is playing")
+}
+
+test "a hard blow sounds the note that it strikes" {
+  tab = open_at(flat_a3)
+  tab.press("p")
+  tab.press("h")
+  expect tab.texts(css(".scope h2, .rate")) == ["A3 with the fork", "1.52"]
+}

@@ -3,9 +3,9 @@ import ./bench { open_at }
 import ./rules/session { graded }
 import ./rules/sitting { Sitting }
 
-type FakeSpeaker {}
+pub data FakeSpeaker {}
 
-FakeSpeaker is Speaker {
+pub FakeSpeaker is Speaker {
   fn strike(self, _sines: [Sine], _is_hard: Bool) {}
   fn retune(self, _sines: [Sine]) {}
 }
