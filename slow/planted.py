@@ -1,0 +1,100 @@
+#!/usr/bin/env python3
+"""Plants one mistake at a time in a copy of the page, and expects a test to notice.
+
+No claim covers what a view draws, so this is how to tell that its tests still have teeth. Run it
+from the project's top. With words, it plants only the mistakes whose names have one of them.
+"""
+import shutil
+import subprocess
+import sys
+import tempfile
+from pathlib import Path
+
+# Each has a name, a file in site/src, the right text, the wrong text, and the tests to run.
+MISTAKES = [
+    # These six are of the kinds that once got through.
+    ("white keys out of place", "views/instrument.stet",
+     "F64(column / 2) * 1.75", "F64(column / 2) * 1.5", "views/instrument"),
+    ("a unison's gap left out of the grade", "views/job.stet",
+     "up to {cents(gap)}", "up to {cents(gap * 0)}", "views/job"),
+    ("the gauge fills on the wrong side", "views/lever.stet",
+     "share = 50.0 *", "share = -50.0 *", "views/lever"),
+    ("a drag carries over to the next pin", "views/lever.stet",
+     "<Handle key={(bench.note, bench.side)} ", "<Handle ", "views/lever"),
+    ("fast beats aren't spread out", "views/trace.stet",
+     "{ 2 } else { 4 }", "{ 4 } else { 4 }", "views/trace"),
+    ("the lamp follows the aim", "views/trace.stet",
+     "@heard.glow(@frequencies)", "@wanted.glow(@aim)", "views/trace"),
+
+    ("a canceled drag keeps the lever", "views/lever.stet",
+     "    on.pointercancel={let_go(event)}\n", "", "views/lever"),
+    ("a finger has no slack", "views/lever.stet",
+     "has_slack: event.touch or event.pen", "has_slack: false", "views/lever"),
+    ("a fast scroll counts as a drag", "views/lever.stet",
+     "max(finger_slack, (event.client_y - held.y).abs())", "finger_slack", "views/lever"),
+    ("a second finger takes the lever", "views/lever.stet",
+     " or (@drag is some(held) and held.pointer != event.id)", "", "views/lever"),
+    ("any finger's lifting ends the drag", "views/lever.stet",
+     "on.pointerup={let_go(event)}", "on.pointerup={@drag = none}", "views/lever"),
+    ("the browser takes a sideways drag", "views/lever.css",
+     " touch-action: pan-y;", "", "views/lever"),
+    ("the foot is drawn with the head", "views/lever.stet",
+     "F64(pin.foot - pin.found_at)", "F64(pin.pitch - pin.found_at)", "views/lever"),
+    ("reduced motion is ignored at first", "views/trace.stet",
+     "= Window.matches_media(reduced_motion)", "= false", "views/trace"),
+    ("reduced motion is ignored later", "views/trace.stet",
+     "sound.is_in_view, @wants_stillness", "sound.is_in_view", "views/trace"),
+    ("the lever turns only middle pins", "bench.stet",
+     "(at_note, at_side) = (@note, @side)", "(at_note, at_side) = (@note, Side.middle)", "model"),
+    ("a hard blow strikes only A3", "bench.stet",
+     "it.session.strike_hard(at_note)", "it.session.strike_hard(:a3)", "model"),
+    ("grading settles the pin first", "bench.stet",
+     "  // It's refused only if", "  work_pin(:settle)\n  // It's refused only if", "model"),
+]
+
+
+def stet(folder, *words):
+    return subprocess.run(["stet", *words], cwd=folder, capture_output=True, text=True)
+
+
+def outcome(folder, file, right, wrong, tests):
+    path = Path(folder, "site/src", file)
+    source = path.read_text()
+    if source.count(right) != 1:
+        return "STALE"
+    path.write_text(source.replace(right, wrong))
+    try:
+        if stet(folder, "check").returncode != 0:
+            return "STALE"
+        run = stet(folder, "test", f"site/src/{tests}.tests")
+        return "caught" if run.returncode != 0 and ": failed: " in run.stdout + run.stderr else "MISSED"
+    finally:
+        path.write_text(source)
+
+
+def main():
+    words = sys.argv[1:]
+    chosen = [it for it in MISTAKES if not words or any(word in it[0] for word in words)]
+    with tempfile.TemporaryDirectory() as folder:
+        for name in subprocess.check_output(["git", "ls-files"], text=True).splitlines():
+            Path(folder, name).parent.mkdir(parents=True, exist_ok=True)
+            shutil.copy(name, Path(folder, name))
+
+        # A test that fails anyway would seem to catch everything.
+        for tests in sorted({it[4] for it in chosen}):
+            if stet(folder, "test", f"site/src/{tests}.tests").returncode != 0:
+                sys.exit(f"{tests}.tests fails with nothing planted")
+
+        outcomes = []
+        for name, *mistake in chosen:
+            outcomes.append(outcome(folder, *mistake))
+            print(f"{outcomes[-1]:7}{name}", flush=True)
+
+    print(f"{outcomes.count('caught')} of {len(chosen)} caught.")
+    if "STALE" in outcomes:
+        print("A stale mistake no longer fits the code, or doesn't compile, so rewrite it.")
+    return 0 if set(outcomes) == {"caught"} else 1
+
+
+if __name__ == "__main__":
+    sys.exit(main())
