@@ -50,6 +50,16 @@ MISTAKES = [
      "it.session.strike_hard(at_note)", "it.session.strike_hard(:a3)", "model"),
     ("grading settles the pin first", "bench.stet",
      "  // It's refused only if", "  work_pin(:settle)\n  // It's refused only if", "model"),
+    ("the test blow isn't heard", "bench.stet",
+     "catch _ { return })\n  @blows += 1", "catch _ { return })", "sound"),
+    ("a new error is labeled as inherited", "views/job.stet",
+     '"New here"', '"Inherited"', "views/job"),
+    ("the table has a wrong heading", "views/ledger.stet",
+     '"inherited", "Inherited"', '"inherited", "New here"', "views/debrief"),
+    ("heirs' arrows are drawn as ancestors'", "views/circle.stet",
+     "kinship(grade.note, followed)", "kinship(followed, grade.note)", "views/circle"),
+    ("the aim flows at half speed", "views/trace.stet",
+     "@aim, (now - last_frame) / 1000.0", "@aim, (now - last_frame) / 2000.0", "views/trace"),
 ]
 
 

@@ -50,3 +50,13 @@ test "a key turns the sound on, unless she has turned it off, and a hidden tab i
   tab.click("Play G3")
   expect struck().is_empty()
 }
+
+test "the test blow is heard, at the pitch that it leaves" {
+  tab = open_at(Sitting { session: graded([(:a3, :fork, 0)]), note: :d4 })
+  tab.click("Turn sound on")
+  tab.click("Raise 1.0¢")
+  expect Speaker.strike.calls.last()?.args.is_hard == false
+  tab.click("Test blow and grade")
+  expect Speaker.strike.calls.last()?.args.is_hard == true
+  expect (struck()[8].hertz - struck()[3].hertz).to_fixed(2) == "0.83"
+}

@@ -15,6 +15,8 @@ test "a note's bars run from true to its reference, and from there to its own er
   expect style_of(tab, ".inherited") == "top:20%;height:55%;"
   expect style_of(tab, ".fresh") == "top:20%;height:65%;"
   expect style_of(tab, ".ending") == "top:85%;"
+  expect tab.texts(css(".color-key .inherited")) == ["Inherited from its reference"]
+  expect tab.texts(css(".color-key .fresh")) == ["New here"]
 
   tab.click("A3: 0.0¢ inherited, +2.2¢ new")
   expect style_of(tab, ".inherited") == "top:75%;height:0%;"

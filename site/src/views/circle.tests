@@ -10,6 +10,9 @@ test "the circle marks the notes that led to the one followed, and those that in
   expect tab.texts(css(".stop.kin-ancestor")) == ["A3 +0.2¢", "D4 −0.1¢"]
   expect tab.texts(css(".stop.kin-followed")) == ["G3 +1.7¢"]
   expect tab.texts(css(".stop.kin-heir b")) == ["C4", "F3", "F4", "A♯3"]
+  expect (tab.count(css(".arrow.kin-ancestor")), tab.count(css(".arrow.kin-heir"))) == (2, 4)
+  expect tab.texts(css(".color-key .kin-ancestor")) == ["Led to G3"]
+  expect tab.texts(css(".color-key .kin-heir")) == ["Inherited from G3"]
   tab.click("E4 +0.2¢")
   expect tab.texts(css(".stop.kin-ancestor b, .stop.kin-heir b")) == ["A3", "B3"]
   expect tab.count(css(".arrow")) == 9 and tab.count(css(".stop:disabled")) == 4

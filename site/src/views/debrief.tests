@@ -56,6 +56,9 @@ test "the table keeps each inherited error apart from each new one" {
   session.set_mute(:d4, :right, false)
   _ = session.grade(:d4, :note(:a3))
   tab = open_debrief(session)
+  expect tab.texts(css(".ledger th")) == [
+    "Note", "Tuned from", "Inherited", "New here", "From true", "Test blow", "Unison gap", "Grade",
+  ]
   expect tab.texts(css(".ledger td")) == [
     "A3", "the fork", "0.0¢", "+0.6¢", "+0.6¢", "held", "muted", "Close",
     "D4", "A3", "+0.6¢", "−0.8¢", "−0.2¢", "−2.0¢", "0.2¢", "Close",
@@ -72,4 +75,19 @@ test "the debrief has words for no grades, and for no errors" {
   tab.click("Grade it")
   tab.click("Debrief")
   expect tab.is_visible("No error began anywhere. Every graded note is true.")
+}
+
+test "a flat slip at the end of the chain has inherited nothing, and has no heirs" {
+  tab = open_debrief(graded([(:a3, :fork, 0), (:e4, :note(:a3), 4), (:d4, :note(:a3), -15)]))
+  expect tab.texts(css(".summary h2, .summary dt, .summary dd")) == [
+    "The largest error began at D4, which you set 1.5¢ flat against A3. No later note inherited it.",
+    "Clean notes",
+    "1 of 3",
+    "Furthest from true",
+    "1.5¢",
+    "Sprang back",
+    "0",
+  ]
+  expect story(tab).last()
+    == "It inherited no error from A3. A new error of −1.5¢ began here, and went no further."
 }

@@ -13,7 +13,9 @@ test "only the open strings of the held keys ring" {
   expect ringing(tab) == 5 and tab.count(css(".wire-left.is-ringing")) == 1
   tab.click("Felt strip")
   expect ringing(tab) == 2 and tab.count(css(".wire-middle.is-ringing")) == 2
+  expect tab.attribute("Felt strip", "aria-pressed") == "true"
   tab.click("Felt strip")
+  expect tab.attribute("Felt strip", "aria-pressed") == "false"
   expect ringing(tab) == 6
 }
 

@@ -47,7 +47,9 @@ test "a pin that's graded while twisted springs back first, and there's no secon
 test "a note inherits from the reference that she chose" {
   session = graded([(:a3, :fork, 12), (:d4, :note(:a3), -9)])
   tab = open_at(Sitting { session, note: :f3 })
+  expect tab.texts(css(".references [aria-pressed=true]")) == ["A3"]
   tab.click("Tune from D4")
+  expect tab.texts(css(".references [aria-pressed=true]")) == ["D4"]
   tab.click("G3 middle pin")
   tab.click("F3 middle pin")
   expect tab.texts(css(".job h2, .scope h2")) == ["Tune F3 from D4", "F3 with D4"]
@@ -118,4 +120,14 @@ test "an outer string is tuned to the middle one, and its gap is reported with t
   tab.click("Grade it")
   expect tab.texts(css(".remark"))
     == ["It held under the test blow. Its open outer strings are up to 2.0¢ from the middle one."]
+}
+
+test "a grade's figures stand under the right words, and its color goes by the new error alone" {
+  session = graded([(:a3, :fork, 12), (:d4, :note(:a3), 5), (:g3, :note(:d4), 5)])
+  tab = open_at(Sitting { session, note: :d4 })
+  expect tab.texts(css(".result dt, .result dd"))
+    == ["Inherited from A3", "+1.2¢", "New here", "−0.7¢", "From true pitch", "+0.5¢"]
+  expect tab.texts(css(".inherited dd, .fresh dd, .verdict.verdict-close"))
+    == ["Close", "+1.2¢", "−0.7¢"]
+  expect tab.texts(css(".key:has(.verdict-clean)")) == ["G3 Clean"]
 }

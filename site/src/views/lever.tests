@@ -31,6 +31,21 @@ test "a settled pin holds" {
   expect rate_and_twist(tab) == ["0.13", "It held"]
 }
 
+test "what a hard blow did is forgotten once the lever is used, or moved to another pin" {
+  tab = open_flat()
+  tab.click("Hard blow")
+  expect twist(tab) == "It held"
+  for button in each(
+    ["Raise 0.1¢", "Lower 0.1¢"],
+    ["Settle", "Settle"],
+    ["A3 left pin", "A3 middle pin"],
+  ) {
+    tab.click(button)
+  }
+
+  expect twist(tab) == "No twist in the pin"
+}
+
 test "each button moves the pin as far as it says" {
   tab = open_flat()
   for button in ["Lower 1.0¢", "Lower 0.1¢", "Lower 0.1¢", "Raise 0.1¢"] { tab.click(button) }

@@ -71,3 +71,13 @@ test "by ear, she's given the aim, but not the rate, the frequencies or the way 
   expect tab.texts(given) == ["Match the beats to the aim.", "0.83 wide", "?"]
   expect not tab.has_text(css(".ladder"), "Hz")
 }
+
+test "a count is of the strings that are sounding, and of no others" {
+  tab = open_with_flat_a3()
+  tab.click("Tap the beat")
+  tab.click("Mute C4 left string")
+  expect tab.texts(css(".count p")) == ["Counting…"]
+  tab.click("Stop")
+  tab.press("t")
+  expect tab.texts(css(".count p")) == ["Tap as each swell reaches the lamp, to time it yourself."]
+}

@@ -21,3 +21,8 @@ test "the pairs that were never tuned directly are listed, and can be heard" {
 test "a chain that doesn't close has nothing to list" {
   expect open_debrief(graded([(:a3, :fork, 5), (:d4, :note(:a3), 0)])).count(css(".seams")) == 0
 }
+
+test "a pair whose notes are out by the same amount is just right" {
+  tab = open_debrief(graded([(:a3, :fork, 8), (:c4, :note(:a3), 8), (:f3, :note(:a3), 8)]))
+  expect tab.texts(css(".seams li span")) == ["F3 with C4 is just right"]
+}

@@ -39,6 +39,7 @@ test "the swells flow toward the lamp at the pace of the clock" {
   before = pinches(tab, ".heard")[1]
   wait(1s)
   expect pinches(tab, ".heard").has(before - 135)
+  expect pinches(tab, ".wanted") == pinches(tab, ".heard")
 }
 
 // F3 and A3 beat 6.74 times a second, so two seconds hold 13 pinches.
