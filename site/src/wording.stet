@@ -25,6 +25,8 @@ pub fn rate_text(rate: F64, held: Held) -> Text {
 
 // The figure under "Beats a second".
 pub fn heard_text(piano: Piano, held: Held) -> Text {
+  claim never panics
+
   (tones, rates) = (beats.meeting_tones(piano, held), beats.rates(piano, held))
   speeds = rates.map(rate => rate.abs()).sorted()
   match speeds {

@@ -226,10 +226,6 @@ fn pairs_among(tones: [Tone]) -> List<Beat> {
 
   var found = List<Beat>()
   for later, upper in tones {
-    invariant every beat: Beat {
-      found.has(beat) == (tones[..later].has(beat.upper) and is_paired(tones, beat))
-    }
-
     invariant has_no_repeats(found)
 
     for earlier, lower in tones[..later] {
@@ -238,8 +234,6 @@ fn pairs_among(tones: [Tone]) -> List<Beat> {
           == ((tones[..later].has(beat.upper) and is_paired(tones, beat))
             or (beat.upper == upper and tones[..earlier].has(beat.lower)))
       }
-
-      invariant has_no_repeats(found)
 
       found.push(Beat { lower, upper })
     }

@@ -71,12 +71,10 @@ pub fn heirs(session: Session, note: Note) -> List<Note> {
 
   var found = List<Note>()
   for done, grade in session.grades {
-    invariant is_in_order_of_work(session, found)
+    // A reference is graded before its heirs, so one pass is enough to find them all.
     invariant passes_down(session.grades[..done], note, found)
+    invariant is_in_order_of_work(session, found)
     invariant every heir in found { session.grades[..done].any(it => it.note == heir) }
-    invariant every at, it in session.grades {
-      if found.has(it.note) { session.grades[..at].any(earlier => earlier.note == note) }
-    }
 
     if grade.reference is :note(from) and (from == note or found.has(from)) {
       found.push(grade.note)
@@ -141,11 +139,6 @@ pub fn seams(session: Session) -> List<Seam> {
 
   var found = List<Seam>()
   for row, lower in session.grades {
-    invariant every seam: Seam {
-      found.has(seam)
-        == (closes_circle(session, seam) and session.grades[..row].any(it => it.note == seam.lower))
-    }
-
     for column, upper in session.grades {
       invariant every seam: Seam {
         found.has(seam)

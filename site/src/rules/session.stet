@@ -100,7 +100,8 @@ pub fn Session.references_for(self, note: Note) -> List<Source> {
   claim if @can_guide(note.usual_reference(), note) { result.first() == note.usual_reference() }
 
   others = Note.all.map(other => Source.note(other)).filter(it => it != note.usual_reference())
-  prove every other: Note { Note.all[Int(other)] == other }
+
+  // These steps show that no allowed reference is missing from the candidates.
   prove every other: Note {
     Note.all.map(it => Source.note(it))[Int(other)] == :note(other)
   }
@@ -109,9 +110,7 @@ pub fn Session.references_for(self, note: Note) -> List<Source> {
     others.has(:note(other)) or note.usual_reference() == :note(other)
   }
 
-  prove if @can_guide(:fork, note) { note.usual_reference() == :fork }
   candidates = [note.usual_reference()] + others
-  prove every other: Note { candidates.has(:note(other)) }
   prove every source: Source {
     if @can_guide(source, note) { candidates.has(source) }
   }
