@@ -8,6 +8,9 @@ import ./piano { Piano, Side }
 pub type Voice = fork | string(note: Note, side: Side, pitch: Pitch)
 
 pub fn Voice.source(self) -> Source {
+  // The claims on `meeting_tones` and `beats` call this too, so they wouldn't notice a slip in it.
+  claim if self is :string(note, _, _) { result == :note(note) } else { result == :fork }
+
   match self {
     :fork => :fork
     :string(note, _, _) => :note(note)

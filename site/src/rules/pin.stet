@@ -27,7 +27,11 @@ pub fn Pin.new(pitch: Pitch, grip: Grip) -> Pin {
 
 pub fn Pin.twist(self) -> Int { @pitch - @foot }
 
-pub fn Pin.is_settled(self) -> Bool { @pitch == @foot }
+pub fn Pin.is_settled(self) -> Bool {
+  claim result == (@twist() == 0)
+
+  @pitch == @foot
+}
 
 pub fn Pin.turn(edit self, amount: Turn) {
   claim @pitch == (old @pitch + amount).clamp(-pitch_limit, pitch_limit)
