@@ -8,6 +8,7 @@ tried only in Chromium.
     stet run --watch    # serves it at http://127.0.0.1:8080, and needs Node 22.15 or later
     stet test           # some of the tests need Chromium
     stet prove
+    slow/planted.py     # plants mistakes in a copy of the page, to see that the tests notice
 
 ## Using it
 
@@ -26,34 +27,60 @@ Your work is kept in the browser until you ask for a new piano.
 
 **Beat rates come from the strings' current overtones, and muted strings contribute nothing.**
 - Proved: the strings that sound are exactly the open strings of the keys that are held, at the
-  pitches that they have now. Every beat is between two of those, or one of them and the fork.
-  Nothing that's done to a muted string changes which strings sound, or their pitches.
-- Only tested: the overtones' frequencies, which partials meet, that no beat is left out, and the
-  arithmetic of the rate. The tests compare them with figures that were worked out separately.
+  pitches that they have now. If the held notes have partials that meet, there's one beat, and only
+  one, between every two of those strings, and between each of them and a fork that's sounding.
+  Otherwise there's none. Each rate is the upper overtone's frequency less the lower one's.
+- Proved: the partials that are picked for two notes are within 1% of each other in the textbook's
+  equal temperament, and none are picked only if no two of their first six are.
+- Proved: nothing that's done to a muted string, short of taking out its mute, changes which strings
+  sound, any rate, or the text of the figure under "Beats a second".
+- Only tested: an overtone's frequency, for every partial at every pitch, against figures that were
+  worked out separately. So are the aim, the rounding and wording of the figure, and the choice of
+  partials for an octave or a fifth, where more than one pair would do.
 
 **A twisted pin springs back under a hard blow, unless it has been settled.**
-- Proved: a hard blow moves a pin's pitch back by exactly its twist, and so leaves it alone just
-  when it has none. Settling leaves no twist.
-- Only tested: that the lever and its buttons act on the chosen pin, and that turning and settling
-  can reach any pitch.
+- Proved: a hard blow moves each of a note's three pins back by exactly its twist, and so leaves one
+  alone just when it has none. Settling leaves no twist. On a note that isn't graded, a stroke of
+  the lever moves the pin that it names, by just the amount that it should.
+- Proved: a stroke, a blow, a mute and the strip each change what they're aimed at, and no other
+  pin, mute or grade.
+- Only tested: that the lever and its buttons name the chosen pin, by mouse, finger or keyboard, and
+  that turning and settling can reach any pitch.
 
 **Each note is graded once, after a firm test blow.**
-- Proved: on one piano no note has two grades, and no grade is changed or withdrawn. A grade is of
-  the pitch that's left when the twist is gone, and the middle string stays at that pitch. Grading
-  is refused just when the note is already graded, its middle string is muted, or its reference
-  isn't allowed.
-- Only tested: which references are allowed, and two tabs grading the same note.
+- Proved: in one session no note has two grades, no grade is changed or withdrawn, and no pin of a
+  graded note moves. A grade is of the pitch that's left when the twist is gone. All that holds for
+  any method that's added to the session later.
+- Proved: grading is refused just when the note is already graded, its middle string is muted, or
+  its reference isn't allowed. The references that are allowed, and offered, are exactly those that
+  are listed below, and the next note in the usual order always has one. Clean, close and off begin
+  just where it says below.
+- Proved: if the coach calls a middle string ready, grading it would succeed and say clean. That
+  following the coach gets her there is only tested.
+- Checked by the compiler: only a first visit and "New piano" start a session.
+- Only tested: that "New piano" asks first, and two tabs grading the same note one after the other.
+  A browser has no lock on its storage, so if two tabs save within a few milliseconds, one change
+  may be lost.
 
 **An inherited error is reported separately from a new one.**
 - Proved: what a note inherits is its reference's graded error, or nothing from the fork, and that
-  and its new error add up to its whole error. A note that copies its reference exactly is graded
-  clean, however wrong the reference was. The chain that's traced for a note runs from the fork to
-  it, one reference at a time, and the new errors along it add up to the note's own. The note
-  that's picked out as the worst slip has a new error as large as any.
-- Only tested: the list of a note's heirs, and the pairs where the circle closes.
+  and its new error add up to its whole error. Its grade goes by the new error alone. The chain
+  that's traced for a note runs from the fork to it, one reference at a time, and the new errors
+  along it add up to the note's own. The note that's picked out as the worst slip has a new error as
+  large as any.
+- Proved: a note's heirs are exactly the notes that were tuned from it or from another of its heirs,
+  in the order of work. They're also exactly the other notes whose chains pass through it.
+- Proved: the pairs where the circle closes are exactly the graded fourths and fifths in which
+  neither note was tuned from the other, with the difference of their errors, and the worst first.
+- Only tested: the debrief's summary, and that each figure stands under the right words.
 
-Nothing that's drawn is proved. Page tests read back the figures, the trace, the debrief's drawings
-and its table. What's sent to the loudspeaker is tested, but nobody has listened to it.
+**Where the proofs stop.** They cover the rules, and not the handlers that call them or anything
+that's drawn. Page tests read back the figures, the trace, the debrief's drawings and its table, and
+site/src/model.tests takes random steps on three notes, on the page and in a plain model. A saved
+session is checked as it's read, and set aside if a note has two grades or the figures don't fit its
+pins and references. That check doesn't ask whether each reference was at an allowed interval.
+What's sent to the loudspeaker is tested, but nobody has listened to it. Touch has been tried only
+as Chromium simulates it.
 
 ## Where the brief was silent
 
