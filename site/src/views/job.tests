@@ -59,6 +59,21 @@ test "a note inherits from the reference that she chose" {
   expect result(tab) == ["Clean", "−0.9¢", "+0.1¢", "−0.8¢"]
 }
 
+test "a note that she puts aside is still graded from the reference that she tuned it from" {
+  tab = open_at(Sitting { session: graded([(:a3, :fork, 0)]), note: :f3 })
+  for button in ["Raise 0.1¢", "Settle"] { tab.click(button) }
+  expect tab.texts(css(".job h2, .advice strong"))
+    == ["Tune F3 from A3", "That's clean, and the pin is settled."]
+
+  // C4 is F3's usual reference, and she leaves it 1.5 cents sharp.
+  for button in ["C4 middle pin", "Raise 1.0¢", "Raise 1.0¢", "Settle"] { tab.click(button) }
+  tab.press("g")
+  tab.click("F3 middle pin")
+  tab.press("g")
+  expect tab.texts(css(".job h2")) == ["F3, from A3"]
+  expect result(tab) == ["Clean", "0.0¢", "+0.1¢", "+0.1¢"]
+}
+
 test "grading an untouched note has to be confirmed" {
   tab = open_flat()
   tab.click("Test blow and grade")
