@@ -5,6 +5,7 @@ import widgets/tooltips
 import ./bench
 import ./commands
 import ./rules/session { Session }
+import ./rules/sitting { Sitting }
 import ./sound
 import ./speaker { Speaker, WebAudio }
 import ./views/debrief { Debrief }
@@ -19,6 +20,9 @@ with Speaker = WebAudio {}
 // Starting a session over would wipe its grades, so only a first visit and "New piano" may do that.
 claim never uses Session.new except [bench.new_session]
 claim never uses bench.new_session except [bench.first_sitting, bench.ask_for_new_piano]
+
+// Only the sitting turns a pin, since it has to know what each note was tuned from.
+claim never uses Session.work_pin except [Sitting.work_pin]
 
 view Page() {
   <main class="dark workshop" on.keydown={commands.press(event)}>

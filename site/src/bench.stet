@@ -111,7 +111,7 @@ pub fn toggle_strip() {
 
 pub fn work_pin(stroke: Stroke) {
   (at_note, at_side) = (@note, @side)
-  @saved.change(it => it.session.work_pin(at_note, at_side, stroke))
+  @saved.change(it => it.work_pin(at_note, at_side, stroke))
   @sprang = none
 }
 

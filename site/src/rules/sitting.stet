@@ -3,7 +3,7 @@ import json { Json }
 import ./beats { Held }
 import ./notes { Note, Source }
 import ./piano { Side }
-import ./session { Session }
+import ./session { Session, Stroke }
 
 // The lever is on one side of one note.
 pub data Sitting {
@@ -18,26 +18,28 @@ pub data Sitting {
 
 pub Sitting is Json
 
-// What the note under the lever is tuned from. It's none until a suitable note has been graded.
-pub fn Sitting.reference(self) -> Source? {
+// What a note is tuned from. It's none until a suitable note has been graded.
+pub fn Sitting.reference_of(self, note: Note) -> Source? {
   // A graded note shows the reference that it was graded from, whatever has been chosen since.
-  claim match @session.grade_of(@note) {
+  claim match @session.grade_of(note) {
     some(grade) => result == grade.reference
     none => match result {
-      some(source) => @session.can_guide(source, @note)
-      none => every source: Source { not @session.can_guide(source, @note) }
+      some(source) => @session.can_guide(source, note)
+      none => every source: Source { not @session.can_guide(source, note) }
     }
   }
 
   // Her own choice is never passed over, if it's allowed.
-  claim if not @session.is_graded(@note) and @chosen_references.get(@note) is some(chosen) {
-    (result == chosen) == @session.can_guide(chosen, @note)
+  claim if not @session.is_graded(note) and @chosen_references.get(note) is some(chosen) {
+    (result == chosen) == @session.can_guide(chosen, note)
   }
 
-  if @session.grade_of(@note) is some(grade) { return grade.reference }
-  offered = @session.references_for(@note)
-  offered.first_where(it => it == @chosen_references.get(@note)) else try offered.first()
+  if @session.grade_of(note) is some(grade) { return grade.reference }
+  offered = @session.references_for(note)
+  offered.first_where(it => it == @chosen_references.get(note)) else try offered.first()
 }
+
+pub fn Sitting.reference(self) -> Source? { @reference_of(@note) }
 
 // What to play for the string under the lever. An outer string is tuned to its own middle one.
 pub fn Sitting.keys_to_play(self) -> Held {
@@ -50,4 +52,24 @@ pub fn Sitting.keys_to_play(self) -> Held {
 pub fn Sitting.move_lever(edit self, note: Note, side: Side) {
   @note = note
   @side = side
+}
+
+// Whether `later` could come of more work on `session`, short of grading `note`.
+spec fn is_put_aside(session: Session, later: Session, note: Note) -> Bool {
+  not later.is_graded(note) and every other: Note {
+    if session.is_graded(other) { later.is_graded(other) }
+  }
+}
+
+pub fn Sitting.work_pin(edit self, note: Note, side: Side, stroke: Stroke) {
+  // She's graded against the note that she was tuning from, whatever else is graded meanwhile.
+  claim if side == :middle and old @reference_of(note) is some(source) {
+    every later: Session {
+      if is_put_aside(@session, later, note) {
+        Sitting { ..self, session: later }.reference_of(note) == source
+      }
+    }
+  }
+
+  @session.work_pin(note, side, stroke)
 }
