@@ -89,7 +89,8 @@ as Chromium simulates it.
 - The aim is the rate that a pair would have if both notes were true. "You counted" comes from your
   taps, and is dropped when a sounding string changes. Neither is a reading of the strings.
 - A reference is the fork, for A3, or any graded note that's a third, a fourth, a fifth, a major
-  sixth or an octave away. Its middle string is the one that counts.
+  sixth or an octave away. Its middle string is the one that counts. Once you've worked a note's
+  middle pin, it keeps the reference that was shown until you choose another.
 - A note is clean if it adds at most 0.3 cents to its reference's error, and close up to 1 cent.
   Grading locks all three of its pins. Unisons are optional, and their gap is reported but doesn't
   change the grade.

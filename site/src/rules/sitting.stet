@@ -10,6 +10,8 @@ pub data Sitting {
   session: Session,
   note: Note = :a3,
   side: Side = :middle,
+
+  // She chooses a reference by pressing its button, or by tuning from the one that's offered.
   chosen_references: Map<Note, Source> = Map(),
 
   // By ear, nothing says how fast the beats are or which way to turn.
@@ -71,5 +73,6 @@ pub fn Sitting.work_pin(edit self, note: Note, side: Side, stroke: Stroke) {
     }
   }
 
+  if side == :middle and @reference_of(note) is some(source) { @chosen_references[note] = source }
   @session.work_pin(note, side, stroke)
 }
