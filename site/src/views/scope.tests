@@ -46,6 +46,15 @@ test "with all of one key muted, the other's strings beat as a unison" {
   expect readout(tab)[1..] == ["A unison.", "0.83 wide", "2.03"]
 }
 
+test "holding a key whose strings are all muted doesn't change the rate" {
+  tab = open_with_flat_a3()
+  key = each("E4", "B3")
+  for button in ["Mute A3 left string", "Mute {key} middle string", "Play D4"] { tab.click(button) }
+  expect tab.texts(css(".scope h2, .rate")) == ["A3 alone", "2.03"]
+  tab.click("Play {key}")
+  expect tab.texts(css(".scope h2, .rate")) == ["A3 with {key}", "2.03"]
+}
+
 test "tapping times the beat, until the pin is moved" {
   tab = open_with_flat_a3()
   tab.click("Tap the beat")
