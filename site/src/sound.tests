@@ -1,5 +1,6 @@
-import test_tabs
+import test_tabs { BrowserTab, css }
 import ./bench { open_at }
+import ./rules/notes { Note }
 import ./rules/session { graded }
 import ./rules/sitting { Sitting }
 
@@ -59,4 +60,24 @@ test "the test blow is heard, at the pitch that it leaves" {
   tab.click("Test blow and grade")
   expect Speaker.strike.calls.last()?.args.is_hard == true
   expect (struck()[8].hertz - struck()[3].hertz).to_fixed(2) == "0.83"
+}
+
+fn seen_and_heard(tab: BrowserTab) -> (List<Text>, Text?, List<Sine>) {
+  figures = tab.texts(css(".scope hgroup p, .rate, .ladder .meets, .ladder .hertz"))
+  (figures, tab.attribute(css(".heard"), "d"), struck())
+}
+
+test "a wholly muted key changes nothing that's seen or heard of another" {
+  muted = each(Note.all.filter(note => note != :a3))
+  var session = graded([(:a3, :fork, -60)])
+  session.set_mute(:a3, :left, false)
+  session.set_mute(muted, :middle, true)
+  tab = open_at(Sitting { session, side: :left })
+  tab.click("Turn sound on")
+  alone = seen_and_heard(tab)
+  expect alone.2.size == 12
+
+  // The sound is turned off and on so that the keys are struck afresh.
+  for button in ["Play {muted.label}", "Turn sound off", "Turn sound on"] { tab.click(button) }
+  expect seen_and_heard(tab) == alone
 }

@@ -285,6 +285,16 @@ pub proof fn muted_strings_are_silent(one: Piano, other: Piano, held: Held) {
   claim identical(rates(one, held), rates(other, held))
 }
 
+// A key whose strings are all muted might as well not be held.
+pub proof fn a_muted_key_is_silent(piano: Piano, held: Source, muted: Note) {
+  require every side: Side { piano.wire(muted, side).is_muted }
+
+  spec alone = meeting_tones(piano, :one(held))
+
+  claim meeting_tones(piano, :pair(held, :note(muted))) == alone
+  claim meeting_tones(piano, :pair(:note(muted), held)) == alone
+}
+
 // The rate that the held notes would have if both were true. It's hardly different if both are out
 // by the same amount, which is how an error gets passed on unheard.
 pub fn Held.aim(self) -> F64? {
