@@ -27,13 +27,14 @@ Your work is kept in the browser until you ask for a new piano.
 
 **Beat rates come from the strings' current overtones, and muted strings contribute nothing.**
 - Proved: the strings that sound are exactly the open strings of the keys that are held, at the
-  pitches that they have now. If the held notes have partials that meet, there's one beat, and only
-  one, between every two of those strings, and between each of them and a fork that's sounding.
+  pitches that they have now. If the sounding notes have partials that meet, there's one beat, and
+  only one, between every two of those strings, and between each of them and a fork that's sounding.
   Otherwise there's none. Each rate is the upper overtone's frequency less the lower one's.
 - Proved: the partials that are picked for two notes are within 1% of each other in the textbook's
   equal temperament, and none are picked only if no two of their first six are.
 - Proved: nothing that's done to a muted string, short of taking out its mute, changes which strings
-  sound, any rate, or the text of the figure under "Beats a second".
+  sound, any rate, or the text of the figure under "Beats a second". Holding a key whose strings are
+  all muted doesn't change which overtones beat.
 - Only tested: an overtone's frequency, for every partial at every pitch, against figures that were
   worked out separately. So are the aim, the rounding and wording of the figure, and the choice of
   partials for an octave or a fifth, where more than one pair would do.

@@ -49,6 +49,7 @@ pub live held: Held = match @playing {
   :own(keys) => keys
 }
 
+pub live sounding = @held.sounding(@session.piano)
 pub live voices = beats.voices(@session.piano, @held)
 pub live tones = beats.meeting_tones(@session.piano, @held)
 pub live rates = beats.rates(@session.piano, @held)

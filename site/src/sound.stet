@@ -6,7 +6,7 @@ import ./speaker { Speaker }
 pub var is_in_view = true
 
 live sines: List<Sine> = if bench.is_sound_on and @is_in_view {
-  timbre.sines(bench.voices, bench.held)
+  timbre.sines(bench.voices, bench.sounding)
 } else {
   []
 }

@@ -27,12 +27,11 @@ pub fn rate_text(rate: F64, held: Held) -> Text {
 pub fn heard_text(piano: Piano, held: Held) -> Text {
   claim never panics
 
-  (tones, rates) = (beats.meeting_tones(piano, held), beats.rates(piano, held))
+  rates = beats.rates(piano, held)
   speeds = rates.map(rate => rate.abs()).sorted()
   match speeds {
     [] => "—"
-    [_] if tones[0].voice.source() == tones[1].voice.source() => speeds[0].to_fixed(2)
-    [_] => rate_text(rates[0], held)
+    [_] => rate_text(rates[0], held.sounding(piano))
     else => "{speeds[0].to_fixed(2)} to {speeds[speeds.size - 1].to_fixed(2)}"
   }
 }

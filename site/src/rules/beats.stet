@@ -164,13 +164,36 @@ fn open_string(piano: Piano, note: Note, side: Side) -> List<Voice> {
   if wire.is_muted { [] } else { [:string(note, side, wire.pin.pitch)] }
 }
 
+// The held keys that make a sound. It's these that decide which partials meet.
+pub fn Held.sounding(self, piano: Piano) -> Held {
+  claim result.has(:fork) == @has(:fork)
+  claim every note: Note {
+    result.has(:note(note))
+      == (@has(:note(note)) and any side: Side { not piano.wire(note, side).is_muted })
+  }
+
+  match self {
+    :nothing => :nothing
+    :one(only) => if is_silent(piano, only) { :nothing } else { self }
+    :pair(first, second) => match (is_silent(piano, first), is_silent(piano, second)) {
+      (true, true) => :nothing
+      (true, false) => :one(second)
+      (false, true) => :one(first)
+      (false, false) => self
+    }
+  }
+}
+
+fn is_silent(piano: Piano, source: Source) -> Bool { voices_of(piano, source).is_empty() }
+
 // A voice's overtone at the place where the held notes nearly agree.
 pub data Tone { voice: Voice, partial: Int }
 
 pub fn Tone.hertz(self) -> F64 { @voice.hertz(@partial) }
 
 spec fn is_meeting(piano: Piano, held: Held, tone: Tone) -> Bool {
-  is_ringing(piano, held, tone.voice) and held.meeting_partial(tone.voice.source()) == tone.partial
+  is_ringing(piano, held, tone.voice)
+    and held.sounding(piano).meeting_partial(tone.voice.source()) == tone.partial
 }
 
 spec fn is_in_order(tones: [Tone]) -> Bool {
@@ -184,8 +207,9 @@ pub fn meeting_tones(piano: Piano, held: Held) -> List<Tone> {
   claim every tone: Tone { result.has(tone) == is_meeting(piano, held, tone) }
   claim is_in_order(result)
 
+  sounding = held.sounding(piano)
   voices(piano, held).filter_map(voice => {
-    Tone { voice, partial: try held.meeting_partial(voice.source()) }
+    Tone { voice, partial: try sounding.meeting_partial(voice.source()) }
   })
 }
 
@@ -281,6 +305,7 @@ pub proof fn muted_strings_are_silent(one: Piano, other: Piano, held: Held) {
   require have_same_open_strings(one, other)
 
   claim voices(one, held) == voices(other, held)
+  claim held.sounding(one) == held.sounding(other)
   claim meeting_tones(one, held) == meeting_tones(other, held)
   claim identical(rates(one, held), rates(other, held))
 }

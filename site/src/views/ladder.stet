@@ -19,7 +19,7 @@ pub view Ladder() {
 }
 
 view Row(voice: Voice) {
-  live meeting = bench.held.meeting_partial(voice.source())
+  live meeting = bench.sounding.meeting_partial(voice.source())
 
   <div class="rung">
     <span class="source">

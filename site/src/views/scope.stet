@@ -24,11 +24,9 @@ fn description() -> Text {
   if bench.held == :nothing { return "Hold two keys, or a key and the fork." }
   if bench.voices.is_empty() { return "Every string is muted." }
   if bench.voices.size == 1 { return "One tone has nothing to beat with." }
-  interval = bench.held.interval() else return "No low partials of these two meet."
+  interval = bench.sounding.interval() else return "No low partials of these two meet."
   if bench.rates.size > 1 { return "{bench.rates.size} beats are tangled together." }
-
-  // If all of one key is muted, what's left may be two strings of the other.
-  if bench.tones[0].voice.source() == bench.tones[1].voice.source() { return "A unison." }
+  if interval == :unison { return "A unison." }
   article = if interval is :octave | :fork_octave { "An" } else { "A" }
   "{article} {interval.label}. Partials {interval.lower_partial} and {interval.upper_partial} meet."
 }

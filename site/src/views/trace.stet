@@ -18,7 +18,7 @@ pub view Trace() {
   live aim: List<F64> = if bench.held.aim() is some(rate) { [0.0, rate] } else { [] }
 
   // Fast beats are spread out, so that they can be told apart.
-  live seconds_shown = if bench.held.interval()?.is_fast() else false { 2 } else { 4 }
+  live seconds_shown = if bench.sounding.interval()?.is_fast() else false { 2 } else { 4 }
 
   task follow_reduced_motion {
     query = window.match_media(reduced_motion)
