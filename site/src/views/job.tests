@@ -108,6 +108,19 @@ test "a note can't be graded while it's muted, or has no reference" {
   expect tab.texts(css(".job h2")) == ["Tune A3 from the fork"]
 }
 
+test "a note can't be graded against a string that's muted" {
+  tab = open_at(Sitting { session: graded([(:a3, :fork, 15)]), note: :d4 })
+  for button in ["Mute A3 left string", "Mute A3 middle string"] { tab.click(button) }
+
+  // She hears A3's left string, which is true, and D4 matches the aim exactly.
+  expect tab.texts(css(".scope dd")) == ["0.83 wide", "0.83 wide"]
+  expect tab.is_disabled("Test blow and grade")
+  tab.press("g")
+  expect not tab.is_visible("Grade it") and tab.is_visible("1 of 13 notes graded")
+  tab.click("Take out that mute")
+  expect tab.texts(css(".rate")) == ["0.07 wide"] and not tab.is_disabled("Test blow and grade")
+}
+
 // D4 is true, and a fourth's aim is 1.6 cents wide of pure.
 test "the coach says how the beats will change" {
   for (a3, expected) in [
