@@ -35,10 +35,19 @@ pub type Session { pub readonly piano: Piano, pub readonly grades: List<Grade> }
       grade.error == (old @piano).wire(grade.note, :middle).pin.foot
     }
   }
+  // No grade rests on a string that she couldn't hear when it was given.
+  claim every method {
+    every grade in @grades[old @grades.size..] { is_audible(old @piano, grade) }
+  }
   // A note inherits nothing from the fork, and otherwise the error of an earlier note.
   claim every at in 0..@grades.size { inherits_rightly(@grades, at) }
 
 pub Session is Json
+
+spec fn is_audible(piano: Piano, grade: Grade) -> Bool {
+  not piano.wire(grade.note, :middle).is_muted
+    and if grade.reference is :note(other) { not piano.wire(other, :middle).is_muted }
+}
 
 pub fn inherits_rightly(grades: [Grade], at: Size) -> Bool {
   require at < grades.size
