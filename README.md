@@ -52,10 +52,10 @@ Your work is kept in the browser until you ask for a new piano.
 - Proved: in one session no note has two grades, no grade is changed or withdrawn, and no pin of a
   graded note moves. A grade is of the pitch that's left when the twist is gone. All that holds for
   any method that's added to the session later.
-- Proved: grading is refused just when the note is already graded, its middle string is muted, or
-  its reference isn't allowed. The references that are allowed, and offered, are exactly those that
-  are listed below, and the next note in the usual order always has one. Clean, close and off begin
-  just where it says below.
+- Proved: grading is refused just when the note is already graded, its reference isn't allowed, or
+  the middle string of either is muted. The references that are allowed, and offered, are exactly
+  those that are listed below, and the next note in the usual order always has one. Clean, close and
+  off begin just where it says below.
 - Proved: if the coach calls a middle string ready, grading it would succeed and say clean. That
   following the coach gets her there is only tested.
 - Checked by the compiler: only a first visit and "New piano" start a session.

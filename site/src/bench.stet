@@ -60,8 +60,7 @@ pub live strike = (@voices.map(voice => voice.label()), @blows, @is_sound_on)
 pub live is_playing_job = @held.is_same_as(@sitting.keys_to_play())
 pub live advice = coach.advise(@sitting, @held)
 
-pub live can_grade =
-  @grade is none and @reference is not none and not @session.piano.wire(@note, :middle).is_muted
+pub live can_grade = @reference is some(source) and @session.refusal(@note, source) is none
 
 pub fn show(next: Screen) { @screen = next }
 

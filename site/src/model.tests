@@ -65,6 +65,10 @@ fn Model.string(self, key: Key, side: Side) -> edit PlainString {
 
 fn Model.is_locked(self) -> Bool { Int(@key) < @errors.size }
 
+fn Model.is_audible(self) -> Bool {
+  Key.all[max(Int(@key) - 1, 0)..=Int(@key)].all(key => not @string(key, :middle).is_muted)
+}
+
 fn Model.blow(edit self) {
   note = @key.note
   for edit string in @strings {
@@ -99,7 +103,7 @@ fn Model.apply(edit self, step: Step) {
         if string.side != :middle { string.is_muted = not was_in }
       }
     }
-    :grade => if Int(key) == @errors.size and not @string(key, :middle).is_muted {
+    :grade => if Int(key) == @errors.size and @is_audible() {
       @blow()
       @errors.push(@string(key, :middle).pitch)
     }

@@ -27,10 +27,7 @@ spec fn would_be_clean(sitting: Sitting) -> Bool {
       session.grade_of(other) is some(grade) and (wire.pin.foot - grade.error).abs() <= 3
   }
 
-  is_near
-    and not wire.is_muted
-    and not session.is_graded(note)
-    and session.can_guide(reference, note)
+  is_near and session.refusal(note, reference) is none
 }
 
 pub fn advise(sitting: Sitting, held: Held) -> Advice {

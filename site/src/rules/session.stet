@@ -37,16 +37,18 @@ pub type Session { pub readonly piano: Piano, pub readonly grades: List<Grade> }
   }
   // No grade rests on a string that she couldn't hear when it was given.
   claim every method {
-    every grade in @grades[old @grades.size..] { is_audible(old @piano, grade) }
+    every grade in @grades[old @grades.size..] {
+      is_audible(old @piano, grade.note, grade.reference)
+    }
   }
   // A note inherits nothing from the fork, and otherwise the error of an earlier note.
   claim every at in 0..@grades.size { inherits_rightly(@grades, at) }
 
 pub Session is Json
 
-spec fn is_audible(piano: Piano, grade: Grade) -> Bool {
-  not piano.wire(grade.note, :middle).is_muted
-    and if grade.reference is :note(other) { not piano.wire(other, :middle).is_muted }
+spec fn is_audible(piano: Piano, note: Note, reference: Source) -> Bool {
+  not piano.wire(note, :middle).is_muted
+    and if reference is :note(other) { not piano.wire(other, :middle).is_muted }
 }
 
 pub fn inherits_rightly(grades: [Grade], at: Size) -> Bool {
@@ -188,12 +190,25 @@ pub fn Session.strike_hard(edit self, note: Note) {
 
 pub type Refusal = already_graded | bad_reference | muted
 
+// Why the note can't be graded from that reference, if it can't.
+pub fn Session.refusal(self, note: Note, reference: Source) -> Refusal? {
+  claim (result is none)
+    == (not @is_graded(note)
+      and @can_guide(reference, note)
+      and is_audible(@piano, note, reference))
+
+  if @is_graded(note) { return :already_graded }
+  if not @can_guide(reference, note) { return :bad_reference }
+  if @piano.wire(note, :middle).is_muted { return :muted }
+  if reference is :note(other) and @piano.wire(other, :middle).is_muted { return :muted }
+  none
+}
+
 // Gives the note a firm test blow, and then grades what's left.
 pub fn Session.grade(edit self, note: Note, reference: Source) -> Grade {
   spec middle = (old @piano).wire(note, :middle)
 
-  claim succeeds
-    == (not old @is_graded(note) and old @can_guide(reference, note) and not middle.is_muted)
+  claim succeeds == (old @refusal(note, reference) is none)
   claim if fails { identical(self, old self) } else { @grades == old @grades + [result] }
   claim if succeeds { result.note == note and result.reference == reference }
 
@@ -205,9 +220,7 @@ pub fn Session.grade(edit self, note: Note, reference: Source) -> Grade {
 
   claim if succeeds { result.unison_gap == @piano.trichord(note).unison_gap() }
 
-  if @is_graded(note) { fail Refusal.already_graded }
-  if not @can_guide(reference, note) { fail Refusal.bad_reference }
-  if @piano.wire(note, :middle).is_muted { fail Refusal.muted }
+  if @refusal(note, reference) is some(refusal) { fail refusal }
 
   inherited = @error_of(reference)
   before = @piano.wire(note, :middle).pin.pitch

@@ -29,13 +29,15 @@ test "a graded note can't be graded again, or retuned" {
   expect session.piano.wire(:a3, :middle).pin.pitch == 7
 }
 
-test "a note needs a graded reference that beats with it, and an open middle string" {
+test "a note needs a graded reference that beats with it, and both middle strings open" {
   var session = graded([(:a3, :fork, 0)])
   expect session.grade(:g3, :note(:d4)) fails :bad_reference
   expect session.grade(:b3, :note(:a3)) fails :bad_reference
   expect session.grade(:d4, :fork) fails :bad_reference
   session.set_mute(:d4, :middle, true)
   expect session.grade(:d4, :note(:a3)) fails :muted
+  session.set_mute(:a3, :middle, true)
+  expect session.grade(:e4, :note(:a3)) fails :muted
 }
 
 test "a grade keeps what was inherited apart from what's new" {

@@ -118,7 +118,7 @@ test "a note can't be graded against a string that's muted" {
   tab.press("g")
   expect not tab.is_visible("Grade it") and tab.is_visible("1 of 13 notes graded")
   tab.click("Take out that mute")
-  expect tab.texts(css(".rate")) == ["0.07 wide"] and not tab.is_disabled("Test blow and grade")
+  expect tab.texts(css(".rate")) == ["0.07 to 0.83"] and not tab.is_disabled("Test blow and grade")
 }
 
 // D4 is true, and a fourth's aim is 1.6 cents wide of pure.
