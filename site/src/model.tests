@@ -134,13 +134,15 @@ fn take_step(tab: BrowserTab, step: Step, is_locked: Bool) {
   }
 }
 
-// The frequencies that meet, for the keys that the page shows as held.
+fn Model.has_open_string(self, name: Str) -> Bool {
+  @strings.any(it => it.note.label == name and not it.is_muted)
+}
+
+// The frequencies that meet, for the keys that the page shows as held and that can sound.
 fn Model.meeting(self, tab: BrowserTab) -> List<F64> {
   has_fork = tab.attribute("Sound the fork", "aria-pressed") == "true"
-  partials: List<(Note, Int)> = match (
-    tab.texts(css(".key[aria-pressed=true] .name")).join(" "),
-    has_fork,
-  ) {
+  keys = tab.texts(css(".key[aria-pressed=true] .name")).filter(name => @has_open_string(name))
+  partials: List<(Note, Int)> = match (keys.join(" "), has_fork) {
     ("A3", true) => [(:a3, 2)]
     ("A3", false) => [(:a3, 4)]
     ("D4", false) => [(:d4, 4)]
