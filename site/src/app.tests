@@ -57,6 +57,16 @@ test "a new piano replaces the old one only if she agrees" {
   expect tab.is_checked("By ear")
 }
 
+test "agreeing to a new piano doesn't wipe one that another tab has started since" {
+  tab = open_at(Sitting { session: branching() })
+  other = open_tab("/")
+  tab.click("New piano")
+  for button in ["New piano", "Start again", "Raise 1.0¢"] { other.click(button) }
+  other.press("g")
+  tab.click("Start again")
+  expect other.is_visible("1 of 13 notes graded")
+}
+
 test "pressing things at random never breaks the page" {
   set_time_limit(120s)
   tab = open_at(Sitting { session: branching(), note: :d_sharp4 })

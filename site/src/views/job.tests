@@ -96,6 +96,15 @@ test "two tabs that grade the same note give it one grade" {
   expect tab.is_visible("1 of 13 notes graded")
 }
 
+test "agreeing to grade a note doesn't grade it on a piano that another tab has started since" {
+  tab = open_flat()
+  other = open_tab("/")
+  tab.click("Test blow and grade")
+  for button in ["New piano", "Start again"] { other.click(button) }
+  tab.click("Grade it")
+  expect other.is_visible("0 of 13 notes graded")
+}
+
 test "a note can't be graded while it's muted, or has no reference" {
   tab = open_flat()
   tab.click("Mute A3 middle string")
