@@ -1,5 +1,6 @@
 import json
 import test_tabs { BrowserTab, css, open_blank_tab, open_tab }
+import ./rules/piano { Side }
 import ./rules/session { graded }
 
 with test_tabs
@@ -49,4 +50,31 @@ test "a saved sitting whose grades break the rules is set aside" {
   tab.store(:local, "sitting", text.replace(`"inherited":7`, `"inherited":0`))
   tab.reload()
   expect lever(tab) == "A3 middle pin"
+}
+
+type Work = turn(Side) | mute | move_on | choose | grade | start_again
+
+fn after(take sitting: Sitting, work: Work) -> Sitting {
+  match work {
+    :turn(side) => sitting.work_pin(:f3, side, :turn(1))
+    :mute => sitting.session.set_mute(:f3, :left, false)
+    :move_on => sitting.move_lever(:g3, :middle)
+    :choose => sitting.chosen_references[:f3] = :note(:d4)
+    :grade => _ = sitting.session.grade(:f3, :note(:a3))
+    :start_again => sitting.session = graded([(:a3, :fork, 9)])
+  }
+
+  sitting
+}
+
+// A tab that was frozen doesn't hear of another's work.
+test "an answer can't change a sitting that she wasn't asked about" (work: Work, is_heard: Bool) {
+  (question, answer) = each(("Test blow and grade", "Grade it"), ("New piano", "Start again"))
+  seen = Sitting { session: graded([(:a3, :fork, 0), (:d4, :note(:a3), 4)]), note: :f3 }
+  tab = open_at(seen)
+  tab.click(question)
+  theirs = json.encode(after(seen, work))
+  tab.store(:local, "sitting", theirs, is_heard: is_heard)
+  tab.click(answer)
+  expect tab.stored(:local, "sitting") == theirs
 }
