@@ -59,9 +59,9 @@ Your work is kept in the browser until you ask for a new piano.
 - Proved: if the coach calls a middle string ready, grading it would succeed and say clean. That
   following the coach gets her there is only tested.
 - Checked by the compiler: only a first visit and "New piano" start a session.
-- Only tested: that "New piano" asks first, and two tabs grading the same note one after the other.
-  A browser has no lock on its storage, so if two tabs save within a few milliseconds, one change
-  may be lost.
+- Only tested: that "New piano" asks first, and that a grade or a new piano is dropped, with a
+  message, if another tab has changed anything since you asked for it. A browser has no lock on its
+  storage, so if two tabs save within a few milliseconds, one change may be lost.
 
 **An inherited error is reported separately from a new one.**
 - Proved: what a note inherits is its reference's graded error, or nothing from the fork, and that
@@ -110,5 +110,5 @@ as Chromium simulates it.
   the tapping.
 - site/src/views has a file for each part of the screen, with its styles and its tests.
 
-The page uses Stet's look, icons, dialog, tabs, tooltips, shortcuts and data table. It leaves out
-toasts, because a grade or a spring-back should stay on screen beside the thing that it's about.
+The page uses Stet's look, icons, dialog, tabs, toasts, tooltips, shortcuts and data table. A grade
+or a spring-back isn't a toast, because it should stay on screen beside the thing that it's about.

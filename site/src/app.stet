@@ -1,6 +1,7 @@
 // Tuning by Counting Beats: a piano to practice on.
 import widgets/dialog
 import widgets/tabs
+import widgets/toasts
 import widgets/tooltips
 import ./bench
 import ./commands
@@ -34,6 +35,7 @@ view Page() {
       }
     </tabs.Panel>
     <dialog.ConfirmDialog/>
+    <toasts.ToastList/>
     <tooltips.Tooltips/>
   </main>
 }

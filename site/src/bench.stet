@@ -1,6 +1,7 @@
 // The page's state: the sitting, which is saved at each change, and what's being played.
 import storage
 import widgets/dialog
+import widgets/toasts
 import ./rules/beats { Held }
 import ./rules/coach
 import ./rules/notes { Note, Source }
@@ -123,29 +124,47 @@ pub fn strike_hard() {
   @blows += 1
 }
 
+// For what can't be undone. She decided on it while looking at `seen`, so it's dropped if another
+// tab has changed the sitting since.
+fn replace_sitting(seen: Sitting, next: Sitting) -> Bool {
+  is_done = @saved.change(it => {
+    if it != seen { return false }
+    it = next
+    true
+  })
+
+  if not is_done {
+    toasts.show("The piano changed meanwhile, so nothing was done.", kind: :warning)
+  }
+
+  is_done
+}
+
 // A grade is final, so this asks first if the pin seems not to have been tuned at all.
 pub action grade_note() {
   skip if running
 
-  at_note = @note
+  seen = copy @sitting
   source = @reference else return
-  if not @can_grade { return }
-  pin = @session.piano.wire(at_note, :middle).pin
+
+  // The button is disabled where a grade would be refused, but the shortcut isn't.
+  var next = copy seen
+  _ = next.session.grade(seen.note, source) catch _ { return }
+  pin = seen.session.piano.wire(seen.note, :middle).pin
   if pin.pitch == pin.found_at {
     detail = "Its middle string is just as you found it, and a note is graded only once."
-    if not await dialog.confirm("Grade {at_note.label} already?", detail, accept: "Grade it") {
+    if not await dialog.confirm("Grade {seen.note.label} already?", detail, accept: "Grade it") {
       return
     }
   }
 
-  // It's refused only if another tab has just got there first, and the page then shows that.
-  @saved.change(it => _ = it.session.grade(at_note, source) catch _ { return })
-  @blows += 1
+  if replace_sitting(seen, next) { @blows += 1 }
 }
 
 pub action ask_for_new_piano() {
   skip if running
 
+  seen = copy @sitting
   detail = "Your work on this one, and its debrief, will be gone."
   if not await dialog.confirm(
     "Start on a new piano?",
@@ -156,7 +175,10 @@ pub action ask_for_new_piano() {
     return
   }
 
-  @saved.set(Sitting { session: new_session(), is_by_ear: @is_by_ear })
+  if not replace_sitting(seen, Sitting { session: new_session(), is_by_ear: seen.is_by_ear }) {
+    return
+  }
+
   @sprang = none
   @playing = :job
   show(:bench)

@@ -54,6 +54,10 @@ test "a saved sitting whose grades break the rules is set aside" {
 
 type Work = turn(Side) | mute | move_on | choose | grade | start_again
 
+const all_work: List<Work> = [
+  :turn(:left), :turn(:middle), :turn(:right), :mute, :move_on, :choose, :grade, :start_again,
+]
+
 fn after(take sitting: Sitting, work: Work) -> Sitting {
   match work {
     :turn(side) => sitting.work_pin(:f3, side, :turn(1))
@@ -68,7 +72,9 @@ fn after(take sitting: Sitting, work: Work) -> Sitting {
 }
 
 // A tab that was frozen doesn't hear of another's work.
-test "an answer can't change a sitting that she wasn't asked about" (work: Work, is_heard: Bool) {
+test "an answer can't change a sitting that she wasn't asked about" {
+  set_time_limit(120s)
+  (work, is_heard) = (each(all_work), each(true, false))
   (question, answer) = each(("Test blow and grade", "Grade it"), ("New piano", "Start again"))
   seen = Sitting { session: graded([(:a3, :fork, 0), (:d4, :note(:a3), 4)]), note: :f3 }
   tab = open_at(seen)
@@ -77,4 +83,18 @@ test "an answer can't change a sitting that she wasn't asked about" (work: Work,
   tab.store(:local, "sitting", theirs, is_heard: is_heard)
   tab.click(answer)
   expect tab.stored(:local, "sitting") == theirs
+  expect tab.is_visible("The piano changed meanwhile, so nothing was done.")
+
+  // She's looking at their sitting now, so asking again works.
+  for button in ["New piano", "Start again"] { tab.click(button) }
+  expect tab.is_visible("0 of 13 notes graded")
+}
+
+test "she can grade a note and start again while nothing can be saved" {
+  tab = open_tab("/")
+  tab.set_storage_full(true)
+  for button in ["Raise 1.0¢", "Test blow and grade"] { tab.click(button) }
+  expect tab.is_visible("1 of 13 notes graded")
+  for button in ["New piano", "Start again"] { tab.click(button) }
+  expect tab.is_visible("0 of 13 notes graded")
 }
