@@ -1,4 +1,4 @@
-import test_tabs { BrowserTab, css, role }
+import test_tabs { BrowserTab, css, open_tab, role }
 import ../bench { open_at }
 import ../rules/piano { piano_with }
 import ../rules/session { Session, graded }
@@ -44,6 +44,14 @@ test "what a hard blow did is forgotten once the lever is used, or moved to anot
   }
 
   expect twist(tab) == "No twist in the pin"
+}
+
+test "a spring-back isn't told of a pin that another tab has moved the lever to" {
+  tab = open_flat()
+  for button in ["Raise 1.0¢", "Hard blow"] { tab.click(button) }
+  expect twist(tab) == "It sprang back 1.0¢ flat"
+  open_tab("/").click("E4 left pin")
+  expect tab.texts(css(".lever h2, .twist p")) == ["E4, left pin", "No twist in the pin"]
 }
 
 test "each button moves the pin as far as it says" {
