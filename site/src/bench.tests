@@ -98,3 +98,11 @@ test "she can grade a note and start again while nothing can be saved" {
   for button in ["New piano", "Start again"] { tab.click(button) }
   expect tab.is_visible("0 of 13 notes graded")
 }
+
+test "after another tab's work, the page shows what a fresh one would" {
+  seen = Sitting { session: graded([(:a3, :fork, 0), (:d4, :note(:a3), 4)]), note: :f3 }
+  tab = open_at(seen)
+  tab.click("Hard blow")
+  tab.store(:local, "sitting", json.encode(after(seen, each(all_work))))
+  expect tab.screen() == open_tab("/").screen()
+}
