@@ -12,7 +12,7 @@ import ./rules/sitting { Sitting }
 pub fn new_session() -> Session { Session(neglected(Random.below(1_000_000))) }
 
 var first_sitting = Sitting { session: new_session() }
-live saved = storage.slot("sitting", @first_sitting)
+live saved = storage.slot("sitting", @first_sitting, on.outside_change: @sprang = none)
 
 pub live sitting = @saved.value
 pub live session = @sitting.session
