@@ -62,6 +62,13 @@ test "the test blow is heard, at the pitch that it leaves" {
   expect (struck()[8].hertz - struck()[3].hertz).to_fixed(2) == "0.83"
 }
 
+test "the test blow strikes the note that's graded, and not a pair that she was checking" {
+  tab = open_at(Sitting { session: graded([(:a3, :fork, 0)]), note: :d4 })
+  for button in ["Raise 1.0¢", "Play F3", "Play C4", "Test blow and grade"] { tab.click(button) }
+  expect Speaker.strike.calls.last()?.args.is_hard == true
+  expect tab.texts(css(".scope h2")) == ["A3 with D4"]
+}
+
 fn seen_and_heard(tab: BrowserTab) -> (List<Text>, Text?, List<Sine>) {
   figures = tab.texts(css(".scope hgroup p, .rate, .ladder .meets, .ladder .hertz"))
   (figures, tab.attribute(css(".heard"), "d"), struck())
