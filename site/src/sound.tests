@@ -69,6 +69,16 @@ test "the test blow strikes the note that's graded, and not a pair that she was 
   expect tab.texts(css(".scope h2")) == ["A3 with D4"]
 }
 
+test "whatever was held, any blow is heard on the note that it strikes" {
+  tab = open_at(Sitting { session: graded([(:a3, :fork, 0)]), note: :d4 })
+  for button in ["Turn sound on", "Raise 1.0¢", "Stop"] { tab.click(button) }
+  keys: List<Text> = each([], ["A3"], ["D4"], ["F3", "C4"], ["G3", "D4"])
+  for key in keys { tab.click("Play {key}") }
+  tab.click(each("Hard blow", "Test blow and grade"))
+  expect Speaker.strike.calls.last()?.args.is_hard == true
+  expect struck().any(sine => sine.hertz.is_near(293.6636, 0.0001))
+}
+
 fn seen_and_heard(tab: BrowserTab) -> (List<Text>, Text?, List<Sine>) {
   figures = tab.texts(css(".scope hgroup p, .rate, .ladder .meets, .ladder .hertz"))
   (figures, tab.attribute(css(".heard"), "d"), struck())
