@@ -120,7 +120,12 @@ pub fn strike_hard() {
   (at_note, before) = (@note, @wire.pin.pitch)
   @saved.change(it => it.session.strike_hard(at_note))
   @sprang = @wire.pin.pitch - before
-  if not @held.has(:note(at_note)) { play(:job) }
+  sound_blow()
+}
+
+// A blow is heard on the lever's note, whatever else was being played.
+fn sound_blow() {
+  if not @held.has(:note(@note)) { play(:job) }
   @blows += 1
 }
 
@@ -158,7 +163,7 @@ pub action grade_note() {
     }
   }
 
-  if replace_sitting(seen, next) { @blows += 1 }
+  if replace_sitting(seen, next) { sound_blow() }
 }
 
 pub action ask_for_new_piano() {
