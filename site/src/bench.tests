@@ -52,6 +52,20 @@ test "a saved sitting whose grades break the rules is set aside" {
   expect lever(tab) == "A3 middle pin"
 }
 
+test "a saved grade that couldn't have been given is set aside" {
+  text =
+    json.encode(Sitting { session: graded([(:a3, :fork, 0), (:d4, :note(:a3), 9)]), note: :d4 })
+  (right, wrong) = each(
+    (`"sprang":0`, `"sprang":-9223372036854775808`),
+    (`"reference":{"note":"a3"}`, `"reference":"fork"`),
+  )
+  expect text.contains(right)
+  tab = open_blank_tab()
+  tab.store(:local, "sitting", text.replace(right, wrong))
+  tab.visit("/")
+  expect tab.is_visible("0 of 13 notes graded")
+}
+
 type Work = turn(Side) | mute | move_on | choose | grade | start_again
 
 const all_work: List<Work> = [
