@@ -64,3 +64,31 @@ test "the strip mutes the outer strings, and leaves the middle ones as they were
   expect session.piano.trichords.all(it => not it.left.is_muted and not it.right.is_muted)
   expect Note.all.filter(note => session.piano.wire(note, :middle).is_muted) == [:c4]
 }
+
+// A session as it's saved, without its claims.
+data Unchecked { piano: Piano, grades: List<Grade> }
+Unchecked is Json
+
+// A3 is true and graded, and each other middle string is 0.9 cents above its outer ones.
+fn is_readable(note: Note, reference: Source, sprang: Int, unison_gap: Int?) -> Bool {
+  others = Note.all.filter(it => it != :a3)
+  var session = Session(piano_with(others.map(it => (it, Pitch(9)))))
+  first = session.grade(:a3, :fork)
+  second = Grade { note, reference, error: 9, inherited: 0, sprang, unison_gap }
+  text = json.encode(Unchecked { piano: session.piano, grades: [first, second] })
+  json.try_decode<Session>(text)?.grades.size == 2
+}
+
+test "a saved grade is read only if its reference could have guided it" {
+  (note, reference) = (each(Note.all), each(Source.fork, :note(:a3), :note(:d4)))
+  is_possible = reference == :note(:a3) and note is :f3 | :f_sharp3 | :c4 | :c_sharp4 | :d4 | :e4
+  expect is_readable(note, reference, 0, none) == is_possible
+}
+
+test "a saved grade is read only if its figures fit the pins" (sprang: Int, gap: Int?) {
+  expect is_readable(:d4, :note(:a3), sprang, none) == (-20 <= sprang <= 20)
+  expect is_readable(:d4, :note(:a3), 0, gap) == (gap is none or gap == 9)
+}
+
+expect [-21, -20, 20, 21].map(sprang => is_readable(:d4, :note(:a3), sprang, 9))
+  == [false, true, true, false]
