@@ -3,7 +3,7 @@ import json { Json }
 import ./grades { Grade }
 import ./notes { Note, Source, interval_between, usual_order }
 import ./overtones { Pitch }
-import ./piano { Piano, Side, Wire, differ_only_at, is_struck }
+import ./piano { Piano, Side, Trichord, Wire, differ_only_at, is_struck }
 import ./pin { Pin, Turn }
 
 // The grades are in the order that they were given.
@@ -43,12 +43,24 @@ pub type Session { pub readonly piano: Piano, pub readonly grades: List<Grade> }
   }
   // A note inherits nothing from the fork, and otherwise the error of an earlier note.
   claim every at in 0..@grades.size { inherits_rightly(@grades, at) }
+  // This and the other claims that aren't about methods are checked as a saved session is read.
+  claim every grade in @grades { is_possible(@piano.trichord(grade.note), grade) }
 
 pub Session is Json
 
 spec fn is_audible(piano: Piano, note: Note, reference: Source) -> Bool {
   not piano.wire(note, :middle).is_muted
     and if reference is :note(other) { not piano.wire(other, :middle).is_muted }
+}
+
+// Whether the note beats with its reference, and its pins could have given those figures.
+fn is_possible(strings: Trichord, grade: Grade) -> Bool {
+  middle = strings.middle.pin
+  interval_between(grade.reference, :note(grade.note)) is not none
+    and -middle.grip <= grade.sprang <= middle.grip
+    and (grade.unison_gap is none
+      or grade.unison_gap == (strings.left.pin.pitch - middle.pitch).abs()
+      or grade.unison_gap == (strings.right.pin.pitch - middle.pitch).abs())
 }
 
 pub fn inherits_rightly(grades: [Grade], at: Size) -> Bool {
