@@ -66,6 +66,17 @@ test "a saved grade that couldn't have been given is set aside" {
   expect tab.is_visible("0 of 13 notes graded")
 }
 
+test "she's told when her saved work can't be read, and not otherwise" {
+  warning = "Your saved work couldn't be read, so this is a new piano."
+  tab = open_tab("/")
+  expect not tab.is_visible(warning)
+  tab.store(:local, "sitting", "[")
+  tab.reload()
+  expect tab.is_visible(warning)
+  tab.click("Felt strip")
+  expect not tab.is_visible(warning)
+}
+
 type Work = turn(Side) | mute | move_on | choose | grade | start_again
 
 const all_work: List<Work> = [
