@@ -79,7 +79,7 @@ Your work is kept in the browser until you ask for a new piano.
 that's drawn. Page tests read back the figures, the trace, the debrief's drawings and its table, and
 site/src/model.tests takes random steps on three notes, on the page and in a plain model. A saved
 session is checked as it's read, and set aside if a note has two grades, a reference isn't allowed,
-or the figures don't fit its pins and references.
+or the figures don't fit its pins and references. The page then says so.
 What's sent to the loudspeaker is tested, but nobody has listened to it. Touch has been tried only
 as Chromium simulates it.
 

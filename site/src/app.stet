@@ -28,6 +28,11 @@ claim never uses Session.work_pin except [Sitting.work_pin]
 view Page() {
   <main class="dark workshop" on.keydown={commands.press(event)}>
     <Masthead/>
+    if bench.is_unreadable {
+      <p class="alert warning" role="alert">
+        "Your saved work couldn't be read, so this is a new piano."
+      </p>
+    }
     <tabs.Panel id="screens">
       match bench.screen {
         :bench => <div class="bench"><Job/><Scope/><Lever/><Instrument/></div>

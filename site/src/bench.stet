@@ -14,6 +14,7 @@ pub fn new_session() -> Session { Session(neglected(Random.below(1_000_000))) }
 var first_sitting = Sitting { session: new_session() }
 live saved = storage.slot("sitting", @first_sitting, on.outside_change: @sprang = none)
 
+pub live is_unreadable = @saved.is_unreadable
 pub live sitting = @saved.value
 pub live session = @sitting.session
 pub live note = @sitting.note
