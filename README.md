@@ -8,6 +8,7 @@ tried only in Chromium.
     stet run --watch    # serves it at http://127.0.0.1:8080, and needs Node 22.15 or later
     stet test           # some of the tests need Chromium
     stet prove
+    slow/browser.py     # kills a real Chromium, to see that the work is kept
     slow/planted.py     # plants mistakes in a copy of the page, to see that the tests notice
 
 ## Using it
@@ -21,7 +22,7 @@ A coach says what to do next, and "How to tune" has a short lesson and the keybo
 
 "By ear" hides the rate and the coach's directions, so that you tap along and time the beats
 yourself. You can also choose your own references, tune unisons, and hold any two keys as a check.
-Your work is kept in the browser until you ask for a new piano.
+Your work is kept in the browser, even through a crash, until you ask for a new piano.
 
 ## The rules that it keeps
 

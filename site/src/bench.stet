@@ -1,4 +1,5 @@
 // The page's state: the sitting, which is saved at each change, and what's being played.
+import json
 import storage
 import widgets/dialog
 import widgets/toasts
@@ -11,8 +12,13 @@ import ./rules/sitting { Sitting }
 
 pub fn new_session() -> Session { Session(neglected(Random.below(1_000_000))) }
 
-var first_sitting = Sitting { session: new_session() }
-live saved = storage.slot("sitting", @first_sitting, on.outside_change: @sprang = none)
+// Earlier versions of the page saved in `:local`, which doesn't outlast a crash as `:unsent` does.
+fn earlier_sitting() -> Sitting? { json.try_decode<Sitting>(try Storage.get(:local, "sitting")) }
+
+var first_sitting = earlier_sitting() else Sitting { session: new_session() }
+
+live saved =
+  storage.slot("sitting", @first_sitting, area: :unsent, on.outside_change: @sprang = none)
 
 pub live is_unreadable = @saved.is_unreadable
 pub live sitting = @saved.value

@@ -1,4 +1,3 @@
-import json
 import test_tabs { BrowserTab, css, open_blank_tab, open_tab }
 import ./rules/piano { Side }
 import ./rules/session { graded }
@@ -7,11 +6,14 @@ with test_tabs
 
 // Opens the page at a sitting that's already under way. Frames are slowed, since waits run them
 // all.
-pub fn open_at(sitting: Sitting) -> BrowserTab {
+pub fn open_at(sitting: Sitting) -> BrowserTab { open_saved(json.encode(sitting)) }
+
+fn open_saved(text: Str) -> BrowserTab {
   tab = open_blank_tab()
-  tab.store(:local, "sitting", json.encode(sitting))
   tab.set_frame_rate(4)
   tab.visit("/")
+  tab.store(:unsent, "sitting", text, is_heard: false)
+  tab.reload()
   tab
 }
 
@@ -26,6 +28,18 @@ test "the mutes and the lever are where they were after a reload" {
   tab.reload()
   expect lever(tab) == "E4 left pin"
   expect tab.attribute(css(".string[aria-pressed=true]"), "aria-label") == "Mute C4 right string"
+}
+
+test "work that an earlier version saved is carried on, until she asks for a new piano" {
+  tab = open_blank_tab()
+  tab.store(:local, "sitting", json.encode(Sitting { session: graded([(:a3, :fork, 7)]) }))
+  tab.visit("/")
+  tab.click("Next: D4")
+  tab.reload()
+  expect tab.texts(css(".job hgroup *")) == ["1 of 13 notes graded", "Tune D4 from A3"]
+  for button in ["New piano", "Start again"] { tab.click(button) }
+  tab.reload()
+  expect tab.is_visible("0 of 13 notes graded")
 }
 
 test "what's played follows the lever, unless nothing is being played" {
@@ -43,11 +57,11 @@ test "a saved sitting whose grades break the rules is set aside" {
   text =
     json.encode(Sitting { session: graded([(:a3, :fork, 7), (:d4, :note(:a3), 9)]), note: :c4 })
   tab = open_tab("/")
-  tab.store(:local, "sitting", text)
+  tab.store(:unsent, "sitting", text)
   tab.reload()
   expect lever(tab) == "C4 middle pin"
 
-  tab.store(:local, "sitting", text.replace(`"inherited":7`, `"inherited":0`))
+  tab.store(:unsent, "sitting", text.replace(`"inherited":7`, `"inherited":0`))
   tab.reload()
   expect lever(tab) == "A3 middle pin"
 }
@@ -60,17 +74,14 @@ test "a saved grade that couldn't have been given is set aside" {
     (`"reference":{"note":"a3"}`, `"reference":"fork"`),
   )
   expect text.contains(right)
-  tab = open_blank_tab()
-  tab.store(:local, "sitting", text.replace(right, wrong))
-  tab.visit("/")
-  expect tab.is_visible("0 of 13 notes graded")
+  expect open_saved(text.replace(right, wrong)).is_visible("0 of 13 notes graded")
 }
 
 test "she's told when her saved work can't be read, and not otherwise" {
   warning = "Your saved work couldn't be read, so this is a new piano."
   tab = open_tab("/")
   expect not tab.is_visible(warning)
-  tab.store(:local, "sitting", "[")
+  tab.store(:unsent, "sitting", "[")
   tab.reload()
   expect tab.is_visible(warning)
   tab.click("Felt strip")
@@ -105,9 +116,9 @@ test "an answer can't change a sitting that she wasn't asked about" {
   tab = open_at(seen)
   tab.click(question)
   theirs = json.encode(after(seen, work))
-  tab.store(:local, "sitting", theirs, is_heard: is_heard)
+  tab.store(:unsent, "sitting", theirs, is_heard: is_heard)
   tab.click(answer)
-  expect tab.stored(:local, "sitting") == theirs
+  expect tab.stored(:unsent, "sitting") == theirs
   expect tab.is_visible("The piano changed meanwhile, so nothing was done.")
 
   // She's looking at their sitting now, so asking again works.
@@ -128,6 +139,6 @@ test "after another tab's work, the page shows what a fresh one would" {
   seen = Sitting { session: graded([(:a3, :fork, 0), (:d4, :note(:a3), 4)]), note: :f3 }
   tab = open_at(seen)
   tab.click("Hard blow")
-  tab.store(:local, "sitting", json.encode(after(seen, each(all_work))))
+  tab.store(:unsent, "sitting", json.encode(after(seen, each(all_work))))
   expect tab.screen() == open_tab("/").screen()
 }

@@ -169,7 +169,7 @@ fn numbers(tab: BrowserTab, selector: Str) -> List<F64> {
 }
 
 fn expect_same(tab: BrowserTab, model: Model) {
-  saved = json.decode<Sitting>(tab.stored(:local, "sitting") else panic("nothing is saved"))
+  saved = json.decode<Sitting>(tab.stored(:unsent, "sitting") else panic("nothing is saved"))
   expect strings_of(saved.session) == model.strings
   expect saved.session.grades.map(it => Int(it.error)) == model.errors
 
@@ -245,4 +245,8 @@ test "the page agrees with a plain model along a chain of three notes" {
   }
 
   expect walk(1, :a3, steps).errors.size == 3
+}
+
+test "the page agrees with a plain model when one of two keys is wholly muted" {
+  _ = walk(0, :g3, [:strip, :mute(:a3, :right), :mute(:g3, :middle), :play(:a3)])
 }
