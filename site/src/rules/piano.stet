@@ -41,7 +41,14 @@ pub data Piano { trichords: List<Trichord> } where trichords.size == Note.all.si
 
 pub fn Piano.trichord(self, note: Note) -> edit Trichord { @trichords[Int(note)] }
 
-pub fn Piano.wire(self, note: Note, side: Side) -> Wire { @trichord(note).wire(side) }
+pub fn Piano.wire(self, note: Note, side: Side) -> Wire {
+  // Most claims about strings call this too, so they wouldn't notice a slip in it.
+  spec strings = @trichords[Int(note)]
+
+  claim result == [strings.left, strings.middle, strings.right][Int(side)]
+
+  @trichord(note).wire(side)
+}
 
 // Whether a tuner's felt strip is in, which leaves only the middle string of each note open.
 pub fn Piano.has_strip(self) -> Bool {
