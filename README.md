@@ -8,7 +8,7 @@ tried only in Chromium.
     stet run --watch    # serves it at http://127.0.0.1:8080, and needs Node 22.15 or later
     stet test           # some of the tests need Chromium
     stet prove
-    slow/browser.py     # kills a real Chromium, to see that the work is kept
+    slow/browser.py     # times the beats in a real Chromium's sound, and kills it to see what's kept
     slow/planted.py     # plants mistakes in a copy of the page, to see that the tests notice
 
 ## Using it
@@ -81,8 +81,8 @@ that's drawn. Page tests read back the figures, the trace, the debrief's drawing
 site/src/model.tests takes random steps on three notes, on the page and in a plain model. A saved
 session is checked as it's read, and set aside if a note has two grades, a reference isn't allowed,
 or the figures don't fit its pins and references. The page then says so.
-What's sent to the loudspeaker is tested, but nobody has listened to it. Touch has been tried only
-as Chromium simulates it.
+What's sent to the loudspeaker is tested, and slow/browser.py times its beats against the figure for
+two pairs, but nobody has listened to it. Touch has been tried only as Chromium simulates it.
 
 ## Where the brief was silent
 

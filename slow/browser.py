@@ -1,8 +1,11 @@
 #!/usr/bin/env python3
 """Tries in a real Chromium what a page test can't. Run it from the project's top."""
+import cmath
 import contextlib
 import fcntl
 import json
+import math
+import operator
 import os
 import signal
 import subprocess
@@ -103,7 +106,60 @@ def a_grade_outlasts_a_killed_browser(profile):
         return before is not None and tab.text(".result") == before
 
 
-CHECKS = [a_grade_outlasts_a_killed_browser]
+# Records all that's sent to the loudspeaker.
+RECORDER = """
+    const connect = AudioNode.prototype.connect
+    AudioNode.prototype.connect = function (to) {
+        if (to instanceof AudioDestinationNode) {
+            if (!window.recorder) {
+                window.samples = []
+                window.recorder = to.context.createScriptProcessor(16384, 1, 1)
+                recorder.onaudioprocess = event => samples.push(...event.inputBuffer.getChannelData(0))
+                connect.call(recorder, to)
+            }
+            connect.call(this, recorder)
+        }
+        return connect.apply(this, arguments)
+    }
+"""
+
+
+def beats_heard(tab, hertz):
+    """How often a second the sound near that frequency fades."""
+    time.sleep(1.5)
+    tab.run("samples.length = 0")
+    time.sleep(5)
+    samples, rate = tab.run("[samples.map(it => Math.round(it * 1e4)), recorder.context.sampleRate]")
+    size, step = 2048, 256
+    probe = [math.sin(math.pi * at / size) ** 2 * cmath.exp(2j * math.pi * hertz * at / rate)
+             for at in range(size)]
+    loudness = [abs(sum(map(operator.mul, samples[at:at + size], probe)))
+                for at in range(0, len(samples) - size, step)]
+    fades, has_swelled, loudest = [], False, max(loudness)
+    for at, level in enumerate(loudness):
+        if has_swelled and level < 0.4 * loudest:
+            fades.append(at * step / rate)
+            has_swelled = False
+        has_swelled = has_swelled or level > 0.8 * loudest
+    return (len(fades) - 1) / (fades[-1] - fades[0]) if len(fades) > 1 else 0
+
+
+def the_sound_beats_at_the_rate_shown(profile):
+    with opened(profile) as tab:
+        tab.run(RECORDER)
+        tab.click("Felt strip", "Turn sound on")
+
+        # First A3 with the fork, and then with F3. The pin is moved while they sound.
+        for keys, hertz in [([], 440), (["Play F3"], 878)]:
+            tab.click(*keys, "Lower 1.0¢")
+            while (shown := float(tab.text(".rate").split()[0])) < 1:
+                tab.click("Lower 1.0¢")
+            if abs(beats_heard(tab, hertz) - shown) > 0.03:
+                return False
+        return True
+
+
+CHECKS = [a_grade_outlasts_a_killed_browser, the_sound_beats_at_the_rate_shown]
 
 
 def main():

@@ -49,9 +49,10 @@ MISTAKES = [
     ("a hard blow strikes only A3", "bench.stet",
      "it.session.strike_hard(at_note)", "it.session.strike_hard(:a3)", "model"),
     ("grading settles the pin first", "bench.stet",
-     "  // It's refused only if", "  work_pin(:settle)\n  // It's refused only if", "model"),
+     "  var next = copy seen\n",
+     "  var next = copy seen\n  next.work_pin(seen.note, seen.side, :settle)\n", "model"),
     ("the test blow isn't heard", "bench.stet",
-     "catch _ { return })\n  @blows += 1", "catch _ { return })", "sound"),
+     "if replace_sitting(seen, next) { sound_blow() }", "_ = replace_sitting(seen, next)", "sound"),
     ("a new error is labeled as inherited", "views/job.stet",
      '"New here"', '"Inherited"', "views/job"),
     ("the table has a wrong heading", "views/ledger.stet",
@@ -60,6 +61,9 @@ MISTAKES = [
      "kinship(grade.note, followed)", "kinship(followed, grade.note)", "views/circle"),
     ("the aim flows at half speed", "views/trace.stet",
      "@aim, (now - last_frame) / 1000.0", "@aim, (now - last_frame) / 2000.0", "views/trace"),
+    ("a muted key picks the loud partial", "sound.stet", "bench.sounding", "bench.held", "sound"),
+    ("a muted key picks the marked partial", "views/ladder.stet",
+     "bench.sounding", "bench.held", "sound"),
 ]
 
 
