@@ -34,7 +34,7 @@ view Page() {
     <Masthead/>
     if bench.is_unreadable {
       <p class="alert warning" role="alert">
-        "Your saved work couldn't be read, so this is a new piano."
+        "Your saved work couldn't be read, so it has been set aside."
       </p>
     }
     <tabs.Panel id="screens">

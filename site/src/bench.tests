@@ -78,7 +78,7 @@ test "a saved grade that couldn't have been given is set aside" {
 }
 
 test "she's told when her saved work can't be read, and not otherwise" {
-  warning = "Your saved work couldn't be read, so this is a new piano."
+  warning = "Your saved work couldn't be read, so it has been set aside."
   tab = open_tab("/")
   expect not tab.is_visible(warning)
   tab.store(:unsent, "sitting", "[")
