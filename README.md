@@ -8,8 +8,28 @@ tried only in Chromium.
     stet run --watch    # serves it at http://127.0.0.1:8080, and needs Node 22.15 or later
     stet test           # some of the tests need Chromium
     stet prove
-    slow/browser.py     # times the beats in a real Chromium's sound, and kills it to see what's kept
+    slow/browser.py     # times the beats in Chromium's sound, and kills it to see what's kept
     slow/planted.py     # plants mistakes in a copy of the page, to see that the tests notice
+
+## Questions for the owner
+
+The brief doesn't settle these. Each says what the page does today, and then the alternative.
+
+- **Does a note inherit an error that was canceled on the way?** If A3 is 1.5 cents sharp and D4's
+  own slip makes it true, the debrief says that A3's error was passed on to D4 and G3, and also that
+  G3 inherited no error. The list of heirs could stop at a note that ended true.
+- **Should holding other keys change the reference?** Only the "From" buttons do. If you tune a note
+  against keys of your own, it's still graded from the reference in the title.
+- **Should the outer pins count in a spring-back?** "It held under the test blow" and "Sprang back"
+  are about the middle pin alone. The coach also calls a unison clean while the middle pin is
+  twisted, though the blow will part them. Both could look at all three pins.
+- **Should the G key always ask?** It lies between T and H, and gives a final grade at once if the
+  middle pin has been moved.
+- **Should very slow beats be countable?** A tap after more than 8 seconds starts a new count, so A3
+  can't be timed within 0.4 cents of the fork, where clean ends. A longer limit would join up counts
+  that were meant to be separate.
+- **Should two keys whose partials don't meet show their unisons?** They show no rate, though each
+  key's own strings may be beating.
 
 ## Using it
 
@@ -59,7 +79,8 @@ Your work is kept in the browser, even through a crash, until you ask for a new 
   off begin just where it says below.
 - Proved: if the coach calls a middle string ready, grading it would succeed and say clean. That
   following the coach gets her there is only tested.
-- Checked by the compiler: only a first visit and "New piano" start a session.
+- Checked by the compiler: only a first visit and "New piano" make a new session, and only "Test
+  blow and grade" gives a grade. Nothing stops a later handler from saving an older copy of one.
 - Only tested: that "New piano" asks first, and that a grade or a new piano is dropped, with a
   message, if another tab has changed anything since you asked for it. A browser has no lock on its
   storage, so if two tabs save within a few milliseconds, one change may be lost.
@@ -70,6 +91,8 @@ Your work is kept in the browser, even through a crash, until you ask for a new 
   that's traced for a note runs from the fork to it, one reference at a time, and the new errors
   along it add up to the note's own. The note that's picked out as the worst slip has a new error as
   large as any.
+- Proved: once a note's middle pin has been worked from a reference, grading other notes doesn't
+  change that reference. That the page then grades from it is only tested.
 - Proved: a note's heirs are exactly the notes that were tuned from it or from another of its heirs,
   in the order of work. They're also exactly the other notes whose chains pass through it.
 - Proved: the pairs where the circle closes are exactly the graded fourths and fifths in which
@@ -81,6 +104,7 @@ that's drawn. Page tests read back the figures, the trace, the debrief's drawing
 site/src/model.tests takes random steps on three notes, on the page and in a plain model. A saved
 session is checked as it's read, and set aside if a note has two grades, a reference isn't allowed,
 or the figures don't fit its pins and references. The page then says so.
+
 What's sent to the loudspeaker is tested, and slow/browser.py times its beats against the figure for
 two pairs, but nobody has listened to it. Touch has been tried only as Chromium simulates it.
 
