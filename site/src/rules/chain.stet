@@ -1,7 +1,7 @@
 // Follows errors along the chain of reference notes.
 import ./grades { Grade }
 import ./notes { Note, interval_between }
-import ./session { Session }
+import ./session { Session, inherits_rightly }
 
 spec fn is_chain(links: [Grade]) -> Bool {
   links.size > 0
@@ -33,6 +33,8 @@ fn lineage_at(session: Session, at: Size) -> List<Grade> {
 
   grade = session.grades[at]
   :note(reference) = grade.reference else return [grade]
+  prove inherits_rightly(session.grades, at)
+  prove session.grades[..at].any(it => it.note == reference)
   parent = session.grades[..at].find_where(it => it.note == reference)
     else panic("a reference is graded before the notes that are tuned from it")
   lineage_at(session, parent) + [grade]
