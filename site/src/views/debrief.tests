@@ -1,6 +1,8 @@
 import test_tabs { BrowserTab, css }
 import ../bench { open_at }
 import ../rules/chain { branching }
+import ../rules/notes { Source }
+import ../rules/overtones { Pitch }
 import ../rules/piano { piano_with }
 import ../rules/session { Session, graded }
 import ../rules/sitting { Sitting }
@@ -90,4 +92,56 @@ test "a flat slip at the end of the chain has inherited nothing, and has no heir
   ]
   expect story(tab).last()
     == "It inherited no error from A3. A new error of −1.5¢ began here, and went no further."
+}
+
+// A3 is 1.5 cents sharp, D4 and G3 end at `error`, and C4 is 0.2 cents sharp.
+fn slip_at_d4(error: Pitch) -> List<(Note, Source, Pitch)> {
+  [(:a3, :fork, 15), (:d4, :note(:a3), error), (:g3, :note(:d4), error), (:c4, :note(:g3), 2)]
+}
+
+fn follow(tab: BrowserTab, note: Note) { tab.click(css(".ledger button", text: note.label)) }
+
+fn told(tab: BrowserTab) -> List<Text> { tab.texts(css(".summary h2, .stop.kin-heir b, .story p")) }
+
+test "an error stops at a note that ended true" {
+  tab = open_debrief(graded(slip_at_d4(0)))
+  expect told(tab) == [
+    "The largest error began at A3, which you set 1.5¢ sharp against the fork. It was inherited by 1 later note.",
+    "D4",
+    "It inherited no error from the fork. A new error of +1.5¢ began here, and was passed on to D4, and canceled there.",
+  ]
+  follow(tab, :d4)
+  expect told(tab)[1..]
+    == ["It inherited +1.5¢ from A3. A new error of −1.5¢ began here, and went no further."]
+  follow(tab, :c4)
+  expect tab.texts(css(".story li")) == ["Fork true", "A3 +1.5¢", "D4 −1.5¢", "G3 0.0¢", "C4 +0.2¢"]
+}
+
+test "an error that's canceled on one branch carries on along another" {
+  tab = open_debrief(graded(slip_at_d4(0) + [(:e4, :note(:a3), 15), (:b3, :note(:e4), 16)]))
+  expect told(tab) == [
+    "The largest error began at A3, which you set 1.5¢ sharp against the fork. It was inherited by 3 later notes.",
+    "D4",
+    "B3",
+    "E4",
+    "It inherited no error from the fork. A new error of +1.5¢ began here, and was passed on to D4, E4 and B3, and canceled at D4.",
+  ]
+}
+
+test "an error that's overshot isn't canceled" {
+  tab = open_debrief(graded(slip_at_d4(-1)))
+  expect told(tab)[0]
+    == "The largest error began at D4, which you set 1.6¢ flat against A3. It was inherited by 2 later notes."
+  follow(tab, :a3)
+  expect told(tab)[1..] == [
+    "D4",
+    "G3",
+    "C4",
+    "It inherited no error from the fork. A new error of +1.5¢ began here, and was passed on to D4, G3 and C4.",
+  ]
+}
+
+test "the story names each note at which an error was canceled" {
+  tab = open_debrief(graded(slip_at_d4(0) + [(:e4, :note(:a3), 7), (:b3, :note(:e4), 0)]))
+  expect tab.has_text(css(".story p"), "passed on to D4, E4 and B3, and canceled at D4 and B3.")
 }
