@@ -40,11 +40,14 @@ fn lineage_at(session: Session, at: Size) -> List<Grade> {
   lineage_at(session, parent) + [grade]
 }
 
-// Whether `found` has each of these notes just when it was tuned from `note`, or from another
+// Whether `found` has each of these notes just when it took an error from `note`, or from another
 // that's been found.
 spec fn passes_down(grades: [Grade], note: Note, found: [Note]) -> Bool {
   every grade in grades {
-    found.has(grade.note) == (grade.reference is :note(from) and (from == note or found.has(from)))
+    found.has(grade.note)
+      == (grade.inherited != 0
+        and grade.reference is :note(from)
+        and (from == note or found.has(from)))
   }
 }
 
@@ -66,6 +69,11 @@ pub fn heirs(session: Session, note: Note) -> List<Note> {
   claim every heir in result { session.is_graded(heir) }
   claim is_in_order_of_work(session, result)
 
+  // A note that inherited no error is never said to have inherited this one.
+  claim every grade in session.grades {
+    if grade.inherited == 0 { not result.has(grade.note) }
+  }
+
   // No note is said to have inherited from itself, or from one that hadn't been graded yet.
   claim every at, grade in session.grades {
     if result.has(grade.note) { session.grades[..at].any(earlier => earlier.note == note) }
@@ -86,11 +94,20 @@ pub fn heirs(session: Session, note: Note) -> List<Note> {
   found
 }
 
-// The two halves of the debrief agree: a note is an heir just when its chain passes through `note`.
+// Whether one of these links is `note`, and neither it nor any after it ended true.
+spec fn carries(links: [Grade], note: Note) -> Bool {
+  any began in 0..links.size {
+    links[began].note == note and every at in began..links.size { links[at].error != 0 }
+  }
+}
+
+// The two halves of the debrief agree: a note is an heir just when its chain passes through `note`,
+// and neither that nor any note between them ended true.
 pub proof fn heirs_agree_with_lineage(session: Session, note: Note, later: Note) {
   spec links = lineage(session, later)
 
-  claim heirs(session, note).has(later) == (later != note and links.any(link => link.note == note))
+  claim heirs(session, note).has(later)
+    == (links.size > 0 and carries(links[..links.size - 1], note))
 
   if links.size > 0 { passes_along(session, note, heirs(session, note), links) }
 }
@@ -102,7 +119,7 @@ proof fn passes_along(session: Session, note: Note, found: [Note], links: [Grade
 
   spec before = links[..links.size - 1]
 
-  claim found.has(links[links.size - 1].note) == before.any(link => link.note == note)
+  claim found.has(links[links.size - 1].note) == carries(before, note)
 
   if before.size > 0 { passes_along(session, note, found, before) }
 }

@@ -73,16 +73,17 @@ test "a further slip at one note would have moved that note and its heirs alone"
 ) {
   session = graded(any_chain(picks))
   for slip in session.grades {
-    // The same work is done again, with every other note as far from its reference as before.
-    var errors = Map<notes.Source, Int>()
-    errors[:fork] = 0
+    // The same work is done again, with every other note as far from its reference as before. One
+    // that ended true passes nothing on.
+    var passed_on = Map<notes.Source, Int>(), moved = List<Note>()
+    passed_on[:fork] = 0
     for grade in session.grades {
       own = grade.error - grade.inherited + if grade.note == slip.note { 1 } else { 0 }
-      errors[:note(grade.note)] =
-        (errors.get(grade.reference) else panic("it's graded earlier")) + own
+      error = (passed_on.get(grade.reference) else panic("it's graded earlier")) + own
+      if error != grade.error { moved.push(grade.note) }
+      passed_on[:note(grade.note)] = if grade.error == 0 { 0 } else { error }
     }
 
-    moved = session.grades.filter(it => errors.get(:note(it.note)) != it.error).map(it => it.note)
     expect moved == [slip.note] + heirs(session, slip.note)
   }
 }
