@@ -15,9 +15,6 @@ tried only in Chromium.
 
 The brief doesn't settle these. Each says what the page does today, and then the alternative.
 
-- **Does a note inherit an error that was canceled on the way?** If A3 is 1.5 cents sharp and D4's
-  own slip makes it true, the debrief says that A3's error was passed on to D4 and G3, and also that
-  G3 inherited no error. The list of heirs could stop at a note that ended true.
 - **Should holding other keys change the reference?** Only the "From" buttons do. If you tune a note
   against keys of your own, it's still graded from the reference in the title.
 - **Should the outer pins count in a spring-back?** "It held under the test blow" and "Sprang back"
@@ -93,11 +90,14 @@ Your work is kept in the browser, even through a crash, until you ask for a new 
   large as any.
 - Proved: once a note's middle pin has been worked from a reference, grading other notes doesn't
   change that reference. That the page then grades from it is only tested.
-- Proved: a note's heirs are exactly the notes that were tuned from it or from another of its heirs,
-  in the order of work. They're also exactly the other notes whose chains pass through it.
+- Proved: a later note inherits an error just when its chain passes through the note where that
+  began, and neither that note nor any between them ended true. So an error that's only partly
+  canceled, or overshot, carries on. The heirs are listed in the order of work, and the error is
+  canceled at just those that ended exactly true.
 - Proved: the pairs where the circle closes are exactly the graded fourths and fifths in which
   neither note was tuned from the other, with the difference of their errors, and the worst first.
-- Only tested: the debrief's summary, and that each figure stands under the right words.
+- Only tested: the debrief's summary, that its headline, story and circle show those heirs, and that
+  each figure stands under the right words.
 
 **Where the proofs stop.** They cover the rules, and not the handlers that call them or anything
 that's drawn. Page tests read back the figures, the trace, the debrief's drawings and its table, and

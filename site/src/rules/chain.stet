@@ -63,7 +63,8 @@ spec fn place_of(session: Session, note: Note) -> Int {
   session.grades.find_where(grade => grade.note == note) else -1
 }
 
-// The later notes that inherited whatever began at `note`, in the order that they were graded.
+// The later notes that inherited whatever began at `note`, in the order that they were graded. An
+// error stops at a note that ended true.
 pub fn heirs(session: Session, note: Note) -> List<Note> {
   claim passes_down(session.grades, note, result)
   claim every heir in result { session.is_graded(heir) }
@@ -86,12 +87,23 @@ pub fn heirs(session: Session, note: Note) -> List<Note> {
     invariant is_in_order_of_work(session, found)
     invariant every heir in found { session.grades[..done].any(it => it.note == heir) }
 
+    if grade.inherited == 0 { continue }
     if grade.reference is :note(from) and (from == note or found.has(from)) {
       found.push(grade.note)
     }
   }
 
   found
+}
+
+// The heirs of `note` at which its error was canceled, in the order that they were graded.
+pub fn canceled_at(session: Session, note: Note) -> List<Note> {
+  claim every other: Note {
+    result.has(other)
+      == (heirs(session, note).has(other) and session.piano.wire(other, :middle).pin.pitch == 0)
+  }
+
+  heirs(session, note).filter(heir => session.grade_of(heir)?.error == 0)
 }
 
 // Whether one of these links is `note`, and neither it nor any after it ended true.

@@ -33,12 +33,15 @@ fn own_part(grade: Grade) -> Text {
     " The pin wasn't settled, and the test blow moved it by {signed_cents(grade.sprang)}."
   }
 
-  heirs = chain.heirs(bench.session, grade.note)
-  passed_on = if heirs.is_empty() {
-    "went no further"
-  } else {
-    "was passed on to {note_list(heirs)}"
-  }
+  "A new error of {signed_cents(grade.introduced())} began here, and {fate(grade)}.{blow}"
+}
 
-  "A new error of {signed_cents(grade.introduced())} began here, and {passed_on}.{blow}"
+fn fate(grade: Grade) -> Text {
+  heirs = chain.heirs(bench.session, grade.note)
+  if heirs.is_empty() { return "went no further" }
+  passed_on = "was passed on to {note_list(heirs)}"
+  canceled = chain.canceled_at(bench.session, grade.note)
+  if canceled.is_empty() { return passed_on }
+  place = if heirs.size == 1 { "there" } else { "at {note_list(canceled)}" }
+  "{passed_on}, and canceled {place}"
 }
