@@ -56,3 +56,28 @@ test "a hard blow sounds the note that it strikes" {
   tab.press("h")
   expect tab.texts(css(".scope h2, .rate")) == ["A3 with the fork", "1.52"]
 }
+
+test "G asks before it grades, and the keys beside it don't answer" {
+  tab = open_at(flat_a3)
+  for key in ["shift+right", "g"] { tab.press(key) }
+  expect tab.has_text(css("dialog"), "Grade A3?")
+  for key in ["t", "h", "g"] { tab.press(key) }
+  tab.click("Cancel")
+  expect tab.texts(css(".progress, .twist p")) == ["0 of 13 notes graded", "Twisted 1.0¢ sharp"]
+  expect tab.count(css("dialog")) == 0
+  tab.press("g")
+  tab.click("Grade it")
+  expect tab.texts(css(".job hgroup *")) == ["1 of 13 notes graded", "A3, from the fork"]
+
+  // The button is harder to hit by mistake, so it doesn't ask.
+  for button in ["Next: D4", "Raise 0.1¢", "Test blow and grade"] { tab.click(button) }
+  expect tab.texts(css(".job hgroup *")) == ["2 of 13 notes graded", "D4, from A3"]
+}
+
+test "G asks only once about a pin that's untouched" {
+  tab = open_at(flat_a3)
+  tab.press("g")
+  expect tab.has_text(css("dialog"), "Grade A3 already?")
+  tab.click("Grade it")
+  expect tab.is_visible("1 of 13 notes graded") and tab.count(css("dialog")) == 0
+}
