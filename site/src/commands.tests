@@ -81,3 +81,12 @@ test "G asks only once about a pin that's untouched" {
   tab.click("Grade it")
   expect tab.is_visible("1 of 13 notes graded") and tab.count(css("dialog")) == 0
 }
+
+test "no shortcut gives a grade, or answers the question that G asks" {
+  var sitting = flat_a3
+  sitting.work_pin(:a3, :middle, :turn(each(0, 10)))
+  tab = open_at(sitting)
+  if each(false, true) { tab.press("g") }
+  tab.press(each(at_bench).keys)
+  expect tab.texts(css(".progress")) == ["0 of 13 notes graded"]
+}
