@@ -20,8 +20,6 @@ The brief doesn't settle these. Each says what the page does today, and then the
 - **Should the outer pins count in a spring-back?** "It held under the test blow" and "Sprang back"
   are about the middle pin alone. The coach also calls a unison clean while the middle pin is
   twisted, though the blow will part them. Both could look at all three pins.
-- **Should the G key always ask?** It lies between T and H, and gives a final grade at once if the
-  middle pin has been moved.
 - **Should very slow beats be countable?** A tap after more than 8 seconds starts a new count, so A3
   can't be timed within 0.4 cents of the fork, where clean ends. A longer limit would join up counts
   that were meant to be separate.
@@ -78,6 +76,10 @@ Your work is kept in the browser, even through a crash, until you ask for a new 
   following the coach gets her there is only tested.
 - Checked by the compiler: only a first visit and "New piano" make a new session, and only "Test
   blow and grade" gives a grade. Nothing stops a later handler from saving an older copy of one.
+- No single keystroke of a shortcut gives a grade. The G key always asks first, naming the note, and
+  the button asks only if the middle string is as you found it. The compiler checks that a shortcut
+  can reach a grade only through the action that asks. That it waits for a yes, and that no shortcut
+  counts as one, is tested for every shortcut.
 - Only tested: that "New piano" asks first, and that a grade or a new piano is dropped, with a
   message, if another tab has changed anything since you asked for it. A browser has no lock on its
   storage, so if two tabs save within a few milliseconds, one change may be lost.

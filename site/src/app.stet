@@ -22,9 +22,10 @@ with Speaker = WebAudio {}
 claim never uses Session.new except [bench.new_session]
 claim never uses bench.new_session except [bench.first_sitting, bench.ask_for_new_piano]
 
-// What can't be undone is done only by the two actions that know when to ask first.
-claim never uses Session.grade except [bench.grade_note]
-claim never uses bench.replace_sitting except [bench.grade_note, bench.ask_for_new_piano]
+// What can't be undone is done only by the code that knows when to ask first.
+claim never uses Session.grade except [bench.give_grade]
+claim never uses bench.give_grade except [bench.grade_note, bench.ask_to_grade]
+claim never uses bench.replace_sitting except [bench.give_grade, bench.ask_for_new_piano]
 
 // Only the sitting turns a pin, since it has to know what each note was tuned from.
 claim never uses Session.work_pin except [Sitting.work_pin]

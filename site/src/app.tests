@@ -62,7 +62,7 @@ test "agreeing to a new piano doesn't wipe one that another tab has started sinc
   other = open_tab("/")
   tab.click("New piano")
   for button in ["New piano", "Start again", "Raise 1.0¢"] { other.click(button) }
-  other.press("g")
+  other.click("Test blow and grade")
   tab.click("Start again")
   expect other.is_visible("1 of 13 notes graded")
 }

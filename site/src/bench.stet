@@ -70,6 +70,9 @@ pub live advice = coach.advise(@sitting, @held)
 
 pub live can_grade = @reference is some(source) and @session.refusal(@note, source) is none
 
+live middle_pin = @session.piano.wire(@note, :middle).pin
+live is_untouched = @middle_pin.pitch == @middle_pin.found_at
+
 pub fn show(next: Screen) { @screen = next }
 
 pub fn move_lever(to_note: Note, to_side: Side) {
@@ -152,25 +155,34 @@ fn replace_sitting(seen: Sitting, next: Sitting) -> Bool {
   is_done
 }
 
-// A grade is final, so this asks first if the pin seems not to have been tuned at all.
-pub action grade_note() {
-  skip if running
-
-  seen = copy @sitting
-  source = @reference else return
-
-  // The button is disabled where a grade would be refused, but the shortcut isn't.
+fn give_grade(seen: Sitting) {
+  source = seen.reference() else return
   var next = copy seen
   _ = next.session.grade(seen.note, source) catch _ { return }
-  pin = seen.session.piano.wire(seen.note, :middle).pin
-  if pin.pitch == pin.found_at {
-    detail = "Its middle string is just as you found it, and a note is graded only once."
-    if not await dialog.confirm("Grade {seen.note.label} already?", detail, accept: "Grade it") {
-      return
-    }
+  if replace_sitting(seen, next) { sound_blow() }
+}
+
+// A grade is final, so even the button asks first if the pin seems not to have been tuned at all.
+pub fn grade_note() {
+  if @is_untouched { ask_to_grade() } else { give_grade(copy @sitting) }
+}
+
+pub action ask_to_grade() {
+  skip if running
+
+  // The button is disabled where a grade would be refused, but the shortcut isn't.
+  if not @can_grade { return }
+  seen = copy @sitting
+  (question, detail) = if @is_untouched {
+    (
+      "Grade {seen.note.label} already?",
+      "Its middle string is just as you found it, and a note is graded only once.",
+    )
+  } else {
+    ("Grade {seen.note.label}?", "It gets a test blow, and a note is graded only once.")
   }
 
-  if replace_sitting(seen, next) { sound_blow() }
+  if await dialog.confirm(question, detail, accept: "Grade it") { give_grade(seen) }
 }
 
 pub action ask_for_new_piano() {

@@ -35,7 +35,7 @@ pub fn press(key: KeyEvent) {
     :turn(amount) => bench.work_pin(:turn(amount))
     :settle => bench.work_pin(:settle)
     :hard_blow => bench.strike_hard()
-    :grade => bench.grade_note()
+    :grade => bench.ask_to_grade()
     :next => bench.go_to_next_note()
     :play => bench.toggle_playing()
     :strip => bench.toggle_strip()

@@ -13,7 +13,7 @@ test "a note can be tuned and graded from the keyboard" {
   for _ in 0..7 { tab.press("shift+right") }
   for key in ["shift+left", "left", "left", "right", "s", "h"] { tab.press(key) }
   expect tab.is_visible("It held")
-  tab.press("g")
+  for key in ["g", "tab", "enter"] { tab.press(key) }
   expect tab.texts(css(".result .total dd")) == ["−0.3¢"]
   tab.press("n")
   expect tab.texts(css(".job h2")) == ["Tune D4 from A3"]
@@ -89,4 +89,15 @@ test "no shortcut gives a grade, or answers the question that G asks" {
   if each(false, true) { tab.press("g") }
   tab.press(each(at_bench).keys)
   expect tab.texts(css(".progress")) == ["0 of 13 notes graded"]
+}
+
+test "a click beside G's question doesn't hand the keys back to the bench" {
+  tab = open_at(flat_a3)
+  for key in ["shift+right", "g"] { tab.press(key) }
+  tab.point_at(css("dialog"), -20.0, -20.0)
+  tab.pointer_down()
+  tab.pointer_up()
+  for key in ["t", "h", "g"] { tab.press(key) }
+  tab.click("Cancel")
+  expect tab.texts(css(".progress, .twist p")) == ["0 of 13 notes graded", "Twisted 1.0¢ sharp"]
 }

@@ -67,9 +67,10 @@ test "a note that she puts aside is still graded from the reference that she tun
 
   // C4 is F3's usual reference, and she leaves it 1.5 cents sharp.
   for button in ["C4 middle pin", "Raise 1.0¢", "Raise 1.0¢", "Settle"] { tab.click(button) }
-  tab.press("g")
-  tab.click("F3 middle pin")
-  tab.press("g")
+  for button in ["Test blow and grade", "F3 middle pin", "Test blow and grade"] {
+    tab.click(button)
+  }
+
   expect tab.texts(css(".job h2")) == ["F3, from A3"]
   expect result(tab) == ["Clean", "0.0¢", "+0.1¢", "+0.1¢"]
 }
