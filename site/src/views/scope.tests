@@ -1,6 +1,8 @@
 import test_tabs { BrowserTab, css, wait }
 import ../bench { open_at }
-import ../rules/session { graded }
+import ../rules/overtones { Pitch }
+import ../rules/piano { piano_with }
+import ../rules/session { Session, graded }
 import ../rules/sitting { Sitting }
 
 with test_tabs
@@ -89,4 +91,30 @@ test "a count is of the strings that are sounding, and of no others" {
   tab.click("Stop")
   tab.press("t")
   expect tab.texts(css(".count p")) == ["Tap as each swell reaches the lamp, to time it yourself."]
+}
+
+fn open_with_fork(a3: Pitch) -> BrowserTab {
+  open_at(Sitting { session: Session(piano_with([(:a3, a3)])) })
+}
+
+fn count_after(tab: BrowserTab, gap: Duration) -> Text {
+  wait(gap)
+  tab.press("t")
+  tab.texts(css(".count p"))[0]
+}
+
+test "a slow beat can be timed" {
+  tab = open_with_fork(3)
+  expect [0s, 13.1s, 13.1s, 30s].map(gap => count_after(tab, gap)) == [
+    "Counting…",
+    "You counted 1 beat in 13.1 s, which is 0.08 a second.",
+    "You counted 2 beats in 26.2 s, which is 0.08 a second.",
+    "Counting…",
+  ]
+}
+
+test "a count of a fast beat outlasts a gap of 7 seconds, but not one of 9" {
+  tab = open_with_fork(-80)
+  expect [0s, 7s, 9s].map(gap => count_after(tab, gap))
+    == ["Counting…", "You counted 1 beat in 7.0 s, which is 0.14 a second.", "Counting…"]
 }
