@@ -1,6 +1,6 @@
 import test_tabs { BrowserTab, css, wait }
 import ../bench { open_at }
-import ../rules/overtones { Pitch }
+import ../rules/overtones { Pitch, plain_overtone }
 import ../rules/piano { piano_with }
 import ../rules/session { Session, graded }
 import ../rules/sitting { Sitting }
@@ -117,4 +117,20 @@ test "a count of a fast beat outlasts a gap of 7 seconds, but not one of 9" {
   tab = open_with_fork(-80)
   expect [0s, 7s, 9s].map(gap => count_after(tab, gap))
     == ["Counting…", "You counted 1 beat in 7.0 s, which is 0.14 a second.", "Counting…"]
+}
+
+// A3's left string is true. When it's open there are three beats, and the slowest stands still.
+test "a count lasts for two of the fastest beat, but from 8 to 90 seconds" {
+  set_time_limit(120s)
+  pitch: Pitch = each(0, 1, -1, 3, -9, 10, -80)
+  var session = Session(piano_with([(:a3, pitch)]))
+  session.set_mute(:a3, :left, each(true, false))
+  tab = open_at(Sitting { session })
+  tab.set_frame_rate(1)
+  fastest = (plain_overtone(:a3, pitch, 2) - 440.0).abs()
+  seconds = if pitch == 0 { 90.0 } else { (2.0 / fastest).clamp(8.0, 90.0) }
+  longest = Duration.from_ms((1000.0 * seconds).to_int_clamped(0, 90_000))
+  tab.press("t")
+  expect count_after(tab, longest - 50ms).starts_with("You counted 1 beat in")
+  expect count_after(tab, longest + 50ms) == "Counting…"
 }
