@@ -20,9 +20,6 @@ The brief doesn't settle these. Each says what the page does today, and then the
 - **Should the outer pins count in a spring-back?** "It held under the test blow" and "Sprang back"
   are about the middle pin alone. The coach also calls a unison clean while the middle pin is
   twisted, though the blow will part them. Both could look at all three pins.
-- **Should very slow beats be countable?** A tap after more than 8 seconds starts a new count, so A3
-  can't be timed within 0.4 cents of the fork, where clean ends. A longer limit would join up counts
-  that were meant to be separate.
 - **Should two keys whose partials don't meet show their unisons?** They show no rate, though each
   key's own strings may be beating.
 
@@ -116,6 +113,8 @@ two pairs, but nobody has listened to it. Touch has been tried only as Chromium 
   at 440 Hz, stretched a little because stiff strings have sharp overtones.
 - The aim is the rate that a pair would have if both notes were true. "You counted" comes from your
   taps, and is dropped when a sounding string changes. Neither is a reading of the strings.
+- A tap begins a new count only after a gap that's longer than both 8 seconds and two of the fastest
+  beat that's sounding, or longer than 90 seconds. That's tested, and not proved.
 - A reference is the fork, for A3, or any graded note that's a third, a fourth, a fifth, a major
   sixth or an octave away. Its middle string is the one that counts. Once you've worked a note's
   middle pin, it keeps the reference that was shown until you choose another.

@@ -7,7 +7,7 @@ pub var watch = Stopwatch()
 pub live can_count = not bench.rates.is_empty()
 
 pub fn tap(time: F64) {
-  if @can_count { @watch.tap(time) }
+  if @can_count { @watch.tap(time, bench.rates) }
 }
 
 // A count is of the strings as they were, so it's dropped as soon as one of them changes.

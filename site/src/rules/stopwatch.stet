@@ -1,14 +1,17 @@
 // Times beats as a tuner does. She taps once at each swell, and times are in milliseconds.
 
-// After a gap this long, the next tap begins a new count.
-const longest_gap = 8000.0
+// Whether a tap begins a new count after this gap. A slow beat needs longer than a fast one, and
+// `rates` has those that are sounding, in beats a second.
+fn ends_count(gap: F64, rates: [F64]) -> Bool {
+  gap > 90_000.0 or (gap > 8000.0 and rates.any(rate => rate.abs() * gap / 1000.0 > 2.0))
+}
 
 pub type Stopwatch { pub readonly taps: Int = 0, first: F64 = 0.0, last: F64 = 0.0 }
 
 pub fn Stopwatch.new() -> Stopwatch { Stopwatch {} }
 
-pub fn Stopwatch.tap(edit self, now: F64) {
-  if @taps == 0 or now - @last > longest_gap { self = Stopwatch { first: now } }
+pub fn Stopwatch.tap(edit self, now: F64, rates: [F64]) {
+  if @taps == 0 or ends_count(now - @last, rates) { self = Stopwatch { first: now } }
   @taps += 1
   @last = now
 }
@@ -24,7 +27,7 @@ pub fn Stopwatch.rate(self) -> F64? {
 
 fn rate_of(taps: [F64]) -> F64? {
   var watch = Stopwatch()
-  for time in taps { watch.tap(time) }
+  for time in taps { watch.tap(time, [2.0]) }
 
   watch.rate()
 }
@@ -34,3 +37,12 @@ expect rate_of([700.0]) is none
 expect rate_of([700.0, 700.0]) is none
 expect rate_of([1000.0, 2100.0, 3500.0]) == 0.8
 expect rate_of([1000.0, 2000.0, 11_000.0, 11_500.0]) == 2.0
+
+test ends_count {
+  8000.0, [5.0]            => false
+  8001.0, [5.0]            => true
+  16_000.0, [0.01, -0.125] => false
+  16_001.0, [0.01, -0.125] => true
+  90_000.0, [0.0]          => false
+  90_001.0, [0.0]          => true
+}
