@@ -169,3 +169,22 @@ test "a grade's figures stand under the right words, and its color goes by the n
     == ["Close", "+1.2¢", "−0.7¢"]
   expect tab.texts(css(".key:has(.verdict-clean)")) == ["G3 Clean"]
 }
+
+// A3's middle pin is twisted a cent sharp, which brings it to the pitch of the left string.
+fn twisted_unison() -> Sitting {
+  var session = Session(piano_with([(:a3, -10)]))
+  session.work_pin(:a3, :middle, :turn(10))
+  session.set_mute(:a3, :left, false)
+  Sitting { session, side: :left }
+}
+
+test "a unison isn't called clean until the middle pin is settled" {
+  tab = open_at(twisted_unison())
+  expect advice(tab)[0] == "Settle the middle pin first."
+  tab.click("By ear")
+  expect advice(tab)[0] == "Settle the middle pin first."
+  for button in ["By ear", "A3 middle pin", "Settle", "A3 left pin"] { tab.click(button) }
+  expect advice(tab)[0] == "That unison is clean."
+  tab.click("Test blow and grade")
+  expect tab.has_text(css(".remark"), "up to 0.2¢ from the middle one.")
+}
