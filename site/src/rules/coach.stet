@@ -2,7 +2,7 @@
 import ./beats { Held }
 import ./grades { clean_limit }
 import ./notes { Note }
-import ./piano { Piano, Side }
+import ./piano { Piano, Side, is_struck }
 import ./sitting { Sitting }
 
 pub type Advice =
@@ -67,6 +67,17 @@ pub fn advise(sitting: Sitting, held: Held) -> Advice {
   if gap < -clean_limit { return :raise }
   if gap > clean_limit { return :lower }
   if pin.is_settled() { :ready } else { :settle }
+}
+
+// If the coach calls a unison clean, a hard blow leaves those two strings within 0.3 cents.
+pub proof fn a_clean_unison_holds(sitting: Sitting, held: Held, struck: Piano) {
+  require sitting.side != :middle and advise(sitting, held) == :ready
+  require is_struck(sitting.session.piano, struck, sitting.note)
+
+  spec outer = struck.wire(sitting.note, sitting.side).pin
+  spec middle = struck.wire(sitting.note, :middle).pin
+
+  claim (outer.pitch - middle.pitch).abs() <= 3
 }
 
 // An open string that disagrees with its middle one, and so muddles the beat.
