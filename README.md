@@ -18,8 +18,7 @@ The brief doesn't settle these. Each says what the page does today, and then the
 - **Should holding other keys change the reference?** Only the "From" buttons do. If you tune a note
   against keys of your own, it's still graded from the reference in the title.
 - **Should the outer pins count in a spring-back?** "It held under the test blow" and "Sprang back"
-  are about the middle pin alone. The coach also calls a unison clean while the middle pin is
-  twisted, though the blow will part them. Both could look at all three pins.
+  are about the middle pin alone.
 - **Should two keys whose partials don't meet show their unisons?** They show no rate, though each
   key's own strings may be beating.
 
@@ -58,6 +57,9 @@ Your work is kept in the browser, even through a crash, until you ask for a new 
   the lever moves the pin that it names, by just the amount that it should.
 - Proved: a stroke, a blow, a mute and the strip each change what they're aimed at, and no other
   pin, mute or grade.
+- Proved: if the coach calls a unison clean, a hard blow leaves those two strings within 0.3 cents
+  of each other. It says to settle the middle pin first just when that's twisted and the lever is on
+  an outer pin, by ear too.
 - Only tested: that the lever and its buttons name the chosen pin, by mouse, finger or keyboard, and
   that turning and settling can reach any pitch.
 

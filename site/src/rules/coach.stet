@@ -7,6 +7,7 @@ import ./sitting { Sitting }
 
 pub type Advice =
   | move_on
+  | settle_middle
   | find_reference
   | unmute(note: Note, side: Side)
   | play
@@ -39,11 +40,17 @@ pub fn advise(sitting: Sitting, held: Held) -> Advice {
   // Nor does it call a middle string ready if grading would be refused, or wouldn't say clean.
   claim if result == :ready and sitting.side == :middle { would_be_clean(sitting) }
 
+  // On an outer pin, a twisted middle pin comes before anything else, by ear too.
+  claim (result == :settle_middle)
+    == (sitting.side != :middle
+      and sitting.session.piano.wire(sitting.note, :middle).pin.twist() != 0)
+
   // By ear, it doesn't give away which way to turn, or when to stop.
   claim if sitting.is_by_ear { result is not (:raise | :lower | :settle | :ready) }
 
   (piano, note, side) = (sitting.session.piano, sitting.note, sitting.side)
   if sitting.session.is_graded(note) { return :move_on }
+  if side != :middle and not piano.wire(note, :middle).pin.is_settled() { return :settle_middle }
   if piano.wire(note, side).is_muted { return :unmute(note, side) }
 
   // The guide is the note whose middle string she's listening to. It's none for the fork.

@@ -23,6 +23,10 @@ pub view AdviceBox() {
 fn words_for(advice: Advice) -> (Text, Text) {
   match advice {
     :move_on => ("This note is graded.", "Go on to the next.")
+    :settle_middle => (
+      "Settle the middle pin first.",
+      "It's twisted, so a hard blow would part the unison. Put the lever on it, settle it, and then come back.",
+    )
     :find_reference => (
       "There's nothing to tune this from yet.",
       "A reference has to be a graded note that beats with this one.",
