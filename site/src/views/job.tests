@@ -188,3 +188,9 @@ test "a unison isn't called clean until the middle pin is settled" {
   tab.click("Test blow and grade")
   expect tab.has_text(css(".remark"), "up to 0.2¢ from the middle one.")
 }
+
+test "when an outer pin springs back, the grade says that it's the middle one that held" {
+  tab = open_at(Sitting { session: Session(piano_with([])), side: :left })
+  for button in ["Raise 1.0¢", "Test blow and grade", "Grade it"] { tab.click(button) }
+  expect tab.texts(css(".remark")) == ["The middle pin held under the test blow."]
+}
