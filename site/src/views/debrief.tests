@@ -3,7 +3,7 @@ import ../bench { open_at }
 import ../rules/chain { branching }
 import ../rules/notes { Source }
 import ../rules/overtones { Pitch }
-import ../rules/piano { piano_with }
+import ../rules/piano { Side, piano_with }
 import ../rules/session { Session, graded }
 import ../rules/sitting { Sitting }
 
@@ -144,4 +144,21 @@ test "an error that's overshot isn't canceled" {
 test "the story names each note at which an error was canceled" {
   tab = open_debrief(graded(slip_at_d4(0) + [(:e4, :note(:a3), 7), (:b3, :note(:e4), 0)]))
   expect tab.has_text(css(".story p"), "passed on to D4, E4 and B3, and canceled at D4 and B3.")
+}
+
+test "all that's said of a grade's spring-back names the middle pin, whichever was twisted" {
+  side = each(Side.all)
+  var session = Session(piano_with([(:a3, 6)]))
+  session.work_pin(:a3, side, :turn(10))
+  _ = session.grade(:a3, :fork)
+  tab = open_at(Sitting { session })
+  var said = tab.texts(css(".remark"))
+  tab.click("Debrief")
+  said.append(tab.texts(css(".summary dt, .story p, .ledger th")))
+  said.retain(text => text.contains("blow") or text.lower_ascii().contains("sprang"))
+  expect said.filter(text => not text.lower_ascii().contains("middle pin")) == []
+
+  // The story leaves out a pin that held.
+  expect said.size == if side == :middle { 4 } else { 3 }
+  expect tab.texts(css(".summary dd"))[2] == if side == :middle { "1" } else { "0" }
 }
