@@ -17,8 +17,6 @@ The brief doesn't settle these. Each says what the page does today, and then the
 
 - **Should holding other keys change the reference?** Only the "From" buttons do. If you tune a note
   against keys of your own, it's still graded from the reference in the title.
-- **Should the outer pins count in a spring-back?** "It held under the test blow" and "Sprang back"
-  are about the middle pin alone.
 - **Should two keys whose partials don't meet show their unisons?** They show no rate, though each
   key's own strings may be beating.
 
@@ -122,7 +120,7 @@ two pairs, but nobody has listened to it. Touch has been tried only as Chromium 
   middle pin, it keeps the reference that was shown until you choose another.
 - A note is clean if it adds at most 0.3 cents to its reference's error, and close up to 1 cent.
   Grading locks all three of its pins. Unisons are optional, and their gap is reported but doesn't
-  change the grade.
+  change the grade. The spring-back in a grade is the middle pin's alone, and the page says so.
 - Settling keeps three quarters of a pin's twist, so it takes a round or two to land on a pitch.
 - A finger has to slide 16 pixels sideways before the lever moves, so that scrolling the page from
   there turns no pin. The lever follows one finger at a time, and a drag that's interrupted leaves

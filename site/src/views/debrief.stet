@@ -73,7 +73,7 @@ view Summary() {
         <dt>"Furthest from true"</dt>
         <dd>{cents(@grades.map(it => it.error.abs()).max() else 0)}</dd>
       </div>
-      <div><dt>"Sprang back"</dt><dd>"{@grades.count(it => it.sprang != 0)}"</dd></div>
+      <div><dt>"Middle pin sprang back"</dt><dd>"{@grades.count(it => it.sprang != 0)}"</dd></div>
     </dl>
   </section>
 }

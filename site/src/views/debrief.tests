@@ -59,7 +59,14 @@ test "the table keeps each inherited error apart from each new one" {
   _ = session.grade(:d4, :note(:a3))
   tab = open_debrief(session)
   expect tab.texts(css(".ledger th")) == [
-    "Note", "Tuned from", "Inherited", "New here", "From true", "Test blow", "Unison gap", "Grade",
+    "Note",
+    "Tuned from",
+    "Inherited",
+    "New here",
+    "From true",
+    "Test blow (middle pin)",
+    "Unison gap",
+    "Grade",
   ]
   expect tab.texts(css(".ledger td")) == [
     "A3", "the fork", "0.0¢", "+0.6¢", "+0.6¢", "held", "muted", "Close",
@@ -87,7 +94,7 @@ test "a flat slip at the end of the chain has inherited nothing, and has no heir
     "1 of 3",
     "Furthest from true",
     "1.5¢",
-    "Sprang back",
+    "Middle pin sprang back",
     "0",
   ]
   expect story(tab).last()

@@ -100,9 +100,9 @@ view Result(grade: Grade) {
 
 fn remark(grade: Grade) -> Text {
   blow = if grade.sprang == 0 {
-    "It held under the test blow."
+    "The middle pin held under the test blow."
   } else {
-    "The pin wasn't settled, and the test blow knocked it {sharp_or_flat(grade.sprang)}."
+    "The middle pin wasn't settled, and the test blow knocked it {sharp_or_flat(grade.sprang)}."
   }
 
   gap = grade.unison_gap else return blow

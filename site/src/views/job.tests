@@ -28,7 +28,8 @@ test "a first note, from the felt strip to its grade" {
   expect advice(tab)[0] == "That's clean, and the pin is settled."
   tab.click("Test blow and grade")
   expect result(tab) == ["Clean", "0.0¢", "−0.2¢", "−0.2¢"]
-  expect tab.is_visible("It held under the test blow.") and tab.is_visible("1 of 13 notes graded")
+  expect tab.is_visible("The middle pin held under the test blow.")
+    and tab.is_visible("1 of 13 notes graded")
   tab.click("Next: D4")
   expect tab.texts(css(".job h2")) == ["Tune D4 from A3"]
 }
@@ -39,7 +40,7 @@ test "a pin that's graded while twisted springs back first, and there's no secon
   tab.double_click("Test blow and grade")
   tab.reload()
   expect result(tab) == ["Off", "0.0¢", "−2.0¢", "−2.0¢"]
-  expect tab.is_visible("The pin wasn't settled, and the test blow knocked it 2.0¢ flat.")
+  expect tab.is_visible("The middle pin wasn't settled, and the test blow knocked it 2.0¢ flat.")
   expect tab.texts(css(".rate, .mark")) == ["0.51", "Off"]
   expect not tab.is_visible("Test blow and grade")
 }
@@ -156,8 +157,9 @@ test "an outer string is tuned to the middle one, and its gap is reported with t
   for _ in 0..6 { tab.click("Lower 1.0¢") }
   tab.click("Test blow and grade")
   tab.click("Grade it")
-  expect tab.texts(css(".remark"))
-    == ["It held under the test blow. Its open outer strings are up to 2.0¢ from the middle one."]
+  expect tab.texts(css(".remark")) == [
+    "The middle pin held under the test blow. Its open outer strings are up to 2.0¢ from the middle one.",
+  ]
 }
 
 test "a grade's figures stand under the right words, and its color goes by the new error alone" {

@@ -39,7 +39,7 @@ pub view Ledger(on.pick: Note) {
     column("inherited", "Inherited"),
     column("introduced", "New here"),
     column("error", "From true"),
-    column("sprang", "Test blow"),
+    column("sprang", "Test blow (middle pin)"),
     column("unison_gap", "Unison gap"),
     column("verdict", "Grade"),
   ]

@@ -30,7 +30,7 @@ fn own_part(grade: Grade) -> Text {
   blow = if grade.sprang == 0 {
     ""
   } else {
-    " The pin wasn't settled, and the test blow moved it by {signed_cents(grade.sprang)}."
+    " The middle pin wasn't settled, and the test blow moved it by {signed_cents(grade.sprang)}."
   }
 
   "A new error of {signed_cents(grade.introduced())} began here, and {fate(grade)}.{blow}"
