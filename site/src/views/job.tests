@@ -196,3 +196,15 @@ test "when an outer pin springs back, the grade says that it's the middle one th
   for button in ["Raise 1.0¢", "Test blow and grade", "Grade it"] { tab.click(button) }
   expect tab.texts(css(".remark")) == ["The middle pin held under the test blow."]
 }
+
+test "on an outer pin, she's told that the reference's string is muted" {
+  tab = open_at(Sitting { session: graded([(:a3, :fork, 0)]), note: :d4 })
+  for button in ["Raise 0.1¢", "Settle", "Mute A3 middle string", "D4 left pin"] {
+    tab.click(button)
+  }
+
+  expect tab.is_disabled("Test blow and grade")
+  expect tab.has_text(css(".job"), "A3's middle string is muted.")
+  for button in ["Mute A3 middle string", "Test blow and grade"] { tab.click(button) }
+  expect tab.is_visible("2 of 13 notes graded")
+}
