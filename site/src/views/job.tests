@@ -1,6 +1,7 @@
 import test_tabs { BrowserTab, css, open_tab }
 import ../bench { open_at }
-import ../rules/piano { piano_with }
+import ../rules/notes { Note }
+import ../rules/piano { Side, piano_with }
 import ../rules/session { Session, graded }
 import ../rules/sitting { Sitting }
 
@@ -207,4 +208,27 @@ test "on an outer pin, she's told that the reference's string is muted" {
   expect tab.has_text(css(".job"), "A3's middle string is muted.")
   for button in ["Mute A3 middle string", "Test blow and grade"] { tab.click(button) }
   expect tab.is_visible("2 of 13 notes graded")
+}
+
+// D4 is tuned from A3, and B3 has no reference yet.
+test "the page gives every reason that a note can't be graded, and none if it can" {
+  set_time_limit(120s)
+  note = each(Note.d4, Note.b3)
+  (is_muted, is_a3_muted) = (each(false, true), each(false, true))
+  var session = graded([(:a3, :fork, 0)])
+  session.set_mute(note, :middle, is_muted)
+  session.set_mute(:a3, :middle, is_a3_muted)
+  tab = open_at(Sitting { session, note, side: each(Side.all) })
+
+  var reasons = List<Text>()
+  if note == :b3 { reasons.push("It has no reference.") }
+  if is_muted { reasons.push("{note.label}'s middle string is muted.") }
+  if note == :d4 and is_a3_muted { reasons.push("A3's middle string is muted.") }
+  expect tab.is_disabled("Test blow and grade") == not reasons.is_empty()
+  expect tab.texts(css(".obstacles"))
+    == if reasons.is_empty() {
+      []
+    } else {
+      ["{note.label} can't be graded yet. {reasons.join(" ")}"]
+    }
 }
