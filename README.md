@@ -69,6 +69,9 @@ Your work is kept in the browser, even through a crash, until you ask for a new 
   the middle string of either is muted. The references that are allowed, and offered, are exactly
   those that are listed below, and the next note in the usual order always has one. Clean, close and
   off begin just where it says below.
+- Proved: an ungraded note has a list of reasons that it can't be graded just when grading would be
+  refused. The list has a missing reference, and each of those middle strings that's muted. That the
+  page shows it beside the button, whichever pin the lever is on, is only tested.
 - Proved: if the coach calls a middle string ready, grading it would succeed and say clean. That
   following the coach gets her there is only tested.
 - Checked by the compiler: only a first visit and "New piano" make a new session, and only "Test

@@ -1,6 +1,7 @@
 import test_tabs { BrowserTab, css, open_tab, wait }
 import ./bench { open_at }
 import ./rules/chain { branching }
+import ./rules/session { graded }
 import ./rules/sitting { Sitting }
 
 with test_tabs
@@ -94,6 +95,16 @@ test "new advice doesn't move the lever's buttons" {
   before = depth_of_lever(tab)
   tab.click("Lay the felt strip")
   expect depth_of_lever(tab) == before
+}
+
+test "saying why a note can't be graded doesn't make its card grow" {
+  tab = open_at(Sitting { session: graded([(:a3, :fork, 0), (:d4, :note(:a3), 0)]), note: :f3 })
+  tab.resize(each(360, 740, 1280), 800)
+  before = tab.bounding_box(css(".job")).height
+  for note in ["A3", "F3"] {
+    tab.click("Mute {note} middle string")
+    expect tab.bounding_box(css(".job")).height == before
+  }
 }
 
 test "the page can be reloaded while the real loudspeaker is sounding" {

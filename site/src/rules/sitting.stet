@@ -43,6 +43,31 @@ pub fn Sitting.reference_of(self, note: Note) -> Source? {
 
 pub fn Sitting.reference(self) -> Source? { @reference_of(@note) }
 
+// Something that keeps a note from being graded. A string that's `muted` is a middle one.
+pub type Obstacle = no_reference | muted(Note)
+
+// All that she has to put right before she can grade the note in hand, whichever pin the lever is on.
+pub fn Sitting.obstacles(self) -> List<Obstacle> {
+  claim if not @session.is_graded(@note) {
+    result.is_empty() == (@reference() is some(source) and @session.refusal(@note, source) is none)
+  }
+
+  claim result.has(:no_reference) == (@reference() is none)
+  claim every note: Note {
+    result.has(:muted(note))
+      == (@session.piano.wire(note, :middle).is_muted and (note == @note or @reference() == :note(note)))
+  }
+
+  var found = List<Obstacle>()
+  if @reference() is none { found.push(:no_reference) }
+  if @session.piano.wire(@note, :middle).is_muted { found.push(:muted(@note)) }
+  if @reference() is some(:note(other)) and @session.piano.wire(other, :middle).is_muted {
+    found.push(:muted(other))
+  }
+
+  found
+}
+
 // What to play for the string under the lever. An outer string is tuned to its own middle one.
 pub fn Sitting.keys_to_play(self) -> Held {
   match @reference() {

@@ -47,11 +47,22 @@ view Work() {
     <button
       class.primary={bench.advice == :ready and bench.side == :middle}
       disabled={not bench.can_grade}
+      aria-describedby="obstacles"
       on.click={bench.grade_note()}
     >
       "Test blow and grade"
     </button>
+    if not bench.can_grade { <p id="obstacles" class="obstacles">{obstacles_text()}</p> }
   </footer>
+}
+
+fn obstacles_text() -> Text {
+  reasons: List<Text> = bench.sitting.obstacles().map(obstacle => match obstacle {
+    :no_reference => "It has no reference."
+    :muted(note) => "{note.label}'s middle string is muted."
+  })
+
+  "{bench.note.label} can't be graded yet. {reasons.join(" ")}"
 }
 
 view PlayButton() {
