@@ -46,7 +46,8 @@ pub fn Sitting.reference(self) -> Source? { @reference_of(@note) }
 // Something that keeps a note from being graded. A string that's `muted` is a middle one.
 pub type Obstacle = no_reference | muted(Note)
 
-// All that she has to put right before she can grade the note in hand, whichever pin the lever is on.
+// All that she has to put right before she can grade the note in hand, whichever pin the lever is
+// on.
 pub fn Sitting.obstacles(self) -> List<Obstacle> {
   claim if not @session.is_graded(@note) {
     result.is_empty() == (@reference() is some(source) and @session.refusal(@note, source) is none)
@@ -55,7 +56,8 @@ pub fn Sitting.obstacles(self) -> List<Obstacle> {
   claim result.has(:no_reference) == (@reference() is none)
   claim every note: Note {
     result.has(:muted(note))
-      == (@session.piano.wire(note, :middle).is_muted and (note == @note or @reference() == :note(note)))
+      == (@session.piano.wire(note, :middle).is_muted
+        and (note == @note or @reference() == :note(note)))
   }
 
   var found = List<Obstacle>()
