@@ -4,7 +4,7 @@
 hgroup { flex: 1 1 26rem; }
 hgroup p, dt { margin: 0; color: var(--muted-foreground); font-size: 0.8rem; }
 .summary h2 { font-size: 1.45rem; text-wrap: pretty; }
-dl { display: flex; gap: 1.75rem; margin: 0; }
+dl { display: flex; flex-wrap: wrap; gap: 0.5rem 1.75rem; margin: 0; }
 dl > div { display: block; }
 dd { margin: 0; color: var(--glow); font-size: 1.4rem; font-variant-numeric: tabular-nums; }
 
