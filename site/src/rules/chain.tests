@@ -18,6 +18,16 @@ pub fn branching() -> Session {
   ])
 }
 
+// All thirteen notes in the usual order, where the chain is as long as it can be.
+pub fn whole_octave(errors: [Pitch]) -> Session {
+  graded(
+    List.filled_by(
+      13,
+      at => (usual_order[at], usual_order[at].usual_reference(), errors[at % errors.size]),
+    )
+  )
+}
+
 test "a note's lineage follows its references, and not the order of work" {
   expect lineage(branching(), :c4).map(it => (it.note, it.introduced()))
     == [(:a3, 2), (:d4, -3), (:g3, 18), (:c4, 2)]

@@ -22,3 +22,13 @@ test "a note's bars run from true to its reference, and from there to its own er
   expect style_of(tab, ".inherited") == "top:75%;height:0%;"
   expect tab.texts(css(".story h2")) == ["A3 ended 2.2¢ sharp"]
 }
+
+fn labels_overlap(tab: BrowserTab) -> Bool {
+  boxes = tab.bounding_boxes(css(".level span, .cascade .name"))
+  any at in 0..boxes.size { boxes[..at].any(other => other.overlaps(boxes[at])) }
+}
+
+test "no two labels overlap when one note is 25 cents sharp and none is flat" {
+  tab = open_debrief(graded([(:a3, :fork, 250)]))
+  expect not labels_overlap(tab)
+}

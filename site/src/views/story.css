@@ -2,7 +2,8 @@ p { margin: 0; color: #cfc4b2; }
 
 .links { display: flex; flex-wrap: wrap; gap: 0.35rem 1.1rem; margin: 0; padding: 0; list-style: none; }
 li { position: relative; margin: 0; padding: 0.15rem 0.5rem; border: 1px solid var(--inherited); border-radius: 0.4rem; white-space: nowrap; }
-li + li::before { content: "›"; position: absolute; left: -0.75rem; color: var(--muted-foreground); }
+.then { position: absolute; left: -0.75rem; color: var(--muted-foreground); }
+.then::before { content: "›"; }
 small { color: var(--inherited); font-variant-numeric: tabular-nums; }
 .own { border-color: var(--fresh); }
 .own small { color: var(--fresh); }

@@ -11,6 +11,7 @@ pub view Story(grade: Grade) {
       <li>"Fork " <small>"true"</small></li>
       for link in chain.lineage(bench.session, grade.note) key link.note {
         <li class.own={link.note == grade.note}>
+          <span class="then" aria-hidden="true"></span>
           {link.note.label} " " <small>{signed_cents(link.introduced())}</small>
         </li>
       }

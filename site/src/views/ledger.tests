@@ -1,0 +1,21 @@
+import test_tabs { BrowserTab, css }
+import ../rules/chain { whole_octave }
+import ./debrief { open_debrief }
+
+with test_tabs
+
+// The widest figures, on a screen of this width.
+fn open_wide_figures(width: Int) -> BrowserTab {
+  tab = open_debrief(whole_octave([250, -250, 3]))
+  tab.resize(width, 740)
+  tab
+}
+
+test "on a phone, each note's errors and grade can be read without scrolling sideways" {
+  tab = open_wide_figures(360)
+  for part in [".inherited", ".fresh", ".grade"] {
+    boxes = tab.bounding_boxes(css(".ledger {part}"))
+    expect boxes.size == 13
+    expect boxes.all(box => box.x >= 0.0 and box.x + box.width <= 360.0)
+  }
+}
