@@ -1,4 +1,6 @@
 import test_tabs { BrowserTab, css }
+import ../rules/chain { whole_octave }
+import ../rules/overtones { Pitch }
 import ../rules/session { graded }
 import ./debrief { open_debrief }
 
@@ -31,4 +33,14 @@ fn labels_overlap(tab: BrowserTab) -> Bool {
 test "no two labels overlap when one note is 25 cents sharp and none is flat" {
   tab = open_debrief(graded([(:a3, :fork, 250)]))
   expect not labels_overlap(tab)
+}
+
+test "no two labels overlap, however lopsided the errors or narrow the screen" {
+  set_time_limit(120s)
+  errors: List<Pitch> = each([0], [250], [-250], [80, -10], [10, -81], [250, -11], [250, -250])
+  tab = open_debrief(whole_octave(errors))
+  for width in [360, 1280] {
+    tab.resize(width, 740)
+    expect not labels_overlap(tab) and not tab.overflows_horizontally(css(".cascade .name"))
+  }
 }

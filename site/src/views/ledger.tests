@@ -19,3 +19,13 @@ test "on a phone, each note's errors and grade can be read without scrolling sid
     expect boxes.all(box => box.x >= 0.0 and box.x + box.width <= 360.0)
   }
 }
+
+// The rows turn from cards into a table at a little over 830 pixels.
+test "at any width, every figure is shown and nothing scrolls sideways" {
+  tab = open_wide_figures(1280)
+  for width in [320, 360, 568, 667, 740, 830, 836, 844, 932, 1024, 1280] {
+    tab.resize(width, 740)
+    expect tab.bounding_boxes(css(".ledger td")).size == 13 * 8
+    expect not tab.overflows_horizontally(css("html, .ledger, .ledger div"))
+  }
+}

@@ -22,3 +22,11 @@ test "the arrows of a chain that wraps stay inside the panel's padding" {
   expect tab.count(css(".story .then")) == 12
   expect is_inside_padding(tab, ".story .then")
 }
+
+test "wherever the chain wraps, all of it stays inside the panel's padding" {
+  tab = open_long_story(1280)
+  for width in 320..=1280 by 80 {
+    tab.resize(width, 740)
+    expect is_inside_padding(tab, ".links *")
+  }
+}
