@@ -10,10 +10,11 @@ data Scale { top: Int, bottom: Int }
 
 fn scale_for(all: [Grade]) -> Scale {
   errors = all.map(grade => grade.error)
-  Scale {
-    top: max(errors.max() else 0, 1).ceil_div(10) * 10,
-    bottom: min(errors.min() else 0, -1).floor_div(10) * 10,
-  }
+  sharp = max(errors.max() else 0, 1).ceil_div(10)
+  flat = max(-(errors.min() else 0), 1).ceil_div(10)
+
+  // Each side gets at least an eighth as much room as the other, to keep its label clear of "true".
+  Scale { top: 10 * max(sharp, flat.ceil_div(8)), bottom: -10 * max(flat, sharp.ceil_div(8)) }
 }
 
 // How far down the chart an error is, as a percentage.
