@@ -48,6 +48,10 @@ h2 { margin: 0; font-family: var(--font-heading); font-size: 1.3rem; font-weight
 
 .workshop [role="tabpanel"] { margin: 0; padding: 0; }
 
+/* A long heading wraps, so that the table of grades fits wherever its rows aren't cards. */
+.ledger th, .ledger th * { white-space: normal; }
+.ledger th button { text-align: inherit; }
+
 /* Each entry sets --kin to the color that it explains. */
 .color-key { display: flex; flex-wrap: wrap; justify-content: center; gap: 0 1.25rem; margin: 0; padding: 0; color: #cfc4b2; font-size: 0.8rem; list-style: none; }
 .color-key li { margin: 0; }

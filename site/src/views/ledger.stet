@@ -41,18 +41,14 @@ pub view Ledger(on.pick: Note) {
     column("error", "From true"),
     column("sprang", "Test blow (middle pin)"),
     column("unison_gap", "Unison gap"),
-    column("verdict", "Grade"),
+    column("verdict", "Grade", cell_class: "card-top"),
   ]
-  live table = data_table.table(
-    bench.session.grades.map(entry_for),
-    entry => entry.note.name,
-    @columns,
-    is_paged: false,
-  )
+  live table =
+    data_table.table(bench.session.grades.map(entry_for), entry => entry.note.name, @columns)
 
   <section class="panel ledger">
     <h2>"Every grade"</h2>
-    <data_table.Table table={@table} label="Grades" cards={false} class="pin-first">
+    <data_table.Table table={@table} label="Grades" class="in-pane pin-first">
       view cell(entry, field) {
         match field {
           "note" => <button class="link" on.click={on.pick(entry.note)}>{entry.note.label}</button>
