@@ -11,15 +11,6 @@ tried only in Chromium.
     slow/browser.py     # times the beats in Chromium's sound, and kills it to see what's kept
     slow/planted.py     # plants mistakes in a copy of the page, to see that the tests notice
 
-## Questions for the owner
-
-The brief doesn't settle these. Each says what the page does today, and then the alternative.
-
-- **Should holding other keys change the reference?** Only the "From" buttons do. If you tune a note
-  against keys of your own, it's still graded from the reference in the title.
-- **Should two keys whose partials don't meet show their unisons?** They show no rate, though each
-  key's own strings may be beating.
-
 ## Using it
 
 A coach says what to do next, and "How to tune" has a short lesson and the keyboard's shortcuts.
@@ -39,7 +30,8 @@ Your work is kept in the browser, even through a crash, until you ask for a new 
 - Proved: the strings that sound are exactly the open strings of the keys that are held, at the
   pitches that they have now. If the sounding notes have partials that meet, there's one beat, and
   only one, between every two of those strings, and between each of them and a fork that's sounding.
-  Otherwise there's none. Each rate is the upper overtone's frequency less the lower one's.
+  Otherwise there's none, so two keys whose partials don't meet show no rate, even if their own
+  unisons are beating. Each rate is the upper overtone's frequency less the lower one's.
 - Proved: the partials that are picked for two notes are within 1% of each other in the textbook's
   equal temperament, and none are picked only if no two of their first six are.
 - Proved: nothing that's done to a muted string, short of taking out its mute, changes which strings
@@ -74,8 +66,9 @@ Your work is kept in the browser, even through a crash, until you ask for a new 
   page shows it beside the button, whichever pin the lever is on, is only tested.
 - Proved: if the coach calls a middle string ready, grading it would succeed and say clean. That
   following the coach gets her there is only tested.
-- Checked by the compiler: only a first visit and "New piano" make a new session, and only "Test
-  blow and grade" gives a grade. Nothing stops a later handler from saving an older copy of one.
+- Checked by the compiler: only a first visit and "New piano" make a new session, and only the
+  code behind "Test blow and grade" and the G key gives a grade. Nothing stops a later handler from
+  saving an older copy of a session.
 - No single keystroke of a shortcut gives a grade. The G key always asks first, naming the note, and
   the button asks only if the middle string is as you found it. The compiler checks that a shortcut
   can reach a grade only through the action that asks. That it waits for a yes, and that no shortcut
@@ -120,7 +113,8 @@ two pairs, but nobody has listened to it. Touch has been tried only as Chromium 
   beat that's sounding, or longer than 90 seconds. That's tested, and not proved.
 - A reference is the fork, for A3, or any graded note that's a third, a fourth, a fifth, a major
   sixth or an octave away. Its middle string is the one that counts. Once you've worked a note's
-  middle pin, it keeps the reference that was shown until you choose another.
+  middle pin, it keeps the reference that was shown until you choose another. Only the "From"
+  buttons do that, and holding keys of your own doesn't.
 - A note is clean if it adds at most 0.3 cents to its reference's error, and close up to 1 cent.
   Grading locks all three of its pins. Unisons are optional, and their gap is reported but doesn't
   change the grade. The spring-back in a grade is the middle pin's alone, and the page says so.
@@ -128,6 +122,8 @@ two pairs, but nobody has listened to it. Touch has been tried only as Chromium 
 - A finger has to slide 16 pixels sideways before the lever moves, so that scrolling the page from
   there turns no pin. The lever follows one finger at a time, and a drag that's interrupted leaves
   the pin where it had got to.
+- The chart of errors gives each side of true at least an eighth as much room as the other, so that
+  its labels stay apart. Where the table of grades won't fit, as on a phone, each row is a card.
 - Held notes don't die away, and the partials that meet are played louder than a piano's.
 - The lamp holds steady for beats faster than three a second. If the device asks for reduced motion,
   the trace stands still too.
