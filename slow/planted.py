@@ -61,6 +61,12 @@ MISTAKES = [
      '"inherited", "Inherited"', '"inherited", "New here"', "views/debrief"),
     ("heirs' arrows are drawn as ancestors'", "views/circle.stet",
      "kinship(grade.note, followed)", "kinship(followed, grade.note)", "views/circle"),
+    ("the story says that every heir canceled", "views/story.stet",
+     "at {note_list(canceled)}", "at {note_list(heirs)}", "views/debrief"),
+    ("a count goes by the first beat alone", "counting.stet",
+     "time, bench.rates)", "time, bench.rates[..1])", "views/scope"),
+    ("the wrong string is said to be muted", "views/job.stet",
+     ':muted(note) => "{note.label}', ':muted(_) => "{bench.note.label}', "views/job"),
     ("the aim flows at half speed", "views/trace.stet",
      "@aim, (now - last_frame) / 1000.0", "@aim, (now - last_frame) / 2000.0", "views/trace"),
     ("a muted key picks the loud partial", "sound.stet", "bench.sounding", "bench.held", "sound"),
