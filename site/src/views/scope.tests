@@ -119,12 +119,15 @@ test "a count of a fast beat outlasts a gap of 7 seconds, but not one of 9" {
     == ["Counting…", "You counted 1 beat in 7.0 s, which is 0.14 a second.", "Counting…"]
 }
 
-// A3's left string is true. When it's open there are three beats, and the slowest stands still.
+// When A3's left string is open there are three beats. It agrees with the fork or with the middle
+// string, so one of them stands still.
 test "a count lasts for two of the fastest beat, but from 8 to 90 seconds" {
   set_time_limit(120s)
   pitch: Pitch = each(0, 1, -1, 3, -9, 10, -80)
   var session = Session(piano_with([(:a3, pitch)]))
-  session.set_mute(:a3, :left, each(true, false))
+  (is_muted, left) = each((true, 0), (false, 0), (false, pitch))
+  session.set_mute(:a3, :left, is_muted)
+  session.work_pin(:a3, :left, :turn(left))
   tab = open_at(Sitting { session })
   tab.set_frame_rate(1)
   fastest = (plain_overtone(:a3, pitch, 2) - 440.0).abs()
