@@ -29,6 +29,8 @@ body { min-height: 100dvh; background: radial-gradient(ellipse at 50% -10%, #3a2
 h1 { margin: 0; font-size: 1.5rem; font-weight: 500; }
 h2 { margin: 0; font-family: var(--font-heading); font-size: 1.3rem; font-weight: 500; }
 
+dialog h2 + p { margin-top: 0.5rem; }
+
 .panel {
   display: flex;
   flex-direction: column;
