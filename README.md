@@ -11,6 +11,13 @@ tried only in Chromium.
     slow/browser.py     # times the beats in Chromium's sound, and kills it to see what's kept
     slow/planted.py     # plants mistakes in a copy of the page, to see that the tests notice
 
+## A question for the owner
+
+Should the table of grades have a column for the unison's result? The ticket says that the result
+"replaces the unison gap" there, but also that it mustn't look like a grade, and its case 7 has the
+table the same after all thirteen tests as before them. So the gap's column is gone with nothing in
+its place, and the results are under "Unisons", just above the table.
+
 ## Using it
 
 A coach says what to do next, and "How to tune" has a short lesson and the keyboard's shortcuts.
@@ -94,6 +101,15 @@ Your work is kept in the browser, even through a crash, until you ask for a new 
 - Only tested: the debrief's summary, that its headline, story and circle show those heirs, and that
   each figure stands under the right words.
 
+**A unison is tuned after its middle string, and tested apart from the grade.**
+- A result that's shown was taken after a hard blow with all three strings open, and is true of
+  their pitches now. It stands until either outer string's pitch changes.
+- No work on a graded note's unison moves a middle pin, or gives, changes or withdraws a grade.
+- A unison's verdict goes by the spread of its three strings, and never by the error that it
+  inherited. It's clean up to 0.3 cents, close up to 1 cent, and otherwise off.
+- Once every note is graded, "Next" goes to the left pin of the lowest untested note.
+- The coach says to test only if the result would be clean, and following it always gets her there.
+
 **Where the proofs stop.** They cover the rules, and not the handlers that call them or anything
 that's drawn. Page tests read back the figures, the trace, the debrief's drawings and its table, and
 site/src/model.tests takes random steps on three notes, on the page and in a plain model. A saved
@@ -116,8 +132,8 @@ two pairs, but nobody has listened to it. Touch has been tried only as Chromium 
   middle pin, it keeps the reference that was shown until you choose another. Only the "From"
   buttons do that, and holding keys of your own doesn't.
 - A note is clean if it adds at most 0.3 cents to its reference's error, and close up to 1 cent.
-  Grading locks all three of its pins. Unisons are optional, and their gap is reported but doesn't
-  change the grade. The spring-back in a grade is the middle pin's alone, and the page says so.
+  Grading locks only its middle pin. The spring-back in a grade is that pin's alone, and the page
+  says so.
 - Settling keeps three quarters of a pin's twist, so it takes a round or two to land on a pitch.
 - A finger has to slide 16 pixels sideways before the lever moves, so that scrolling the page from
   there turns no pin. The lever follows one finger at a time, and a drag that's interrupted leaves
