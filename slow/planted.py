@@ -12,11 +12,9 @@ from pathlib import Path
 
 # Each has a name, a file in site/src, the right text, the wrong text, and the tests to run.
 MISTAKES = [
-    # These six are of the kinds that once got through.
+    # These five are of the kinds that once got through.
     ("white keys out of place", "views/instrument.stet",
      "F64(column / 2) * 1.75", "F64(column / 2) * 1.5", "views/instrument"),
-    ("a unison's gap left out of the grade", "views/job.stet",
-     "up to {cents(gap)}", "up to {cents(gap * 0)}", "views/job"),
     ("the gauge fills on the wrong side", "views/lever.stet",
      "share = 50.0 *", "share = -50.0 *", "views/lever"),
     ("a drag carries over to the next pin", "views/lever.stet",

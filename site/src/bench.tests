@@ -8,7 +8,7 @@ with test_tabs
 // all.
 pub fn open_at(sitting: Sitting) -> BrowserTab { open_saved(json.encode(sitting)) }
 
-fn open_saved(text: Str) -> BrowserTab {
+pub fn open_saved(text: Str) -> BrowserTab {
   tab = open_blank_tab()
   tab.set_frame_rate(4)
   tab.visit("/")
@@ -40,6 +40,37 @@ test "work that an earlier version saved is carried on, until she asks for a new
   for button in ["New piano", "Start again"] { tab.click(button) }
   tab.reload()
   expect tab.is_visible("0 of 13 notes graded")
+}
+
+fn earlier_wire(pitch: Int, is_muted: Bool) -> Text {
+  pin = json.fill(`{"pitch":?,"foot":?,"grip":20,"found_at":?}`, pitch, pitch, pitch)
+  `{"pin":` + pin + `,"is_muted":` + "{is_muted}" + `}`
+}
+
+// Five grades, as the page saved them before unisons could be tested. A3 has a gap of 3 cents.
+pub fn saved_with_a_gap() -> Text {
+  var trichords = List<Text>()
+  for at, pitch in [0, 0, 5, 0, 15, 0, 0, -2, 0, 12, 0, 0, 0] {
+    left = if at == 4 { earlier_wire(45, false) } else { earlier_wire(0, true) }
+    right = if at == 4 { earlier_wire(5, false) } else { earlier_wire(0, true) }
+    middle = earlier_wire(pitch, false)
+    trichords.push(`{"left":` + left + `,"middle":` + middle + `,"right":` + right + `}`)
+  }
+
+  `{"session":{"piano":{"trichords":[`
+    + trichords.join(",")
+    + `]},"grades":[`
+    + `{"note":"a3","reference":"fork","error":15,"inherited":0,"sprang":0,"unison_gap":30},`
+    + `{"note":"d4","reference":{"note":"a3"},"error":12,"inherited":15,"sprang":0},`
+    + `{"note":"g3","reference":{"note":"d4"},"error":5,"inherited":12,"sprang":0},`
+    + `{"note":"c4","reference":{"note":"g3"},"error":-2,"inherited":5,"sprang":0},`
+    + `{"note":"f3","reference":{"note":"c4"},"error":0,"inherited":-2,"sprang":0}]},`
+    + `"note":"a3","side":"middle","chosen_references":[],"is_by_ear":false}`
+}
+
+test "grades that were saved with a unison gap are all still there" {
+  tab = open_saved(saved_with_a_gap())
+  expect tab.texts(css(".mark")) == ["Clean", "Close", "Off", "Close", "Clean"]
 }
 
 test "what's played follows the lever, unless nothing is being played" {

@@ -28,7 +28,9 @@ test "doing as the coach says tunes every note and unison of any piano cleanly" 
 
     grade = sitting.session.grade(note, note.usual_reference())
     expect grade.verdict() == :clean and grade.sprang == 0
-    expect grade.unison_gap is some(0..=3)
+    for side in Side.all {
+      expect (sitting.session.piano.wire(note, side).pin.pitch - grade.error).abs() <= 3
+    }
   }
 }
 

@@ -1,4 +1,5 @@
 // What a grade records, and how it's judged.
+import json { Json }
 import ./notes { Note, Source }
 import ./overtones { Pitch }
 
@@ -15,10 +16,10 @@ pub data Grade {
 
   // How far the test blow moved the middle string.
   sprang: Int = 0,
-
-  // This is none if both outer strings were muted.
-  unison_gap: Int? = none,
 }
+
+// Earlier versions also saved how far the outer strings were from the middle one.
+pub Grade is Json { removed = ["unison_gap"] }
 
 // The part of the error that's new at this note.
 pub fn Grade.introduced(self) -> Int {

@@ -26,17 +26,6 @@ pub fn Trichord.strike_hard(edit self) {
   for side in Side.all { @wire(side).pin.strike_hard() }
 }
 
-// How far the worse of the open outer strings is from the middle one. It's none if both are muted.
-pub fn Trichord.unison_gap(self) -> Int? {
-  spec left = if @left.is_muted { 0 } else { (@left.pin.pitch - @middle.pin.pitch).abs() }
-  spec right = if @right.is_muted { 0 } else { (@right.pin.pitch - @middle.pin.pitch).abs() }
-
-  claim result == if @left.is_muted and @right.is_muted { none } else { some(max(left, right)) }
-
-  open = [@left, @right].filter(wire => not wire.is_muted)
-  open.map(wire => (wire.pin.pitch - @middle.pin.pitch).abs()).max()
-}
-
 pub data Piano { trichords: List<Trichord> } where trichords.size == Note.all.size
 
 pub fn Piano.trichord(self, note: Note) -> edit Trichord { @trichords[Int(note)] }

@@ -16,21 +16,10 @@ test "a neglected piano needs work on every note and every unison" (seed: Int) {
   expect not piano.has_strip()
   for trichord in piano.trichords {
     expect 30 <= trichord.middle.pin.pitch.abs() <= 80
-    expect trichord.unison_gap() is some(12..=45)
+    for outer in [trichord.left, trichord.right] {
+      expect 12 <= (outer.pin.pitch - trichord.middle.pin.pitch).abs() <= 45
+    }
+
     expect trichord.is_settled()
   }
-}
-
-test "a unison's gap is that of its worse open string" {
-  var trichord = Trichord {
-    left: Wire { pin: Pin(-30, 20) },
-    middle: Wire { pin: Pin(10, 20) },
-    right: Wire { pin: Pin(25, 20) },
-  }
-
-  expect trichord.unison_gap() == 40
-  trichord.left.is_muted = true
-  expect trichord.unison_gap() == 15
-  trichord.right.is_muted = true
-  expect trichord.unison_gap() is none
 }

@@ -58,9 +58,6 @@ fn is_possible(strings: Trichord, grade: Grade) -> Bool {
   middle = strings.middle.pin
   interval_between(grade.reference, :note(grade.note)) is not none
     and -middle.grip <= grade.sprang <= middle.grip
-    and (grade.unison_gap is none
-      or grade.unison_gap == (strings.left.pin.pitch - middle.pitch).abs()
-      or grade.unison_gap == (strings.right.pin.pitch - middle.pitch).abs())
 }
 
 pub fn inherits_rightly(grades: [Grade], at: Size) -> Bool {
@@ -230,16 +227,13 @@ pub fn Session.grade(edit self, note: Note, reference: Source) -> Grade {
     result.error == middle.pin.foot and result.sprang == -middle.pin.twist()
   }
 
-  claim if succeeds { result.unison_gap == @piano.trichord(note).unison_gap() }
-
   if @refusal(note, reference) is some(refusal) { fail refusal }
 
   inherited = @error_of(reference)
   before = @piano.wire(note, :middle).pin.pitch
   @strike_hard(note)
   error = @piano.wire(note, :middle).pin.pitch
-  unison_gap = @piano.trichord(note).unison_gap()
-  grade = Grade { note, reference, error, inherited, sprang: error - before, unison_gap }
+  grade = Grade { note, reference, error, inherited, sprang: error - before }
   @grades.push(grade)
   grade
 }

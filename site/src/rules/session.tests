@@ -19,7 +19,8 @@ test "the test blow shakes the outer strings too" {
   var session = Session(piano_with([]))
   session.set_mute(:a3, :left, false)
   session.work_pin(:a3, :left, :turn(35))
-  expect session.grade(:a3, :fork).unison_gap == 15
+  _ = session.grade(:a3, :fork)
+  expect session.piano.wire(:a3, :left).pin.pitch == 15
 }
 
 test "a graded note can't be graded again, or retuned" {
@@ -70,11 +71,11 @@ data Unchecked { piano: Piano, grades: List<Grade> }
 Unchecked is Json
 
 // A3 is true and graded, and each other middle string is 0.9 cents above its outer ones.
-fn is_readable(note: Note, reference: Source, sprang: Int, unison_gap: Int?) -> Bool {
+fn is_readable(note: Note, reference: Source, sprang: Int) -> Bool {
   others = Note.all.filter(it => it != :a3)
   var session = Session(piano_with(others.map(it => (it, Pitch(9)))))
   first = session.grade(:a3, :fork)
-  second = Grade { note, reference, error: 9, inherited: 0, sprang, unison_gap }
+  second = Grade { note, reference, error: 9, inherited: 0, sprang }
   text = json.encode(Unchecked { piano: session.piano, grades: [first, second] })
   json.try_decode<Session>(text)?.grades.size == 2
 }
@@ -82,13 +83,12 @@ fn is_readable(note: Note, reference: Source, sprang: Int, unison_gap: Int?) -> 
 test "a saved grade is read only if its reference could have guided it" {
   (note, reference) = (each(Note.all), each(Source.fork, :note(:a3), :note(:d4)))
   is_possible = reference == :note(:a3) and note is :f3 | :f_sharp3 | :c4 | :c_sharp4 | :d4 | :e4
-  expect is_readable(note, reference, 0, none) == is_possible
+  expect is_readable(note, reference, 0) == is_possible
 }
 
-test "a saved grade is read only if its figures fit the pins" (sprang: Int, gap: Int?) {
-  expect is_readable(:d4, :note(:a3), sprang, none) == (-20 <= sprang <= 20)
-  expect is_readable(:d4, :note(:a3), 0, gap) == (gap is none or gap == 9)
+test "a saved grade is read only if its figures fit the pins" (sprang: Int) {
+  expect is_readable(:d4, :note(:a3), sprang) == (-20 <= sprang <= 20)
 }
 
-expect [-21, -20, 20, 21].map(sprang => is_readable(:d4, :note(:a3), sprang, 9))
+expect [-21, -20, 20, 21].map(sprang => is_readable(:d4, :note(:a3), sprang))
   == [false, true, true, false]

@@ -65,12 +65,11 @@ test "the table keeps each inherited error apart from each new one" {
     "New here",
     "From true",
     "Test blow (middle pin)",
-    "Unison gap",
     "Grade",
   ]
   expect tab.texts(css(".ledger td")) == [
-    "A3", "the fork", "0.0¢", "+0.6¢", "+0.6¢", "held", "muted", "Close",
-    "D4", "A3", "+0.6¢", "−0.8¢", "−0.2¢", "−2.0¢", "0.2¢", "Close",
+    "A3", "the fork", "0.0¢", "+0.6¢", "+0.6¢", "held", "Close",
+    "D4", "A3", "+0.6¢", "−0.8¢", "−0.2¢", "−2.0¢", "Close",
   ]
   expect tab.texts(css(".summary dd")) == ["0 of 2", "0.6¢", "1"]
   expect tab.has_text(css(".story p"), "the test blow moved it by −2.0¢.")

@@ -3,7 +3,7 @@ import icons { Icon }
 import ../bench
 import ../rules/grades { Grade }
 import ../rules/notes { Note, Source, interval_between }
-import ../wording { cents, sharp_or_flat, signed_cents }
+import ../wording { sharp_or_flat, signed_cents }
 import ./advice { AdviceBox }
 
 pub view Job() {
@@ -110,12 +110,9 @@ view Result(grade: Grade) {
 }
 
 fn remark(grade: Grade) -> Text {
-  blow = if grade.sprang == 0 {
+  if grade.sprang == 0 {
     "The middle pin held under the test blow."
   } else {
     "The middle pin wasn't settled, and the test blow knocked it {sharp_or_flat(grade.sprang)}."
   }
-
-  gap = grade.unison_gap else return blow
-  "{blow} Its open outer strings are up to {cents(gap)} from the middle one."
 }

@@ -149,7 +149,7 @@ test "the coach says how the beats will change" {
   }
 }
 
-test "an outer string is tuned to the middle one, and its gap is reported with the grade" {
+test "an outer string is tuned to the middle one, before a grade that says nothing of it" {
   tab = open_flat()
   tab.click("A3 left pin")
   tab.click("Take out that mute")
@@ -158,9 +158,7 @@ test "an outer string is tuned to the middle one, and its gap is reported with t
   for _ in 0..6 { tab.click("Lower 1.0¢") }
   tab.click("Test blow and grade")
   tab.click("Grade it")
-  expect tab.texts(css(".remark")) == [
-    "The middle pin held under the test blow. Its open outer strings are up to 2.0¢ from the middle one.",
-  ]
+  expect tab.texts(css(".remark")) == ["The middle pin held under the test blow."]
 }
 
 test "a grade's figures stand under the right words, and its color goes by the new error alone" {
@@ -189,7 +187,9 @@ test "a unison isn't called clean until the middle pin is settled" {
   for button in ["By ear", "A3 middle pin", "Settle", "A3 left pin"] { tab.click(button) }
   expect advice(tab)[0] == "That unison is clean."
   tab.click("Test blow and grade")
-  expect tab.has_text(css(".remark"), "up to 0.2¢ from the middle one.")
+
+  // The blow leaves them 0.2 cents apart.
+  expect tab.texts(css(".progress, .rate")) == ["1 of 13 notes graded", "0.10"]
 }
 
 test "when an outer pin springs back, the grade says that it's the middle one that held" {

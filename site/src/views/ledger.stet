@@ -4,7 +4,7 @@ import extra/data_table { column }
 import ../bench
 import ../rules/grades { Grade, Verdict }
 import ../rules/notes { Note }
-import ../wording { cents, signed_cents }
+import ../wording { signed_cents }
 
 data Entry {
   note: Note,
@@ -13,7 +13,6 @@ data Entry {
   introduced: Int,
   error: Int,
   sprang: Int,
-  unison_gap: Int?,
   verdict: Verdict,
 }
 
@@ -27,7 +26,6 @@ fn entry_for(grade: Grade) -> Entry {
     introduced: grade.introduced(),
     error: grade.error,
     sprang: grade.sprang,
-    unison_gap: grade.unison_gap,
     verdict: grade.verdict(),
   }
 }
@@ -40,7 +38,6 @@ pub view Ledger(on.pick: Note) {
     column("introduced", "New here"),
     column("error", "From true"),
     column("sprang", "Test blow (middle pin)"),
-    column("unison_gap", "Unison gap"),
     column("verdict", "Grade", cell_class: "card-top"),
   ]
   live table =
@@ -57,7 +54,6 @@ pub view Ledger(on.pick: Note) {
           "introduced" => <span class="fresh">{signed_cents(entry.introduced)}</span>
           "error" => "{signed_cents(entry.error)}"
           "sprang" => if entry.sprang == 0 { "held" } else { {signed_cents(entry.sprang)} }
-          "unison_gap" => if entry.unison_gap is some(gap) { {cents(gap)} } else { "muted" }
           else => <span class="grade verdict-{entry.verdict.name}">{entry.verdict.label}</span>
         }
       }

@@ -25,7 +25,7 @@ test "at any width, every figure is shown and nothing scrolls sideways" {
   tab = open_wide_figures(1280)
   for width in [320, 360, 568, 667, 740, 830, 836, 844, 932, 1024, 1280] {
     tab.resize(width, 740)
-    expect tab.bounding_boxes(css(".ledger td")).size == 13 * 8
+    expect tab.bounding_boxes(css(".ledger td")).size == 13 * 7
     expect not tab.overflows_horizontally(css("html, .ledger, .ledger div"))
   }
 }
