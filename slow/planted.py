@@ -50,7 +50,8 @@ MISTAKES = [
      "  var next = copy seen\n",
      "  var next = copy seen\n  next.work_pin(seen.note, seen.side, :settle)\n", "model"),
     ("the test blow isn't heard", "bench.stet",
-     "if replace_sitting(seen, next) { sound_blow() }", "_ = replace_sitting(seen, next)", "sound"),
+     "if replace_sitting(seen, next) { show_blow(before) }",
+     "_ = (replace_sitting(seen, next), before)", "sound"),
     ("G's question isn't heeded", "bench.stet",
      'accept: "Grade it") { give_grade', 'accept: "Grade it") or true { give_grade', "commands"),
     ("a new error is labeled as inherited", "views/job.stet",

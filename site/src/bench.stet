@@ -29,6 +29,7 @@ pub live is_by_ear = @sitting.is_by_ear
 pub live wire = @session.piano.wire(@note, @side)
 pub live reference = @sitting.reference()
 pub live grade = @session.grade_of(@note)
+pub live is_locked = @session.is_locked(@note, @side)
 
 // How far the last hard blow moved the string under the lever, until the lever is used again.
 pub var sprang: Int? = none
@@ -129,12 +130,12 @@ pub fn work_pin(stroke: Stroke) {
 pub fn strike_hard() {
   (at_note, before) = (@note, @wire.pin.pitch)
   @saved.change(it => it.session.strike_hard(at_note))
-  @sprang = @wire.pin.pitch - before
-  sound_blow()
+  show_blow(before)
 }
 
-// A blow is heard on the lever's note, whatever else was being played.
-fn sound_blow() {
+// A blow is felt through the lever, and heard on its note, whatever else was being played.
+fn show_blow(pitch_before: Int) {
+  @sprang = @wire.pin.pitch - pitch_before
   if not @held.has(:note(@note)) { play(:job) }
   @blows += 1
 }
@@ -159,7 +160,8 @@ fn give_grade(seen: Sitting) {
   source = seen.reference() else return
   var next = copy seen
   _ = next.session.grade(seen.note, source) catch _ { return }
-  if replace_sitting(seen, next) { sound_blow() }
+  before = seen.session.piano.wire(seen.note, seen.side).pin.pitch
+  if replace_sitting(seen, next) { show_blow(before) }
 }
 
 // A grade is final, so even the button asks first if the pin seems not to have been tuned at all.

@@ -63,7 +63,7 @@ fn Model.string(self, key: Key, side: Side) -> edit PlainString {
   @strings[3 * Int(key.note) + Int(side)]
 }
 
-fn Model.is_locked(self) -> Bool { Int(@key) < @errors.size }
+fn Model.is_locked(self) -> Bool { @side == :middle and Int(@key) < @errors.size }
 
 fn Model.is_audible(self) -> Bool {
   Key.all[max(Int(@key) - 1, 0)..=Int(@key)].all(key => not @string(key, :middle).is_muted)
@@ -111,7 +111,7 @@ fn Model.apply(edit self, step: Step) {
   }
 }
 
-// A graded note's buttons are disabled, but its shortcuts can still be pressed.
+// A locked pin's buttons are disabled, but its shortcuts can still be pressed.
 fn take_step(tab: BrowserTab, step: Step, is_locked: Bool) {
   match step {
     :lever(key, side) => tab.click("{key.note.label} {side.name} pin")

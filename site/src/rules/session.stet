@@ -16,18 +16,16 @@ pub type Session { pub readonly piano: Piano, pub readonly grades: List<Grade> }
   claim every method {
     @grades.size >= old @grades.size and @grades[..old @grades.size] == old @grades
   }
-  // A graded note has no twist left in it, and stays at the pitch that it was graded at.
+  // A graded note's middle pin has no twist left, and stays at the pitch that it was graded at.
   claim every grade in @grades {
-    @piano.trichord(grade.note).is_settled()
+    @piano.trichord(grade.note).middle.pin.is_settled()
       and @piano.trichord(grade.note).middle.pin.pitch == grade.error
   }
-  // Whichever method is added later, it can't move a graded note's pins, or give a grade for a
-  // pitch that a hard blow wouldn't have left.
+  // Whichever method is added later, it can't move a graded note's middle pin, or give a grade for
+  // a pitch that a hard blow wouldn't have left.
   claim every method {
     every grade in old @grades {
-      every side: Side {
-        @piano.wire(grade.note, side).pin == (old @piano).wire(grade.note, side).pin
-      }
+      @piano.wire(grade.note, :middle).pin == (old @piano).wire(grade.note, :middle).pin
     }
   }
   claim every method {
@@ -149,16 +147,21 @@ spec fn is_worked(was: Pin, now: Pin, stroke: Stroke) -> Bool {
   }
 }
 
-// Puts the lever on one pin. A graded note's pins are left alone.
+pub fn Session.is_locked(self, note: Note, side: Side) -> Bool {
+  side == :middle and @is_graded(note)
+}
+
+// Puts the lever on one pin. A graded note's middle pin is left alone.
 pub fn Session.work_pin(edit self, note: Note, side: Side, stroke: Stroke) {
   spec was = (old @piano).wire(note, side)
+  spec was_locked = side == :middle and old @is_graded(note)
 
-  claim if old @is_graded(note) { identical(self, old self) }
-  claim if not old @is_graded(note) { is_worked(was.pin, @piano.wire(note, side).pin, stroke) }
+  claim if was_locked { identical(self, old self) }
+  claim if not was_locked { is_worked(was.pin, @piano.wire(note, side).pin, stroke) }
   claim @piano.wire(note, side).is_muted == was.is_muted
   claim differ_only_at(old @piano, @piano, note, side) and @grades == old @grades
 
-  if @is_graded(note) { return }
+  if @is_locked(note, side) { return }
   edit pin = @piano.trichord(note).wire(side).pin
   match stroke {
     :turn(amount) => pin.turn(amount)

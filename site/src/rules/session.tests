@@ -8,6 +8,16 @@ pub fn graded(links: [(Note, Source, Pitch)]) -> Session {
   session
 }
 
+// A3 is graded 1.5 cents sharp of the fork, and its outer strings are open at these pitches.
+pub fn sharp_a3(left: Pitch, right: Pitch) -> Session {
+  var strings = piano_with([(:a3, 15)])
+  strings.trichord(:a3).left = Wire { pin: Pin(left, 20) }
+  strings.trichord(:a3).right = Wire { pin: Pin(right, 20) }
+  var session = Session(strings)
+  _ = session.grade(:a3, :fork)
+  session
+}
+
 test "a grade is taken after the blow, so a twisted pin loses its twist first" {
   var session = Session(piano_with([(:a3, -60)]))
   session.work_pin(:a3, :middle, :turn(60))
@@ -23,7 +33,7 @@ test "the test blow shakes the outer strings too" {
   expect session.piano.wire(:a3, :left).pin.pitch == 15
 }
 
-test "a graded note can't be graded again, or retuned" {
+test "a graded note can't be graded again, or have its middle string retuned" {
   var session = graded([(:a3, :fork, 7)])
   expect session.grade(:a3, :fork) fails :already_graded
   session.work_pin(:a3, :middle, :turn(-70))

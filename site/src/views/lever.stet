@@ -10,18 +10,18 @@ const degrees_per_tenth = 0.25
 const width = 280.0
 
 pub view Lever() {
-  live is_locked = bench.grade is not none
-
   <section class="panel lever" aria-label="The lever">
     <h2>"{bench.note.label}, {bench.side.name} pin"</h2>
-    <Handle key={(bench.note, bench.side)} is_locked={@is_locked}/>
-    <fieldset disabled={@is_locked} aria-label="Move the pin">
+    <Handle key={(bench.note, bench.side)} is_locked={bench.is_locked}/>
+    <fieldset aria-label="Move the pin">
       <div class="nudges">
         <Nudge amount={-10}/><Nudge amount={-1}/><Nudge amount={1}/><Nudge amount={10}/>
       </div>
       <TwistGauge/>
       <div class="strokes">
-        <button on.click={bench.work_pin(:settle)}><Icon name={icons.vibrate}/>"Settle"</button>
+        <button disabled={bench.is_locked} on.click={bench.work_pin(:settle)}>
+          <Icon name={icons.vibrate}/>"Settle"
+        </button>
         <button on.click={bench.strike_hard()}><Icon name={icons.hammer}/>"Hard blow"</button>
       </div>
     </fieldset>
@@ -31,6 +31,7 @@ pub view Lever() {
 view Nudge(amount: Turn) {
   <button
     aria-label="{if amount < 0 { "Lower" } else { "Raise" }} {cents(amount)}"
+    disabled={bench.is_locked}
     on.click={bench.work_pin(:turn(amount))}
   >
     {signed_cents(amount)}
@@ -128,7 +129,7 @@ view TwistGauge() {
 }
 
 fn twist_text() -> Text {
-  if bench.grade is not none { return "Graded, so it stays as it is" }
+  if bench.is_locked { return "Graded, so it stays as it is" }
   pin = bench.wire.pin
   if not pin.is_settled() { return "Twisted {sharp_or_flat(pin.twist())}" }
   match bench.sprang {

@@ -1,7 +1,7 @@
 import test_tabs { BrowserTab, css, open_tab, role }
 import ../bench { open_at }
 import ../rules/piano { piano_with }
-import ../rules/session { Session, graded }
+import ../rules/session { Session, graded, sharp_a3 }
 import ../rules/sitting { Sitting }
 
 with test_tabs
@@ -79,7 +79,7 @@ test "the lever follows a drag, and only while it's held" {
   expect tab.texts(css(".twist p")) == ["Twisted 1.5¢ sharp"]
 }
 
-test "a graded note's pin can't be moved" {
+test "a graded note's middle pin can't be moved" {
   tab = open_at(Sitting { session: graded([(:a3, :fork, -60)]) })
   expect tab.is_disabled("Raise 1.0¢") and tab.is_disabled("Settle")
   lever = role(:img, "The tuning lever")
@@ -87,6 +87,42 @@ test "a graded note's pin can't be moved" {
   tab.pointer_down()
   tab.point_at(lever, 60.0, -50.0)
   expect rate_and_twist(tab) == ["1.52", "Graded, so it stays as it is"]
+}
+
+test "a graded note's outer pin still turns, twists, springs back and settles" {
+  tab = open_at(Sitting { session: sharp_a3(45, 15), side: :left })
+  tab.click("Mute A3 right string")
+  expect rate_and_twist(tab) == ["1.53", "No twist in the pin"]
+  tab.click("Lower 1.0¢")
+  tab.reload()
+  expect rate_and_twist(tab) == ["1.02", "Twisted 1.0¢ flat"]
+  tab.click("Hard blow")
+  expect rate_and_twist(tab) == ["1.53", "It sprang back 1.0¢ sharp"]
+  for button in ["Lower 1.0¢", "Settle"] { tab.click(button) }
+  expect rate_and_twist(tab) == ["1.12", "No twist in the pin"]
+  tab.reload()
+  expect rate_and_twist(tab) == ["1.12", "No twist in the pin"]
+  tab.click("A3 middle pin")
+  tab.press("shift+left")
+
+  // Both open strings beat with the fork now.
+  expect rate_and_twist(tab) == ["0.38 to 0.94", "Graded, so it stays as it is"]
+  expect tab.texts(css(".verdict, .result .fresh dd")) == ["Off", "+1.5¢"]
+}
+
+test "a hard blow shakes the outer pins while the lever is on a graded middle one" {
+  tab = open_at(Sitting { session: sharp_a3(45, 15), side: :left })
+  for button in ["Lower 1.0¢", "A3 middle pin", "Hard blow", "A3 left pin"] { tab.click(button) }
+  expect rate_and_twist(tab) == ["0.00 to 1.53", "No twist in the pin"]
+}
+
+test "an outer pin tells what the grade's blow did to it" {
+  tab = open_flat()
+  for button in ["A3 left pin", "Raise 1.0¢", "Test blow and grade", "Grade it"] {
+    tab.click(button)
+  }
+
+  expect twist(tab) == "It sprang back 1.0¢ flat"
 }
 
 fn style_of(tab: BrowserTab, part: Str) -> Text {
