@@ -21,6 +21,10 @@ pub fn Trichord.is_settled(self) -> Bool {
   @left.pin.is_settled() and @middle.pin.is_settled() and @right.pin.is_settled()
 }
 
+pub fn Trichord.is_open(self) -> Bool {
+  not (@left.is_muted or @middle.is_muted or @right.is_muted)
+}
+
 // The hammer hits all three strings, whether or not they're muted.
 pub fn Trichord.strike_hard(edit self) {
   for side in Side.all { @wire(side).pin.strike_hard() }

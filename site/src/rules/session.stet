@@ -1,13 +1,19 @@
-// One sitting at one piano: the state of its strings, and the grades given so far.
+// One sitting at one piano: the state of its strings, the grades given so far, and the results of
+// the unisons that have been tested.
 import json { Json }
 import ./grades { Grade }
 import ./notes { Note, Source, interval_between, usual_order }
 import ./overtones { Pitch }
 import ./piano { Piano, Side, Trichord, Wire, differ_only_at, is_struck }
 import ./pin { Pin, Turn }
+import ./unison { Outer, Unison }
 
 // The grades are in the order that they were given.
-pub type Session { pub readonly piano: Piano, pub readonly grades: List<Grade> }
+pub type Session {
+  pub readonly piano: Piano,
+  pub readonly grades: List<Grade>,
+  pub readonly unisons: Map<Note, Unison> = Map(),
+}
   // No note is graded twice, and a grade is never changed or withdrawn.
   // allow(slow-guard): there are only thirteen notes to grade.
   claim every later in 0..@grades.size {
@@ -43,8 +49,44 @@ pub type Session { pub readonly piano: Piano, pub readonly grades: List<Grade> }
   claim every at in 0..@grades.size { inherits_rightly(@grades, at) }
   // This and the other claims that aren't about methods are checked as a saved session is read.
   claim every grade in @grades { is_possible(@piano.trichord(grade.note), grade) }
+  // Only a graded note's unison has a result, and that's true of its strings as they are now.
+  // allow(slow-guard): there are only thirteen unisons to test.
+  claim every note, tested in @unisons {
+    @grades.any(it => it.note == note) and tested.fits(@piano.trichord(note))
+  }
+  // A result comes only from a hard blow on three open strings, so turning a pin back can't bring
+  // one back. It goes only if an outer string's pitch changes.
+  claim every method {
+    every note: Note {
+      was = (old @piano).trichord(note)
+      @unisons.get(note) == (old @unisons).get(note) or match @unisons.get(note) {
+        some(tested) => is_test_of(was, tested)
+        none => any side in [Side.left, Side.right] {
+          @piano.wire(note, side).pin.pitch != was.wire(side).pin.pitch
+        }
+      }
+    }
+  }
 
 pub Session is Json
+
+// Whether all three strings are open, and that's what a hard blow does to them.
+spec fn is_test_of(strings: Trichord, tested: Unison) -> Bool {
+  (left, right) = (strings.left.pin, strings.right.pin)
+  tested.inherited == strings.middle.pin.foot
+    and tested.left.pitch == left.foot
+    and tested.left.sprang == -left.twist()
+    and tested.right.pitch == right.foot
+    and tested.right.sprang == -right.twist()
+    and every side: Side { not strings.wire(side).is_muted }
+}
+
+// Whether no middle pin has moved, and no grade has been given, changed or withdrawn.
+spec fn keeps_middles(was: Session, now: Session) -> Bool {
+  now.grades == was.grades and every note: Note {
+    now.piano.wire(note, :middle).pin == was.piano.wire(note, :middle).pin
+  }
+}
 
 spec fn is_audible(piano: Piano, note: Note, reference: Source) -> Bool {
   not piano.wire(note, :middle).is_muted
@@ -160,18 +202,27 @@ pub fn Session.work_pin(edit self, note: Note, side: Side, stroke: Stroke) {
   claim if not was_locked { is_worked(was.pin, @piano.wire(note, side).pin, stroke) }
   claim @piano.wire(note, side).is_muted == was.is_muted
   claim differ_only_at(old @piano, @piano, note, side) and @grades == old @grades
+  claim if old @is_graded(note) { keeps_middles(old self, self) }
+  claim every other: Note {
+    has_moved = other == note and @piano.wire(note, side).pin.pitch != was.pin.pitch
+    @unisons.get(other) == if has_moved { none } else { (old @unisons).get(other) }
+  }
 
   if @is_locked(note, side) { return }
   edit pin = @piano.trichord(note).wire(side).pin
+  before = pin.pitch
   match stroke {
     :turn(amount) => pin.turn(amount)
     :settle => pin.settle()
   }
+
+  if pin.pitch != before { _ = @unisons.swap_remove(note) }
 }
 
 pub fn Session.set_mute(edit self, note: Note, side: Side, is_muted: Bool) {
   claim @piano.wire(note, side) == Wire { pin: (old @piano).wire(note, side).pin, is_muted }
   claim differ_only_at(old @piano, @piano, note, side) and @grades == old @grades
+  claim identical(@unisons, old @unisons)
 
   @piano.trichord(note).wire(side).is_muted = is_muted
 }
@@ -186,6 +237,7 @@ pub fn Session.set_strip(edit self, is_in: Bool) {
   }
 
   claim @piano.has_strip() == is_in and @grades == old @grades
+  claim identical(@unisons, old @unisons)
 
   for note in Note.all {
     @set_mute(note, :left, is_in)
@@ -196,6 +248,8 @@ pub fn Session.set_strip(edit self, is_in: Bool) {
 // A hard blow for practice, which isn't graded.
 pub fn Session.strike_hard(edit self, note: Note) {
   claim is_struck(old @piano, @piano, note) and @grades == old @grades
+  claim if old @is_graded(note) { keeps_middles(old self, self) }
+  claim identical(@unisons, old @unisons)
 
   @piano.trichord(note).strike_hard()
 }
@@ -223,6 +277,7 @@ pub fn Session.grade(edit self, note: Note, reference: Source) -> Grade {
   claim succeeds == (old @refusal(note, reference) is none)
   claim if fails { identical(self, old self) } else { @grades == old @grades + [result] }
   claim if succeeds { result.note == note and result.reference == reference }
+  claim identical(@unisons, old @unisons)
 
   // Twist earns no credit, however right the string sounded before the blow.
   claim if succeeds { is_struck(old @piano, @piano, note) }
@@ -245,5 +300,39 @@ fn Session.error_of(self, source: Source) -> Pitch {
   match source {
     :fork => 0
     :note(note) => @piano.wire(note, :middle).pin.pitch
+  }
+}
+
+pub fn Session.can_test_unison(self, note: Note) -> Bool {
+  claim result == (@is_graded(note) and every side: Side { not @piano.wire(note, side).is_muted })
+
+  @is_graded(note) and @piano.trichord(note).is_open()
+}
+
+// Gives the note a hard blow, and records how its strings then agree. If that's refused, there's
+// no blow either.
+pub fn Session.test_unison(edit self, note: Note) {
+  claim if old @can_test_unison(note) {
+    is_struck(old @piano, @piano, note)
+      and @unisons.get(note) is some(tested)
+      and is_test_of((old @piano).trichord(note), tested)
+  } else {
+    identical(self, old self)
+  }
+
+  claim every other: Note {
+    other == note or @unisons.get(other) == (old @unisons).get(other)
+  }
+
+  claim keeps_middles(old self, self)
+
+  if not @can_test_unison(note) { return }
+  was = copy @piano.trichord(note)
+  @strike_hard(note)
+  now = @piano.trichord(note)
+  @unisons[note] = Unison {
+    inherited: now.middle.pin.pitch,
+    left: Outer { pitch: now.left.pin.pitch, sprang: now.left.pin.pitch - was.left.pin.pitch },
+    right: Outer { pitch: now.right.pin.pitch, sprang: now.right.pin.pitch - was.right.pin.pitch },
   }
 }
