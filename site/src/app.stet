@@ -15,6 +15,7 @@ import ./views/job { Job }
 import ./views/lever { Lever }
 import ./views/masthead { Masthead }
 import ./views/scope { Scope }
+import ./views/unison_panel { UnisonPanel }
 
 with Speaker = WebAudio {}
 
@@ -40,7 +41,7 @@ view Page() {
     }
     <tabs.Panel id="screens">
       match bench.screen {
-        :bench => <div class="bench"><Job/><Scope/><Lever/><Instrument/></div>
+        :bench => <div class="bench"><Job/><Scope/><Lever/><UnisonPanel/><Instrument/></div>
         :debrief => <Debrief/>
       }
     </tabs.Panel>

@@ -70,6 +70,7 @@ pub live is_playing_job = @held.is_same_as(@sitting.keys_to_play())
 pub live advice = coach.advise(@sitting, @held)
 
 pub live can_grade = @reference is some(source) and @session.refusal(@note, source) is none
+pub live can_test_unison = @session.can_test_unison(@note)
 
 live middle_pin = @session.piano.wire(@note, :middle).pin
 live is_untouched = @middle_pin.pitch == @middle_pin.found_at
@@ -131,6 +132,15 @@ pub fn strike_hard() {
   (at_note, before) = (@note, @wire.pin.pitch)
   @saved.change(it => it.session.strike_hard(at_note))
   show_blow(before)
+}
+
+pub fn test_unison() {
+  if not @can_test_unison { return }
+  (at_note, before) = (@note, @wire.pin.pitch)
+  @saved.change(it => it.session.test_unison(at_note))
+
+  // The change is made to the newest saved work, in which another tab may have muted a string.
+  if @session.can_test_unison(at_note) { show_blow(before) }
 }
 
 // A blow is felt through the lever, and heard on its note, whatever else was being played.

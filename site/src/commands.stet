@@ -4,7 +4,7 @@ import ./bench
 import ./counting
 import ./rules/pin { Turn }
 
-pub type Action = turn(Turn) | settle | hard_blow | grade | next | play | strip | tap
+pub type Action = turn(Turn) | settle | hard_blow | grade | test_unison | next | play | strip | tap
 
 pub const at_bench: List<Command<Action>> = [
   Command { id: :turn(-1), label: "Lower a tenth of a cent", keys: "left" },
@@ -14,6 +14,7 @@ pub const at_bench: List<Command<Action>> = [
   Command { id: :settle, label: "Settle the pin", keys: "s" },
   Command { id: :hard_blow, label: "Hard blow", keys: "h" },
   Command { id: :grade, label: "Test blow and grade", keys: "g" },
+  Command { id: :test_unison, label: "Test the unison", keys: "u" },
   Command { id: :next, label: "Next note", keys: "n" },
   Command { id: :play, label: "Play or stop", keys: "p" },
   Command { id: :strip, label: "Lay or lift the felt strip", keys: "m" },
@@ -36,6 +37,7 @@ pub fn press(key: KeyEvent) {
     :settle => bench.work_pin(:settle)
     :hard_blow => bench.strike_hard()
     :grade => bench.ask_to_grade()
+    :test_unison => bench.test_unison()
     :next => bench.go_to_next_note()
     :play => bench.toggle_playing()
     :strip => bench.toggle_strip()

@@ -79,6 +79,16 @@ test "whatever was held, any blow is heard on the note that it strikes" {
   expect struck().any(sine => sine.hertz.is_near(293.6636, 0.0001))
 }
 
+test "a unison's test is heard as a hard blow, unless it's refused" {
+  tab = open_at(Sitting { session: graded([(:a3, :fork, 0)]), side: :left })
+  tab.click("Turn sound on")
+  tab.press("u")
+  expect not Speaker.strike.calls.any(call => call.args.is_hard)
+  tab.click("Felt strip")
+  tab.press("u")
+  expect Speaker.strike.calls.last()?.args.is_hard == true and struck().size == 18
+}
+
 fn seen_and_heard(tab: BrowserTab) -> (List<Text>, Text?, List<Sine>) {
   figures = tab.texts(css(".scope hgroup p, .rate, .ladder .meets, .ladder .hertz"))
   (figures, tab.attribute(css(".heard"), "d"), struck())

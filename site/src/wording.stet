@@ -2,6 +2,7 @@
 import ./rules/beats { Held, have_same_open_strings }
 import ./rules/notes { Note }
 import ./rules/piano { Piano }
+import ./rules/unison { Unison }
 
 // These three take tenths of a cent.
 pub fn cents(tenths: Int) -> Text { "{tenths.abs() / 10}.{tenths.abs() % 10}¢" }
@@ -44,10 +45,16 @@ pub proof fn muted_strings_change_no_figure(one: Piano, other: Piano, held: Held
   beats.muted_strings_are_silent(one, other, held)
 }
 
-pub fn note_list(all: [Note]) -> Text {
-  names = all.map(note => note.label)
+pub fn note_list(all: [Note]) -> Text { word_list(all.map(note => note.label)) }
+
+pub fn word_list(names: [Str]) -> Text {
   last = names.last() else return ""
   if names.size == 1 { last } else { "{names[..names.size - 1].join(", ")} and {last}" }
+}
+
+// A unison's verdict is never capitalized, so that it doesn't read as a grade.
+pub fn unison_text(tested: Unison) -> Text {
+  "{tested.verdict().name}, with a spread of {cents(tested.spread())}"
 }
 
 pub fn held_text(held: Held) -> Text {
