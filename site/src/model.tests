@@ -36,14 +36,22 @@ type Step =
   | strip
   | play(Key)
   | grade
+  | test_unison
   | reload
 
 type Steps = List<Step> where it.size <= 12
 
 data PlainString { note: Note, side: Side, pitch: Int, foot: Int, grip: Int, is_muted: Bool }
 
-// `errors` has one for each graded note, in the order of Key.
-data Model { strings: List<PlainString>, key: Key, side: Side = :middle, errors: List<Int> }
+// `errors` has one for each graded note, in the order of Key. `tested` has how far the left and
+// right strings sprang back, for each unison whose result stands.
+data Model {
+  strings: List<PlainString>,
+  key: Key,
+  side: Side = :middle,
+  errors: List<Int>,
+  tested: Map<Key, List<Int>> = Map(),
+}
 
 fn strings_of(session: Session) -> List<PlainString> {
   Note.all.flat_map(note => Side.all.map(side => {
@@ -76,8 +84,11 @@ fn Model.blow(edit self) {
   }
 }
 
+fn Model.pitches(self, key: Key) -> List<Int> { Side.all.map(side => @string(key, side).pitch) }
+
 fn Model.apply(edit self, step: Step) {
   (key, side) = (@key, @side)
+  before = @pitches(key)
   match step {
     :lever(to_key, to_side) => {
       @key = to_key
@@ -107,8 +118,17 @@ fn Model.apply(edit self, step: Step) {
       @blow()
       @errors.push(@string(key, :middle).pitch)
     }
+    :test_unison => if Int(key) < @errors.size
+        and Side.all.all(it => not @string(key, it).is_muted) {
+      @blow()
+      after = @pitches(key)
+      @tested[key] = [after[0] - before[0], after[2] - before[2]]
+      return
+    }
     :play(_) | :reload => {}
   }
+
+  if @pitches(key) != before { _ = @tested.swap_remove(key) }
 }
 
 // A locked pin's buttons are disabled, but its shortcuts can still be pressed.
@@ -125,6 +145,7 @@ fn take_step(tab: BrowserTab, step: Step, is_locked: Bool) {
       tab.press("g")
       if tab.is_visible("Grade it") { tab.click("Grade it") }
     }
+    :test_unison => tab.press("u")
     :reload => {
       // A page that's leaving silences its speaker, and by then it can't reach a test's fake one.
       // app.tests reloads with the real one sounding.
@@ -164,7 +185,7 @@ fn Model.meeting(self, tab: BrowserTab) -> List<F64> {
 
 // The numbers in what's shown, so that "−0.2¢" is −0.2, and "0.83 to 2.87" is both of its ends.
 fn numbers(tab: BrowserTab, selector: Str) -> List<F64> {
-  text = tab.texts(css(selector)).join(" ").replace("−", "-").replace("¢", "")
+  text = tab.texts(css(selector)).join(" ").replace("−", "-").replace("¢", " ")
   text.words().list().filter_map(word => word.to_float())
 }
 
@@ -194,6 +215,24 @@ fn expect_same(tab: BrowserTab, model: Model) {
   }
 }
 
+fn expect_same_unison(tab: BrowserTab, model: Model) {
+  var wanted = List<Int>()
+  if model.tested.get(model.key) is some(springs) {
+    pitches = model.pitches(model.key)
+    spread = pitches.sorted()[2] - pitches.sorted()[0]
+    verdict = if spread <= 3 { "clean" } else if spread <= 10 { "close" } else { "off" }
+    expect tab.has_text(css(".outcome h3"), "is {verdict},")
+    wanted.push(spread)
+    for at, sprang in springs {
+      if sprang != 0 { wanted.push(sprang.abs()) }
+      wanted.extend([pitches[1], pitches[2 * at] - pitches[1]])
+    }
+  }
+
+  expect numbers(tab, ".outcome h3, .outcome p").map(cents => (10.0 * cents).round())
+    == wanted.map(it => F64(it))
+}
+
 // She starts at `first`, and the notes before it have been graded just as they were found.
 fn walk(seed: Int, first: Key, steps: [Step]) -> Model {
   var session = Session(neglected(seed))
@@ -206,6 +245,7 @@ fn walk(seed: Int, first: Key, steps: [Step]) -> Model {
     take_step(tab, step, model.is_locked())
     model.apply(step)
     expect_same(tab, model)
+    expect_same_unison(tab, model)
   }
 
   model
@@ -249,4 +289,17 @@ test "the page agrees with a plain model along a chain of three notes" {
 
 test "the page agrees with a plain model when one of two keys is wholly muted" {
   _ = walk(0, :g3, [:strip, :mute(:a3, :right), :mute(:g3, :middle), :play(:a3)])
+}
+
+// Nor do they often test a unison and then go on working at it.
+test "the page agrees with a plain model over the unisons of two graded notes" {
+  set_time_limit(120s)
+  var steps = List<Step>()
+  for key in [Key.a3, Key.d4] {
+    steps.extend([:lever(key, :left), :nudge(:far_up), :lever(key, :right), :nudge(:down)])
+    steps.extend([:test_unison, :strip, :test_unison, :blow, :settle, :reload, :strip])
+    steps.extend([:nudge(:up), :nudge(:down), :test_unison, :lever(key, :middle), :nudge(:up)])
+  }
+
+  expect walk(1, :g3, steps + [:lever(:a3, :left)]).tested.size == 2
 }
