@@ -30,7 +30,7 @@ fn tune_as_told(tab: BrowserTab) {
   tab.click("Test blow and grade")
 }
 
-test "following the coach sets the whole octave cleanly, and leads to the debrief" {
+test "following the coach sets every middle string cleanly, and leads on to the unisons" {
   set_time_limit(120s)
   tab = open_tab("/")
   tab.set_frame_rate(4)
@@ -40,7 +40,8 @@ test "following the coach sets the whole octave cleanly, and leads to the debrie
   }
 
   tune_as_told(tab)
-  tab.click("See the debrief")
+  expect tab.is_visible("Next: F3's unison")
+  tab.click("Debrief")
   expect tab.is_visible("The octave is set")
   expect tab.texts(css(".summary dd"))[0] == "13 of 13"
   expect tab.texts(css(".seams li b")).sorted() == ["A3 with E4", "A♯3 with F4", "C4 with F4"]

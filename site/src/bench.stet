@@ -83,8 +83,19 @@ pub fn move_lever(to_note: Note, to_side: Side) {
   if @held != :nothing { @playing = :job }
 }
 
+pub fn go_to_pin(to_note: Note, to_side: Side) {
+  show(:bench)
+  move_lever(to_note, to_side)
+
+  // On a phone, the unison's panel is a long way from the buttons that lead to it.
+  if to_side != :middle { Window.scroll_into_view("unison") }
+}
+
 pub fn go_to_next_note() {
-  if @session.next_note() is some(next) { move_lever(next, :middle) } else { show(:debrief) }
+  match @session.next_pin() {
+    some((to_note, to_side)) => go_to_pin(to_note, to_side)
+    none => show(:debrief)
+  }
 }
 
 pub fn choose_reference(source: Source) {

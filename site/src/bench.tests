@@ -1,4 +1,5 @@
 import test_tabs { BrowserTab, css, open_blank_tab, open_tab }
+import ./rules/chain { whole_octave }
 import ./rules/piano { Side }
 import ./rules/session { graded }
 
@@ -82,6 +83,31 @@ test "what's played follows the lever, unless nothing is being played" {
   tab.click("Play D4")
   tab.click("E4 middle pin")
   expect held_keys(tab).is_empty()
+}
+
+test "N goes to an ungraded note before any unison" {
+  tab = open_at(Sitting { session: graded([(:a3, :fork, 0)]), side: :left })
+  tab.press("n")
+  expect lever(tab) == "D4 middle pin"
+}
+
+test "once every note is graded, Next goes to the lowest untested unison, and then the debrief" {
+  var octave = whole_octave([15])
+  octave.set_strip(false)
+  for other in Note.all.filter(it => it is not (:g3 | :d4)) { octave.test_unison(other) }
+
+  tab = open_at(Sitting { session: octave, note: :c4 })
+  tab.click("Next: G3's unison")
+  expect lever(tab) == "G3 left pin"
+  for key in ["u", "n"] { tab.press(key) }
+  expect lever(tab) == "D4 left pin"
+  for button in ["Test the unison", "F3 right pin", "Raise 0.1¢", "Next: F3's unison"] {
+    tab.click(button)
+  }
+
+  expect lever(tab) == "F3 left pin"
+  for button in ["Test the unison", "See the debrief"] { tab.click(button) }
+  expect tab.is_visible("Every grade")
 }
 
 test "a saved sitting whose grades break the rules is set aside" {

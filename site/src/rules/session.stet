@@ -137,6 +137,22 @@ pub fn Session.next_note(self) -> Note? {
   usual_order.first_where(note => not @is_graded(note))
 }
 
+// Where "Next" puts the lever: on every middle pin first, and then on the lowest untested unison.
+pub fn Session.next_pin(self) -> (Note, Side)? {
+  claim match @next_note() {
+    some(note) => result == some((note, Side.middle))
+    none => match result {
+      none => every note: Note { @unisons.has(note) }
+      some((note, side)) => side == :left and not @unisons.has(note) and every lower: Note {
+        if Int(lower) < Int(note) { @unisons.has(lower) }
+      }
+    }
+  }
+
+  if @next_note() is some(note) { return (note, :middle) }
+  (try Note.all.first_where(note => not @unisons.has(note)), :left)
+}
+
 // A note can be tuned from the fork or from a graded note, as long as the two have a beat to count.
 pub fn Session.can_guide(self, reference: Source, note: Note) -> Bool {
   // The distances are those of the two thirds, the fourth, the fifth, the major sixth and the

@@ -104,7 +104,11 @@ view Result(grade: Grade) {
   <footer>
     <PlayButton/>
     <button class="primary" on.click={bench.go_to_next_note()}>
-      if bench.session.next_note() is some(next) { "Next: {next.label}" } else { "See the debrief" }
+      match bench.session.next_pin() {
+        some((next, :middle)) => "Next: {next.label}"
+        some((next, _)) => "Next: {next.label}'s unison"
+        none => "See the debrief"
+      }
     </button>
   </footer>
 }
