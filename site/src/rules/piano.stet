@@ -5,6 +5,12 @@ import ./pin { Pin }
 
 pub type Side = left | middle | right
 
+pub table Side.opposite(self) -> Side {
+  :left   => :right
+  :middle => :middle
+  :right  => :left
+}
+
 pub data Wire { pin: Pin, is_muted: Bool = false }
 
 pub data Trichord { left: Wire, middle: Wire, right: Wire }

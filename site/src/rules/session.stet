@@ -243,6 +243,19 @@ pub fn Session.set_mute(edit self, note: Note, side: Side, is_muted: Bool) {
   @piano.trichord(note).wire(side).is_muted = is_muted
 }
 
+pub fn Session.open_strings(edit self, note: Note) {
+  claim every other: Note {
+    every side: Side {
+      was = (old @piano).wire(other, side)
+      @piano.wire(other, side) == if other == note { Wire { ..was, is_muted: false } } else { was }
+    }
+  }
+
+  claim @grades == old @grades and identical(@unisons, old @unisons)
+
+  for side in Side.all { @set_mute(note, side, false) }
+}
+
 // Lays or lifts the felt strip, which mutes the outer strings of every note.
 pub fn Session.set_strip(edit self, is_in: Bool) {
   claim every note: Note {
