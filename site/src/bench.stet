@@ -9,6 +9,7 @@ import ./rules/notes { Note, Source }
 import ./rules/piano { Side, neglected }
 import ./rules/session { Session, Stroke }
 import ./rules/sitting { Sitting }
+import ./rules/unison_coach
 
 pub fn new_session() -> Session { Session(neglected(Random.below(1_000_000))) }
 
@@ -68,6 +69,7 @@ pub live strike = (@voices.map(voice => voice.label()), @blows, @is_sound_on)
 
 pub live is_playing_job = @held.is_same_as(@sitting.keys_to_play())
 pub live advice = coach.advise(@sitting, @held)
+pub live hint = unison_coach.hint(@sitting, @held)
 
 pub live can_grade = @reference is some(source) and @session.refusal(@note, source) is none
 pub live can_test_unison = @session.can_test_unison(@note)
@@ -126,6 +128,11 @@ pub fn listen_to(lower: Note, upper: Note) {
 
 pub fn set_mute(of_note: Note, of_side: Side, is_muted: Bool) {
   @saved.change(it => it.session.set_mute(of_note, of_side, is_muted))
+}
+
+pub fn open_strings() {
+  at_note = @note
+  @saved.change(it => it.session.open_strings(at_note))
 }
 
 pub fn toggle_strip() {

@@ -1,15 +1,18 @@
-// The unison of the note in hand, once that's graded: its test, and any result that stands.
+// The unison of the note in hand, once that's graded: the coach, the test and any result.
 import ../bench
 import ../rules/piano { Side }
 import ../rules/unison { Outer, Unison }
 import ../wording { sharp_or_flat, signed_cents, unison_text, word_list }
+import ./hint { HintBox }
 
 pub view UnisonPanel() {
   if bench.grade is none { return }
 
   <section id="unison" class="panel unison" aria-label="The unison" tabindex="-1">
+    <HintBox/>
     <div class="trial">
       <button
+        class.primary={bench.hint == :test_it}
         disabled={not bench.can_test_unison}
         aria-describedby="unison-refusal"
         on.click={bench.test_unison()}

@@ -1,0 +1,76 @@
+// The coach's advice on a graded note's unison, in words and with the buttons that carry it out.
+import ../bench
+import ../rules/piano { Side }
+import ../rules/unison_coach { Hint }
+
+pub view HintBox() {
+  (headline, detail) = words_for(bench.hint)
+
+  <div class="coach">
+    <div class="saying">
+      <p role="status"><strong>{headline}</strong></p>
+      <p>{detail}</p>
+    </div>
+    <div class="offers">
+      match bench.hint {
+        none => <PinButton side={:left}/>
+        some(:change_pin(side)) => <PinButton side={side}/>
+        some(:unmute(side)) => <button on.click={bench.set_mute(bench.note, side, false)}>
+          "Take out that mute"
+        </button>
+        some(:mute(side)) => <button on.click={bench.set_mute(bench.note, side, true)}>
+          "Mute the {side.name} string"
+        </button>
+        some(:play) => <button on.click={bench.toggle_playing()}>"Play it alone"</button>
+        some(:open_all) => <OpenButton/>
+        some(:listen) => { <PinButton side={bench.side.opposite()}/><OpenButton/> }
+        some(:move_on) => <button on.click={bench.go_to_next_note()}>"Move on"</button>
+        some(:raise | :lower | :settle | :test_it) => {}
+      }
+    </div>
+  </div>
+}
+
+view PinButton(side: Side) {
+  <button on.click={bench.move_lever(bench.note, side)}>"Go to the {side.name} pin"</button>
+}
+
+view OpenButton() {
+  <button on.click={bench.open_strings()}>"Open all three"</button>
+}
+
+const slowing = "The beats will slow down. Go on until they stand still."
+
+fn words_for(hint: Hint?) -> (Text, Text) {
+  given =
+    hint else return ("The middle string is set.", "Its outer strings can still be tuned to it.")
+  name = bench.note.label
+  match given {
+    :unmute(side) => (
+      "The {side.name} string of {name} is muted.",
+      "A muted string makes no sound, so it has no beat.",
+    )
+    :mute(side) if bench.is_by_ear => (
+      "All three strings are open.",
+      "That's right for the test. To tune this string, mute the {side.name} one.",
+    )
+    :mute(side) =>
+      ("Mute the {side.name} string of {name}.", "Tune one string at a time to the middle one.")
+    :play => ("Play {name} alone.", "A unison beats among one key's own strings.")
+    :listen => (
+      "Tune out the beats, by ear.",
+      "Settle this pin, do the other string, and open all three to test.",
+    )
+    :raise => ("Raise the pitch with the lever.", slowing)
+    :lower => ("Lower the pitch with the lever.", slowing)
+    :settle =>
+      ("Now settle the pin.", "Settling lets the pitch slip a little, so listen again afterward.")
+    :change_pin(side) => (
+      "Now for the {side.name} string.",
+      "This one agrees with the middle one, and its pin is settled.",
+    )
+    :open_all => ("Open all three strings.", "They agree, and the test has to hear them together.")
+    :test_it => ("Now test the unison.", "All three agree, and their pins are settled.")
+    :move_on => ("This unison is done.", "Its result stands until an outer string's pitch changes.")
+  }
+}
