@@ -79,7 +79,7 @@
 @media (hover: hover) { .string:hover::after { opacity: 0.45; } }
 .string[aria-pressed="true"]::after { opacity: 1; translate: 0; }
 
-.keys { position: relative; height: 6.75rem; }
+.keys { position: relative; height: 7.5rem; }
 .key {
   position: absolute;
   top: 0;
@@ -99,10 +99,11 @@
   font-weight: 600;
   outline-offset: -4px;
 }
-.key.is-black { z-index: 1; height: 60%; background: linear-gradient(#0d0b0a, #2b2724); color: #d9cfbc; box-shadow: 0 3px 4px rgb(0 0 0 / 0.5); }
+.key.is-black { z-index: 1; height: 52%; background: linear-gradient(#0d0b0a, #2b2724); color: #d9cfbc; box-shadow: 0 3px 4px rgb(0 0 0 / 0.5); }
 .key[aria-pressed="true"] { background: linear-gradient(#c9963a, #ffd98a); color: #2a1c08; }
 
 .mark { padding: 0 0.4rem; border-radius: 1rem; background: var(--verdict); color: #15100b; font-size: 0.7rem; line-height: 1.35; }
+.unison-state { font-size: 0.68rem; font-style: italic; font-weight: 400; line-height: 1.4; white-space: nowrap; }
 
 .legend { grid-column: 2; display: flex; flex-wrap: wrap; gap: 0 1.5rem; margin: 0; color: var(--muted-foreground); font-size: 0.8rem; }
 

@@ -1,5 +1,6 @@
 // The open piano, from above: pins at the back, then strings and their mutes, then the keys.
 import ../bench
+import ../rules/grades { Verdict }
 import ../rules/notes { Note, Source }
 import ../rules/piano { Side }
 
@@ -41,6 +42,9 @@ pub view Instrument() {
       <span>"Press a pin to put the lever on it."</span>
       <span>"Press a string to mute it."</span>
       <span>"Hold any two keys to hear them beat."</span>
+      if not bench.session.grades.is_empty() {
+        <span>"A key shows its unison above its grade."</span>
+      }
     </p>
   </section>
 }
@@ -93,6 +97,11 @@ view Wire(note: Note, side: Side) {
 }
 
 view Key(note: Note) {
+  live unison = bench.session.unisons.get(note)?.verdict()
+  live state = @unison?.name else "untested"
+  live description =
+    bench.session.grade_of(note).map(grade => "Graded {grade.verdict().name}, unison {@state}")
+
   (left, width) = key_span(note)
 
   <button
@@ -101,14 +110,23 @@ view Key(note: Note) {
     style.left="{100.0 * left / columns}%"
     style.width="{100.0 * width / columns}%"
     aria-label="Play {note.label}"
+    aria-description={@description}
     aria-pressed={bench.held.has(:note(note))}
     on.click={bench.toggle_key(:note(note))}
   >
     <span class="name">{note.label}</span>
     if bench.session.grade_of(note) is some(grade) {
       <span class="mark verdict-{grade.verdict().name}">{grade.verdict().label}</span>
+      <span class="unison-state">"{sign_for(@unison)} {@state}"</span>
     }
   </button>
+}
+
+table sign_for(unison: Verdict?) -> Str {
+  none         => "?"
+  some(:clean) => "="
+  some(:close) => "≈"
+  some(:off)   => "≠"
 }
 
 // Where a key starts and how wide it is, in columns. As on a real keyboard, the four white keys

@@ -1,4 +1,9 @@
 import test_tabs { BrowserTab, css, open_tab }
+import ../bench { open_at }
+import ../rules/chain { whole_octave }
+import ../rules/session { graded }
+import ../rules/sitting { Sitting }
+import ../rules/unison { tested_a3 }
 
 with test_tabs
 
@@ -38,5 +43,36 @@ test "each key lies under its own middle string" {
     (key, pin) =
       (tab.bounding_box("Play {note.label}"), tab.bounding_box("{note.label} middle pin"))
     expect key.x < pin.x and pin.x + pin.width < key.x + key.width
+  }
+}
+
+test "each graded key says in words how its unison stands, apart from its grade" {
+  var session =
+    graded([(:a3, :fork, 15), (:d4, :note(:a3), 15), (:g3, :note(:d4), 4), (:c4, :note(:g3), -3)])
+  session.set_strip(false)
+  for note in [Note.d4, :g3, :c4] { session.test_unison(note) }
+
+  tab = open_at(Sitting { session })
+  expect tab.texts(css(".key:has(.unison-state)"))
+    == ["G3 Off ≈ close", "A3 Off ? untested", "C4 Close = clean", "D4 Clean ≠ off"]
+}
+
+test "a key's unison is untested again once an outer string has moved" {
+  tab = open_at(Sitting { session: tested_a3(17, 14), side: :left })
+  expect tab.attribute("Play A3", "aria-description") == "Graded off, unison clean"
+  for button in ["Raise 0.1¢", "Lower 0.1¢"] { tab.click(button) }
+  expect tab.texts(css(".mark, .unison-state")) == ["Off", "? untested"]
+  expect tab.attribute("Play A3", "aria-description") == "Graded off, unison untested"
+}
+
+test "on a phone, a unison's state fits its key, and no black key covers a white one's" {
+  tab = open_at(Sitting { session: whole_octave([0]) })
+  tab.resize(360, 740)
+  keys = tab.bounding_boxes(css(".key"))
+  states = tab.bounding_boxes(css(".unison-state"))
+  for at, note in Note.all {
+    (key, state) = (keys[at], states[at])
+    expect key.x <= state.x and state.x + state.width <= key.x + key.width
+    expect state.y >= if note.is_black { key.y } else { keys[1].y + keys[1].height }
   }
 }

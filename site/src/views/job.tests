@@ -168,7 +168,7 @@ test "a grade's figures stand under the right words, and its color goes by the n
     == ["Inherited from A3", "+1.2¢", "New here", "−0.7¢", "From true pitch", "+0.5¢"]
   expect tab.texts(css(".inherited dd, .fresh dd, .verdict.verdict-close"))
     == ["Close", "+1.2¢", "−0.7¢"]
-  expect tab.texts(css(".key:has(.verdict-clean)")) == ["G3 Clean"]
+  expect tab.texts(css(".key:has(.verdict-clean)")) == ["G3 Clean ? untested"]
 }
 
 // A3's middle pin is twisted a cent sharp, which brings it to the pitch of the left string.
