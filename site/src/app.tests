@@ -42,7 +42,7 @@ test "following the coach sets every middle string cleanly, and leads on to the 
   tune_as_told(tab)
   expect tab.is_visible("Next: F3's unison")
   tab.click("Debrief")
-  expect tab.is_visible("The octave is set")
+  expect tab.is_visible("The middle strings are set")
   expect tab.texts(css(".summary dd"))[0] == "13 of 13"
   expect tab.texts(css(".seams li b")).sorted() == ["A3 with E4", "A♯3 with F4", "C4 with F4"]
 }

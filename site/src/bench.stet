@@ -89,8 +89,12 @@ pub fn go_to_pin(to_note: Note, to_side: Side) {
   show(:bench)
   move_lever(to_note, to_side)
 
-  // On a phone, the unison's panel is a long way from the buttons that lead to it.
-  if to_side != :middle { Window.scroll_into_view("unison") }
+  // On a phone, the unison's panel is a long way from the buttons that lead to it. Coming to it
+  // from the top leaves the lever in view above it.
+  if to_side != :middle {
+    Window.scroll("html", 0, 0)
+    Window.scroll_into_view("unison")
+  }
 }
 
 pub fn go_to_next_note() {

@@ -9,6 +9,7 @@ import ./circle { Circle }
 import ./ledger { Ledger }
 import ./seams { Seams }
 import ./story { Story }
+import ./unisons { Unisons }
 
 pub view Debrief() {
   var picked: Note? = none
@@ -26,6 +27,7 @@ pub view Debrief() {
         </div>
       </div>
       <Seams/>
+      <Unisons/>
       <Ledger
         on.pick={
           @picked = value
@@ -52,12 +54,15 @@ fn grade_to_follow(picked: Note?) -> Grade? {
 
 view Summary() {
   live grades = bench.session.grades
+  live tested = bench.session.unisons.values()
 
   <section class="panel summary">
     <hgroup>
       <p>
-        if @grades.size == Note.all.size {
+        if bench.session.next_pin() is none {
           "The octave is set"
+        } else if @grades.size == Note.all.size {
+          "The middle strings are set"
         } else {
           "So far, with {@grades.size} of {Note.all.size} notes graded"
         }
@@ -74,6 +79,10 @@ view Summary() {
         <dd>{cents(@grades.map(it => it.error.abs()).max() else 0)}</dd>
       </div>
       <div><dt>"Middle pin sprang back"</dt><dd>"{@grades.count(it => it.sprang != 0)}"</dd></div>
+      <div>
+        <dt>"Clean unisons"</dt>
+        <dd>"{@tested.count(it => it.verdict() == :clean)} of {@grades.size}"</dd>
+      </div>
     </dl>
   </section>
 }

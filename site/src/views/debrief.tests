@@ -25,6 +25,7 @@ test "the debrief opens on where the largest error began, and names its heirs" {
     "6 of 9",
     "2.2¢",
     "0",
+    "0 of 9",
   ]
   expect story(tab) == [
     "G3 ended 1.7¢ sharp",
@@ -71,7 +72,7 @@ test "the table keeps each inherited error apart from each new one" {
     "A3", "the fork", "0.0¢", "+0.6¢", "+0.6¢", "held", "Close",
     "D4", "A3", "+0.6¢", "−0.8¢", "−0.2¢", "−2.0¢", "Close",
   ]
-  expect tab.texts(css(".summary dd")) == ["0 of 2", "0.6¢", "1"]
+  expect tab.texts(css(".summary dd")) == ["0 of 2", "0.6¢", "1", "0 of 2"]
   expect tab.has_text(css(".story p"), "the test blow moved it by −2.0¢.")
 }
 
@@ -95,6 +96,8 @@ test "a flat slip at the end of the chain has inherited nothing, and has no heir
     "1.5¢",
     "Middle pin sprang back",
     "0",
+    "Clean unisons",
+    "0 of 3",
   ]
   expect story(tab).last()
     == "It inherited no error from A3. A new error of −1.5¢ began here, and went no further."
