@@ -1,8 +1,11 @@
 import test_tabs { BrowserTab, css, open_tab, wait }
 import ./bench { open_at }
 import ./rules/chain { branching }
+import ./rules/notes { Note, usual_order }
+import ./rules/piano { neglected }
 import ./rules/session { graded }
 import ./rules/sitting { Sitting }
+import ./views/hint { tune_unison_as_told }
 
 with test_tabs
 
@@ -45,6 +48,43 @@ test "following the coach sets every middle string cleanly, and leads on to the 
   expect tab.is_visible("The middle strings are set")
   expect tab.texts(css(".summary dd"))[0] == "13 of 13"
   expect tab.texts(css(".seams li b")).sorted() == ["A3 with E4", "A♯3 with F4", "C4 with F4"]
+}
+
+fn story_of_middles(tab: BrowserTab) -> List<Text> {
+  tab.texts(css(".summary h2, .pictures, .seams, .ledger"))
+}
+
+fn state_of_octave(tab: BrowserTab) -> List<Text> {
+  tab.texts(css(".summary p, .summary dl > div:last-child > *"))
+}
+
+test "testing every unison sets the octave, and changes nothing that's said of the middle strings" {
+  set_time_limit(240s)
+  var octave = Session(neglected(7))
+  octave.set_strip(true)
+  for note in usual_order { _ = octave.grade(note, note.usual_reference()) }
+
+  tab = open_at(Sitting { session: octave, note: :f4 })
+  tab.click("Debrief")
+  expect state_of_octave(tab) == ["The middle strings are set", "Clean unisons", "0 of 13"]
+  before = story_of_middles(tab)
+  tab.click("Bench")
+  tab.press("n")
+  expect tab.is_visible("F3, left pin")
+  for button in ["Mute F3 left string", "Mute F3 right string", "Test the unison"] {
+    tab.click(button)
+  }
+
+  expect tab.has_text(css(".outcome"), "F3's unison is off")
+  for note in Note.all[1..] {
+    tab.press("n")
+    expect tab.is_visible("{note.label}, left pin")
+    _ = tune_unison_as_told(tab)
+  }
+
+  tab.press("n")
+  expect state_of_octave(tab) == ["The octave is set", "Clean unisons", "12 of 13"]
+  expect before.size == 4 and story_of_middles(tab) == before
 }
 
 test "a new piano replaces the old one only if she agrees" {
