@@ -70,3 +70,12 @@ dialog h2 + p { margin-top: 0.5rem; }
   .panel { padding: 0.7rem 0.75rem; }
   h1 { font-size: 1.2rem; }
 }
+
+/* Where the rows are cards, their figures stand side by side, each under its heading. */
+@container (max-width: 48rem) {
+  .ledger tbody tr { display: grid; grid-template-columns: 1.15fr 1fr 1fr 1fr 1.2fr; gap: 0 0.25rem; padding-block: 0.4rem; }
+  .ledger td { display: block; grid-area: 2 / auto; align-self: end; padding: 0; text-align: start; }
+  .ledger td::before { display: block; float: none; width: auto; margin: 0; padding: 0; font-size: 0.7rem; line-height: 1.2; white-space: normal; }
+  .ledger td:first-child { grid-area: 1 / 1; }
+  .ledger td.card-top { grid-area: 1 / 5; }
+}

@@ -29,3 +29,14 @@ test "at any width, every figure is shown and nothing scrolls sideways" {
     expect not tab.overflows_horizontally(css("html, .ledger, .ledger div"))
   }
 }
+
+// Cards were 215 pixels tall when each figure had a line to itself.
+test "a card is at most 107 pixels tall, and a table's row is never laid out as one" {
+  tab = open_wide_figures(1280)
+  for width in [320, 360, 740, 833, 834, 835, 1280] {
+    tab.resize(width, 740)
+    expect tab.bounding_boxes(css(".ledger tbody tr")).all(box => box.height <= 107.0)
+    cells = tab.bounding_boxes(css(".ledger tbody tr:first-child td"))
+    expect (cells[1].y > cells[0].y) == tab.has_text(css(".ledger"), "Sort by")
+  }
+}
