@@ -15,3 +15,4 @@ dd { margin: 0; color: var(--glow); font-size: 1.4rem; font-variant-numeric: tab
 .build-up { display: grid; grid-template: 1fr auto / minmax(0, 1fr); gap: 0.75rem; }
 
 @media (max-width: 56rem) { .pictures { grid-template-columns: minmax(0, 1fr); } }
+@media (max-width: 34rem) { dl { display: grid; grid-template-columns: auto auto; } }
