@@ -38,6 +38,13 @@ test "the arrow keys leave the pin alone in the help, the debrief and the row of
   expect tab.texts(css(".rate, .twist p")) == ["1.52", "No twist in the pin"]
 }
 
+test "the help has the steps for a unison, and its shortcut" {
+  tab = open_at(flat_a3)
+  tab.click("How to tune")
+  expect tab.texts(css(".help li b"))[4..] == ["Tune the unison,", "Test the unison"]
+  expect tab.has_text(css(".help dl"), "Test the unison")
+}
+
 test "a key that's held down keeps the lever moving, but does anything else once" {
   tab = open_at(flat_a3)
   tab.key_down("right")

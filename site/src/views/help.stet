@@ -28,14 +28,22 @@ pub view Help(on.close) {
           </li>
           <li>
             <b>"Grade "</b>
-            "the note. It gets a test blow and one grade, and can then be a reference for others."
+            "the note. It gets a test blow and one grade, and can then be a reference for others. That locks its middle pin, but not the outer two."
+          </li>
+          <li>
+            <b>"Tune the unison, "</b>
+            "once the middle strings are set, or sooner if you like. Mute one outer string, turn the other until it stops beating with the middle one, and settle it. Then swap."
+          </li>
+          <li>
+            <b>"Test the unison "</b>
+            "with all three strings open, as often as you like. It gets a hard blow, and the result stands until an outer string's pitch changes."
           </li>
         </ol>
         <p>
-          "A cent (¢) is a hundredth of a semitone. A note is clean if it adds no more than {cents(clean_limit)} to its reference's error, and close up to {cents(close_limit)}."
+          "A cent (¢) is a hundredth of a semitone. A note is clean if it adds no more than {cents(clean_limit)} to its reference's error, and close up to {cents(close_limit)}. A unison has the same limits on its spread, the highest of its three strings less the lowest. That never changes the note's grade."
         </p>
         <p>
-          "For more practice, tune a note's outer strings to its middle one before you grade it, choose other references, or go by ear."
+          "For more practice, choose other references, or go by ear. You can also tune a note's outer strings before you grade it."
         </p>
       </div>
       <shortcuts.Sheet commands={commands.at_bench}/>
