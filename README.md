@@ -25,10 +25,12 @@ A coach says what to do next, and "How to tune" has a short lesson and the keybo
 1. **Mute** the outer strings, one at a time or with the felt strip.
 2. **Turn** the pin, by dragging the lever or nudging it, until the beats match the aim.
 3. **Settle** the pin, and listen again.
-4. **Grade** the note. It can then be a reference for others.
+4. **Grade** the note. That locks its middle pin, and it can then be a reference for others.
+5. **Tune each unison,** by bringing the outer strings to the middle one, and **test** it with all
+   three open. The octave is set when every note has a grade and every unison has a result.
 
 "By ear" hides the rate and the coach's directions, so that you tap along and time the beats
-yourself. You can also choose your own references, tune unisons, and hold any two keys as a check.
+yourself. You can also choose your own references, and hold any two keys as a check.
 Your work is kept in the browser, even through a crash, until you ask for a new piano.
 
 ## The rules that it keeps
@@ -50,20 +52,20 @@ Your work is kept in the browser, even through a crash, until you ask for a new 
 
 **A twisted pin springs back under a hard blow, unless it has been settled.**
 - Proved: a hard blow moves each of a note's three pins back by exactly its twist, and so leaves one
-  alone just when it has none. Settling leaves no twist. On a note that isn't graded, a stroke of
-  the lever moves the pin that it names, by just the amount that it should.
+  alone just when it has none. Settling leaves no twist. A stroke of the lever moves the pin that it
+  names, by just the amount that it should, unless that's a graded note's middle pin.
 - Proved: a stroke, a blow, a mute and the strip each change what they're aimed at, and no other
   pin, mute or grade.
-- Proved: if the coach calls a unison clean, a hard blow leaves those two strings within 0.3 cents
-  of each other. It says to settle the middle pin first just when that's twisted and the lever is on
-  an outer pin, by ear too.
+- Proved: if the coach calls an ungraded note's unison clean, a hard blow leaves those two strings
+  within 0.3 cents of each other. It says to settle the middle pin first just when that's twisted
+  and the lever is on an outer pin, by ear too.
 - Only tested: that the lever and its buttons name the chosen pin, by mouse, finger or keyboard, and
   that turning and settling can reach any pitch.
 
 **Each note is graded once, after a firm test blow.**
-- Proved: in one session no note has two grades, no grade is changed or withdrawn, and no pin of a
-  graded note moves. A grade is of the pitch that's left when the twist is gone. All that holds for
-  any method that's added to the session later.
+- Proved: in one session no note has two grades, no grade is changed or withdrawn, and no graded
+  note's middle pin moves. A grade is of the pitch that's left when the twist is gone. All that
+  holds for any method that's added to the session later.
 - Proved: grading is refused just when the note is already graded, its reference isn't allowed, or
   the middle string of either is muted. The references that are allowed, and offered, are exactly
   those that are listed below, and the next note in the usual order always has one. Clean, close and
@@ -102,19 +104,32 @@ Your work is kept in the browser, even through a crash, until you ask for a new 
   each figure stands under the right words.
 
 **A unison is tuned after its middle string, and tested apart from the grade.**
-- A result that's shown was taken after a hard blow with all three strings open, and is true of
-  their pitches now. It stands until either outer string's pitch changes.
-- No work on a graded note's unison moves a middle pin, or gives, changes or withdraws a grade.
-- A unison's verdict goes by the spread of its three strings, and never by the error that it
-  inherited. It's clean up to 0.3 cents, close up to 1 cent, and otherwise off.
-- Once every note is graded, "Next" goes to the left pin of the lowest untested note.
-- The coach says to test only if the result would be clean, and following it always gets her there.
+- Proved: a result belongs to a graded note, was taken after a hard blow with all three strings
+  open, and is true of their pitches now. It goes when either outer string's pitch changes, and only
+  then, and nothing but another test brings one back. All that holds for any method that's added to
+  the session later.
+- Proved: a test is refused just when the note is ungraded or one of its strings is muted. It then
+  changes nothing, so it gives no blow.
+- Proved: no stroke, blow, mute or test on a graded note moves any middle pin, or gives, changes or
+  withdraws a grade.
+- Proved: a unison is clean just when no two of its strings are over 0.3 cents apart, and off just
+  when two are over 1 cent apart. An outer string's inherited and new errors add up to its whole
+  error, and the same new errors get the same spread and verdict, whatever was inherited.
+- Proved: the pin that comes next is an ungraded note's middle one, or else the left pin of the
+  lowest untested note. There's none just when every note is graded and has a result.
+- Proved: if the coach says to test, the result will be clean. Following it always gets there, from
+  any pitches, twists and mutes, if each turn is a tenth of a cent. Starting with whole cents, and
+  that its words and buttons match its advice, are only tested.
+- Proved: by ear, it never says which way to turn, or when to stop or to test, and no pitch or twist
+  changes its advice, except that it moves on from a clean result.
+- Only tested: what the bench, the keys, "Unisons" and the summary show of a result, that an untested
+  unison shows no figures, that earlier versions' work still opens, and that it all fits a phone.
 
 **Where the proofs stop.** They cover the rules, and not the handlers that call them or anything
 that's drawn. Page tests read back the figures, the trace, the debrief's drawings and its table, and
 site/src/model.tests takes random steps on three notes, on the page and in a plain model. A saved
 session is checked as it's read, and set aside if a note has two grades, a reference isn't allowed,
-or the figures don't fit its pins and references. The page then says so.
+or the figures of a grade or a result don't fit its pins and references. The page then says so.
 
 What's sent to the loudspeaker is tested, and slow/browser.py times its beats against the figure for
 two pairs, but nobody has listened to it. Touch has been tried only as Chromium simulates it.
@@ -134,6 +149,11 @@ two pairs, but nobody has listened to it. Touch has been tried only as Chromium 
 - A note is clean if it adds at most 0.3 cents to its reference's error, and close up to 1 cent.
   Grading locks only its middle pin. The spring-back in a grade is that pin's alone, and the page
   says so.
+- Only a graded note has the unison's panel, under the lever, and a unison's state on its key. The
+  summary counts clean unisons out of the graded notes.
+- After a result that's close or off, the coach goes on helping with that unison, though "Next"
+  passes it by.
+- The drawings under "Unisons" share one scale, which reaches the furthest tested string.
 - Settling keeps three quarters of a pin's twist, so it takes a round or two to land on a pitch.
 - A finger has to slide 16 pixels sideways before the lever moves, so that scrolling the page from
   there turns no pin. The lever follows one finger at a time, and a drag that's interrupted leaves
@@ -153,3 +173,5 @@ two pairs, but nobody has listened to it. Touch has been tried only as Chromium 
 
 The page uses Stet's look, icons, dialog, tabs, toasts, tooltips, shortcuts and data table. A grade
 or a spring-back isn't a toast, because it should stay on screen beside the thing that it's about.
+"Unisons" is a plain list and not a data table, because it has one fixed order, and the table would
+turn each drawing's row into a tall card on a phone.
