@@ -71,6 +71,20 @@ MISTAKES = [
     ("a muted key picks the loud partial", "sound.stet", "bench.sounding", "bench.held", "sound"),
     ("a muted key picks the marked partial", "views/ladder.stet",
      "bench.sounding", "bench.held", "sound"),
+
+    ("a unison's test is always of A3", "bench.stet",
+     "it.session.test_unison(at_note)", "it.session.test_unison(:a3)", "model"),
+    ("a unison's left string is shown twice", "views/unison_panel.stet",
+     "outer={tested.right}", "outer={tested.left}", "views/unison_panel"),
+    ("a unison's coach mutes the wrong string", "views/hint.stet",
+     "bench.note, side, true)", "bench.note, bench.side, true)", "views/hint"),
+    ("every key shows the unison in hand", "views/instrument.stet",
+     "unisons.get(note)", "unisons.get(bench.note)", "views/instrument"),
+    ("a unison is drawn against true pitch", "views/unisons.stet",
+     "position(right, reach)", "position(tested.right.pitch, reach)", "views/unisons"),
+    ("a close unison is counted as clean", "views/debrief.stet",
+     "@tested.count(it => it.verdict() == :clean)", "@tested.count(it => it.verdict() != :off)",
+     "views/unisons"),
 ]
 
 
