@@ -117,9 +117,9 @@ Your work is kept in the browser, even through a crash, until you ask for a new 
   error, and the same new errors get the same spread and verdict, whatever was inherited.
 - Proved: the pin that comes next is an ungraded note's middle one, or else the left pin of the
   lowest untested note. There's none just when every note is graded and has a result.
-- Proved: if the coach says to test, the result will be clean. Following it always gets there, from
-  any pitches, twists and mutes, if each turn is a tenth of a cent. Starting with whole cents, and
-  that its words and buttons match its advice, are only tested.
+- Proved: if the coach says to test, the result will be clean. Unless she's going by ear, following
+  it always gets there, from any pitches, twists and mutes, if each turn is a tenth of a cent.
+  Starting with whole cents, and that its words and buttons match its advice, are only tested.
 - Proved: by ear, it never says which way to turn, or when to stop or to test, and no pitch or twist
   changes its advice, except that it moves on from a clean result.
 - Only tested: what the bench, the keys, "Unisons" and the summary show of a result, that an untested

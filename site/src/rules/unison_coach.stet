@@ -66,6 +66,9 @@ pub fn hint(sitting: Sitting, held: Held) -> Hint? {
 // The sitting once she has done as she's told, turning by a tenth of a cent. Only the proofs
 // and tests call it.
 fn obeyed(sitting: Sitting, given: Hint) -> Sitting? {
+  // The prover asks for an optional here, and this keeps the proofs from holding emptily.
+  claim result is not none
+
   var next = sitting
   (note, side) = (sitting.note, sitting.side)
   match given {
