@@ -11,13 +11,6 @@ tried only in Chromium.
     slow/browser.py     # times the beats in Chromium's sound, and kills it to see what's kept
     slow/planted.py     # plants mistakes in a copy of the page, to see that the tests notice
 
-## A question for the owner
-
-Should the table of grades have a column for the unison's result? The ticket says that the result
-"replaces the unison gap" there, but also that it mustn't look like a grade, and its case 7 has the
-table the same after all thirteen tests as before them. So the gap's column is gone with nothing in
-its place, and the results are under "Unisons", just above the table.
-
 ## Using it
 
 A coach says what to do next, and "How to tune" has a short lesson and the keyboard's shortcuts.
