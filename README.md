@@ -11,6 +11,14 @@ tried only in Chromium.
     slow/browser.py     # times the beats in Chromium's sound, and kills it to see what's kept
     slow/planted.py     # plants mistakes in a copy of the page, to see that the tests notice
 
+## A question for the owner
+
+Should the run of thirds give a rate for a graded note whose middle string is muted? The ticket
+gives every row a rate, but the brief says that muted strings contribute nothing to a displayed one.
+The brief's rule is kept: the row stays, with its aim and its button, and says which string is muted
+in place of a rate and a bar. With no figure to compare, neither it nor the third a semitone above
+it is marked. All that comes back when the mute is taken out.
+
 ## Using it
 
 A coach says what to do next, and "How to tune" has a short lesson and the keyboard's shortcuts.
@@ -117,6 +125,13 @@ Your work is kept in the browser, even through a crash, until you ask for a new 
   changes its advice, except that it moves on from a clean result.
 - Only tested: what the bench, the keys, "Unisons" and the summary show of a result, that an untested
   unison shows no figures, that earlier versions' work still opens, and that it all fits a phone.
+
+**The run of thirds marks a stumble, and changes nothing.**
+- The debrief lists each major third whose two notes are graded, from the bottom up, with the rate
+  of their middle strings and its aim, by ear too.
+- A third is marked out of step just when its figure is no higher than that of the third a semitone
+  lower. The figures are compared as they're shown, whether wide or narrow.
+- Looking at the run, or listening to it, changes no pin, mute, grade or unison result.
 
 **Where the proofs stop.** They cover the rules, and not the handlers that call them or anything
 that's drawn. Page tests read back the figures, the trace, the debrief's drawings and its table, and
