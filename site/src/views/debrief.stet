@@ -9,6 +9,7 @@ import ./circle { Circle }
 import ./ledger { Ledger }
 import ./seams { Seams }
 import ./story { Story }
+import ./thirds { Thirds }
 import ./unisons { Unisons }
 
 pub view Debrief() {
@@ -27,6 +28,7 @@ pub view Debrief() {
         </div>
       </div>
       <Seams/>
+      <Thirds/>
       <Unisons/>
       <Ledger
         on.pick={
