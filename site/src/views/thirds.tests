@@ -138,3 +138,9 @@ test "the list fits a phone, and its bars line up at any width" {
     expect last_bar.width >= 150.0
   }
 }
+
+test "the help has a line on the run" {
+  tab = open_debrief(octave_with([]))
+  tab.click("How to tune")
+  expect tab.has_text(css(".help"), "Check the octave by its run of thirds, in the debrief.")
+}
