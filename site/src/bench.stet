@@ -126,6 +126,9 @@ pub fn toggle_playing() {
 pub fn toggle_key(source: Source) { play(:own(@held.toggled(source))) }
 
 pub fn listen_to(lower: Note, upper: Note) {
+  // Every pin, mute, grade and result is in the saved sitting, so listening can't change one.
+  claim never uses Storage.set
+
   show(:bench)
   play(:own(:pair(:note(lower), :note(upper))))
 }

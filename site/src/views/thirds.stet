@@ -28,6 +28,9 @@ fn reach_for(all: [Third]) -> Int {
 }
 
 view Row(third: Third, reach: Int) {
+  // Nothing in a row may save a change to the piano, not even a mute that would help her to hear.
+  claim never uses Storage.set
+
   name = held_text(third.keys())
 
   <li class.is-out-of-step={third.is_out_of_step}>

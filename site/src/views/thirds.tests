@@ -144,3 +144,22 @@ test "the help has a line on the run" {
   tab.click("How to tune")
   expect tab.has_text(css(".help"), "Check the octave by its run of thirds, in the debrief.")
 }
+
+test "looking and listening change nothing, and open outer strings don't count in the run" {
+  var session = octave_with([(:c4, 15)])
+  session.set_strip(false)
+  session.test_unison(:c4)
+  session.work_pin(:e4, :left, :turn(12))
+  session.set_mute(:e4, :right, true)
+  session.set_mute(:f3, :middle, true)
+  tab = open_at(Sitting { session })
+  before = tab.stored(:unsent, "sitting")
+  for name in ["C4 with E4", "G♯3 with C4", "F3 with A3"] {
+    tab.click("Debrief")
+    expect rates(tab) == ["—"] + wide("7.11 7.50 8.82 8.34 8.79 9.26 8.61 10.27")
+    tab.click("Listen to {name}")
+    expect tab.texts(css(".scope h2")) == [name]
+  }
+
+  expect before is not none and tab.stored(:unsent, "sitting") == before
+}
