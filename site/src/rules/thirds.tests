@@ -1,3 +1,4 @@
+import ../wording { heard_text, rate_text }
 import ./notes { usual_order }
 import ./overtones { Pitch, plain_overtone }
 import ./piano { Side, neglected, piano_with }
@@ -45,6 +46,19 @@ test "a third with a muted middle string has no figure to compare" {
 }
 
 expect [0.004, -0.004, 6.746, -9.834, 10.0].map(it => figure_of(it).units) == [0, 0, 675, 983, 1000]
+
+// The claims on `run` call `figure_of` too, so they wouldn't notice a slip in it.
+test "the figure that's compared is the one that the row and the bench show" (
+  errors: List<(Note, Pitch)>,
+) {
+  session = octave_with(errors)
+  for third in run(session) {
+    rate = third.rate else panic("no middle string is muted")
+    shown = rate_text(rate, third.keys())
+    expect shown == heard_text(session.piano, third.keys())
+    expect shown.cut(' ').0 == "{figure_of(rate)}"
+  }
+}
 
 // The third on `lower` in hundredths of a beat a second, if it's listed and can sound.
 fn plain_figure(session: Session, lower: Int) -> Int? {
