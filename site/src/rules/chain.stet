@@ -34,6 +34,8 @@ fn lineage_at(session: Session, at: Size) -> List<Grade> {
   grade = session.grades[at]
   :note(reference) = grade.reference else return [grade]
   prove inherits_rightly(session.grades, at)
+
+  // So the search below always finds the reference.
   prove session.grades[..at].any(it => it.note == reference)
   parent = session.grades[..at].find_where(it => it.note == reference)
     else panic("a reference is graded before the notes that are tuned from it")

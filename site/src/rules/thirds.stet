@@ -105,6 +105,8 @@ fn middle_rate(piano: Piano, lower: Note, upper: Note) -> F64? {
   claim is_middle_rate(piano, lower, upper, result)
 
   all = beats.beats(piano, :pair(:note(lower), :note(upper)))
+
+  // If both strings are open, this is the beat that's found.
   prove if not (piano.wire(lower, :middle).is_muted or piano.wire(upper, :middle).is_muted) {
     all.has(Beat {
       lower: Tone {
