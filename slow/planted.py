@@ -85,6 +85,17 @@ MISTAKES = [
     ("a close unison is counted as clean", "views/debrief.stet",
      "@tested.count(it => it.verdict() == :clean)", "@tested.count(it => it.verdict() != :off)",
      "views/unisons"),
+
+    ("a third's figure keeps its sign", "rules/thirds.stet",
+     "rate.abs().to_fixed(2)", "rate.to_fixed(2)", "views/thirds"),
+    ("a third's figure is rounded down", "rules/thirds.stet",
+     "rate.abs().to_fixed(2)", "(rate.abs() - 0.005).abs().to_fixed(2)", "rules/thirds"),
+    ("a third's rate is shown as its aim", "views/thirds.stet",
+     "rate_text(third.aim(),", "rate_text(third.rate else third.aim(),", "views/thirds"),
+    ("a third's bar shows its aim", "views/thirds.stet",
+     "F64(figure_of(rate).units)", "F64(figure_of(max(rate, third.aim())).units)", "views/thirds"),
+    ("a third's button plays from F3", "views/thirds.stet",
+     "listen_to(third.lower,", "listen_to(:f3,", "views/thirds"),
 ]
 
 
