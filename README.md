@@ -29,8 +29,9 @@ A coach says what to do next, and "How to tune" has a short lesson and the keybo
 4. **Grade** the note. That locks its middle pin, and it can then be a reference for others.
 5. **Tune each unison,** by bringing the outer strings to the middle one, and **test** it with all
    three open. The octave is set when every note has a grade and every unison has a result.
+6. **Check** the run of thirds in the debrief. Each should beat a little faster than the last.
 
-"By ear" hides the rate and the coach's directions, so that you tap along and time the beats
+"By ear" hides the bench's rate and the coach's directions, so that you tap along and time the beats
 yourself. You can also choose your own references, and hold any two keys as a check.
 Your work is kept in the browser, even through a crash, until you ask for a new piano.
 
@@ -127,11 +128,17 @@ Your work is kept in the browser, even through a crash, until you ask for a new 
   unison shows no figures, that earlier versions' work still opens, and that it all fits a phone.
 
 **The run of thirds marks a stumble, and changes nothing.**
-- The debrief lists each major third whose two notes are graded, from the bottom up, with the rate
-  of their middle strings and its aim, by ear too.
-- A third is marked out of step just when its figure is no higher than that of the third a semitone
-  lower. The figures are compared as they're shown, whether wide or narrow.
-- Looking at the run, or listening to it, changes no pin, mute, grade or unison result.
+- Proved: the run has exactly the major thirds whose two notes are graded, once each, from the
+  bottom up. A third's rate comes from its middle strings' current overtones, whatever the outer
+  strings are doing, and it has none just when one of those two is muted.
+- Proved: a third is marked out of step just when the third a semitone lower is listed, both have a
+  figure, and its own is no higher. So a run whose figures all rise has no mark. That the figure
+  that's compared is the one that's shown, to two places and whether wide or narrow, is only tested.
+- Checked by the compiler: neither a row nor its "Listen" button can save anything, and every pin,
+  mute, grade and unison result is in what's saved. That opening the debrief changes none of them
+  is only tested.
+- Only tested: each row's words, aim, bar and mark, by ear too, which keys "Listen" holds, and that
+  the list fits a phone.
 
 **Where the proofs stop.** They cover the rules, and not the handlers that call them or anything
 that's drawn. Page tests read back the figures, the trace, the debrief's drawings and its table, and
@@ -162,6 +169,8 @@ two pairs, but nobody has listened to it. Touch has been tried only as Chromium 
 - After a result that's close or off, the coach goes on helping with that unison, though "Next"
   passes it by.
 - The drawings under "Unisons" share one scale, which reaches the furthest tested string.
+- The bars in the run of thirds share one scale, from no beats to the fastest rate or aim that's
+  listed. "Listen" leaves the mutes alone, so with outer strings open the bench has their beats too.
 - Settling keeps three quarters of a pin's twist, so it takes a round or two to land on a pitch.
 - A finger has to slide 16 pixels sideways before the lever moves, so that scrolling the page from
   there turns no pin. The lever follows one finger at a time, and a drag that's interrupted leaves
@@ -181,5 +190,5 @@ two pairs, but nobody has listened to it. Touch has been tried only as Chromium 
 
 The page uses Stet's look, icons, dialog, tabs, toasts, tooltips, shortcuts and data table. A grade
 or a spring-back isn't a toast, because it should stay on screen beside the thing that it's about.
-"Unisons" is a plain list and not a data table, because it has one fixed order, and the table would
-turn each drawing's row into a tall card on a phone.
+"Unisons" and "The run of thirds" are plain lists and not data tables, because each has one fixed
+order, and the table would turn each drawing's row into a tall card on a phone.
