@@ -37,114 +37,116 @@ Your work is kept in the browser, even through a crash, until you ask for a new 
 
 ## The rules that it keeps
 
+The proofs cover the rules, and not the screen. That each button calls the right rule, and that each
+figure, word and drawing shows the rule's answer, is only tested, unless a line below says more.
+
 **Beat rates come from the strings' current overtones, and muted strings contribute nothing.**
-- Proved: the strings that sound are exactly the open strings of the keys that are held, at the
-  pitches that they have now. If the sounding notes have partials that meet, there's one beat, and
-  only one, between every two of those strings, and between each of them and a fork that's sounding.
-  Otherwise there's none, so two keys whose partials don't meet show no rate, even if their own
-  unisons are beating. Each rate is the upper overtone's frequency less the lower one's.
-- Proved: the partials that are picked for two notes are within 1% of each other in the textbook's
-  equal temperament, and none are picked only if no two of their first six are.
+- Proved: the strings that sound are exactly the open strings of the held keys, at their present
+  pitches.
+- Proved: if the sounding notes have overtones that meet, every two of their strings make one beat,
+  and so does each with a sounding fork. Its rate is the difference between the two overtones. If
+  none meet there's no rate, even if a key's own strings are beating.
+- Proved: the overtones that are picked for two notes are within 1% of each other in the textbook's
+  equal temperament. None are picked only if no two of their first six are that close.
 - Proved: nothing that's done to a muted string, short of taking out its mute, changes which strings
-  sound, any rate, or the text of the figure under "Beats a second". Holding a key whose strings are
-  all muted doesn't change which overtones beat.
-- Only tested: an overtone's frequency, for every partial at every pitch, against figures that were
-  worked out separately. So are the aim, the rounding and wording of the figure, and the choice of
-  partials for an octave or a fifth, where more than one pair would do.
+  sound, any rate, or the figure under "Beats a second". Holding a key whose strings are all muted
+  doesn't change which overtones beat.
+- Only tested: each overtone's frequency, at every pitch, against figures that were worked out
+  separately. So are the aim, how the rates become the figure that's shown, and which overtones are
+  picked for an octave or a fifth, where more than one pair would do.
 
 **A twisted pin springs back under a hard blow, unless it has been settled.**
-- Proved: a hard blow moves each of a note's three pins back by exactly its twist, and so leaves one
-  alone just when it has none. Settling leaves no twist. A stroke of the lever moves the pin that it
-  names, by just the amount that it should, unless that's a graded note's middle pin.
-- Proved: a stroke, a blow, a mute and the strip each change what they're aimed at, and no other
-  pin, mute or grade.
-- Proved: if the coach calls an ungraded note's unison clean, a hard blow leaves those two strings
-  within 0.3 cents of each other. It says to settle the middle pin first just when that's twisted
-  and the lever is on an outer pin, by ear too.
-- Only tested: that the lever and its buttons name the chosen pin, by mouse, finger or keyboard, and
-  that turning and settling can reach any pitch.
+- Proved: a hard blow moves each of a note's three pins back by exactly its twist, so a pin with no
+  twist stays where it is. Settling leaves no twist.
+- Proved: a turn moves a string by just the amount that's asked for, but stops at 25 cents from
+  true. A graded note's middle pin doesn't turn.
+- Proved: turning, settling, a blow, a mute and the strip each change what they're aimed at, and no
+  other pin, mute or grade.
+- Proved: if the coach calls an ungraded note's unison clean, a hard blow leaves the string under
+  the lever within 0.3 cents of the middle one. That says nothing of the third string, so the test
+  of all three may not be clean.
+- Proved: with the lever on an outer pin, the coach says to settle the middle pin first just when
+  that's twisted, by ear too.
+- Only tested: that turning and settling can reach any pitch in that range.
 
 **Each note is graded once, after a firm test blow.**
-- Proved: in one session no note has two grades, no grade is changed or withdrawn, and no graded
-  note's middle pin moves. A grade is of the pitch that's left when the twist is gone. All that
-  holds for any method that's added to the session later.
+- Proved: on one piano, no note has two grades, no grade is changed or withdrawn, and no graded
+  note's middle pin moves. A grade is of the pitch that's left when the twist is gone.
 - Proved: grading is refused just when the note is already graded, its reference isn't allowed, or
-  the middle string of either is muted. The references that are allowed, and offered, are exactly
-  those that are listed below, and the next note in the usual order always has one. Clean, close and
-  off begin just where it says below.
-- Proved: an ungraded note has a list of reasons that it can't be graded just when grading would be
-  refused. The list has a missing reference, and each of those middle strings that's muted. That the
-  page shows it beside the button, whichever pin the lever is on, is only tested.
+  the middle string of either is muted. The reasons that are given for an ungraded note name a
+  missing reference and each of those muted strings, and there are none if it can be graded.
+- Proved: the references that are allowed and offered, and the limits for clean, close and off, are
+  exactly those under "Where the brief was silent". The next note in the usual order always has a
+  reference.
 - Proved: if the coach calls a middle string ready, grading it would succeed and say clean. That
-  following the coach gets her there is only tested.
-- Checked by the compiler: only a first visit and "New piano" make a new session, and only the
-  code behind "Test blow and grade" and the G key gives a grade. Nothing stops a later handler from
-  saving an older copy of a session.
+  following the coach gets you there is only tested.
+- Checked by the compiler: only a first visit and "New piano" can make a new piano. Only the code
+  behind "Test blow and grade" and the G key gives a grade.
 - No single keystroke of a shortcut gives a grade. The G key always asks first, naming the note, and
   the button asks only if the middle string is as you found it. The compiler checks that a shortcut
-  can reach a grade only through the action that asks. That it waits for a yes, and that no shortcut
-  counts as one, is tested for every shortcut.
+  can grade only through the code that asks. That it waits for a yes, and that no shortcut counts as
+  one, is only tested.
 - Only tested: that "New piano" asks first, and that a grade or a new piano is dropped, with a
-  message, if another tab has changed anything since you asked for it. A browser has no lock on its
-  storage, so if two tabs save within a few milliseconds, one change may be lost.
+  message, if another tab has changed anything since you asked for it.
 
 **An inherited error is reported separately from a new one.**
-- Proved: what a note inherits is its reference's graded error, or nothing from the fork, and that
-  and its new error add up to its whole error. Its grade goes by the new error alone. The chain
-  that's traced for a note runs from the fork to it, one reference at a time, and the new errors
-  along it add up to the note's own. The note that's picked out as the worst slip has a new error as
-  large as any.
-- Proved: once a note's middle pin has been worked from a reference, grading other notes doesn't
-  change that reference. That the page then grades from it is only tested.
+- Proved: a note inherits its reference's graded error, or nothing from the fork. That and its new
+  error add up to its whole error, and its grade goes by the new error alone.
+- Proved: a note's chain runs from the fork to it, one reference at a time, and the new errors along
+  it add up to the note's whole error. No note has a larger new error than the one that's named as
+  the largest.
+- Proved: once you've worked a note's middle pin from a reference, grading other notes doesn't
+  change that reference.
 - Proved: a later note inherits an error just when its chain passes through the note where that
   began, and neither that note nor any between them ended true. So an error that's only partly
-  canceled, or overshot, carries on. The heirs are listed in the order of work, and the error is
-  canceled at just those that ended exactly true.
+  canceled, or overshot, carries on. The notes that inherited it are listed in the order of work,
+  and it's called canceled at just those that ended exactly true.
 - Proved: the pairs where the circle closes are exactly the graded fourths and fifths in which
-  neither note was tuned from the other, with the difference of their errors, and the worst first.
-- Only tested: the debrief's summary, that its headline, story and circle show those heirs, and that
-  each figure stands under the right words.
+  neither note was tuned from the other, each with the difference of its notes' errors, and the
+  worst first. The debrief shows only the first three, so other pairs may be out too.
+- Only tested: the counts and figures in the debrief's summary.
 
 **A unison is tuned after its middle string, and tested apart from the grade.**
 - Proved: a result belongs to a graded note, was taken after a hard blow with all three strings
-  open, and is true of their pitches now. It goes when either outer string's pitch changes, and only
-  then, and nothing but another test brings one back. All that holds for any method that's added to
-  the session later.
+  open, and is true of their pitches now. It goes just when an outer string's pitch changes, and
+  only another test brings one back.
 - Proved: a test is refused just when the note is ungraded or one of its strings is muted. It then
-  changes nothing, so it gives no blow.
-- Proved: no stroke, blow, mute or test on a graded note moves any middle pin, or gives, changes or
-  withdraws a grade.
+  gives no blow, and changes nothing.
+- Proved: no turning, settling, blow, mute or test on a graded note moves any middle pin, or gives,
+  changes or withdraws a grade.
 - Proved: a unison is clean just when no two of its strings are over 0.3 cents apart, and off just
   when two are over 1 cent apart. An outer string's inherited and new errors add up to its whole
-  error, and the same new errors get the same spread and verdict, whatever was inherited.
-- Proved: the pin that comes next is an ungraded note's middle one, or else the left pin of the
-  lowest untested note. There's none just when every note is graded and has a result.
-- Proved: if the coach says to test, the result will be clean. Unless she's going by ear, following
-  it always gets there, from any pitches, twists and mutes, if each turn is a tenth of a cent.
-  Starting with whole cents, and that its words and buttons match its advice, are only tested.
-- Proved: by ear, it never says which way to turn, or when to stop or to test, and no pitch or twist
-  changes its advice, except that it moves on from a clean result.
-- Only tested: what the bench, the keys, "Unisons" and the summary show of a result, that an untested
-  unison shows no figures, that earlier versions' work still opens, and that it all fits a phone.
+  error, and what it inherited makes no difference to the spread or the verdict.
+- Proved: "Next" picks an ungraded note's middle pin, or else the left pin of the lowest untested
+  note. It has none to pick just when every note has a grade and a result.
+- Proved, on a graded note: if the coach says to test, the result will be clean. Unless you're going
+  by ear, following it always gets there, from any pitches, twists and mutes, if you turn a tenth of
+  a cent at a time. Starting with whole cents is only tested.
+- Proved: by ear, the coach never says which way to turn, or when to stop or to test. On a graded
+  note, no pitch or twist changes its advice, except that it moves on from a clean result. That
+  isn't so before a grade, when its advice on mutes depends on the outer strings' pitches.
+- Only tested: that an untested unison shows no figures, and that earlier versions' work still
+  opens.
 
 **The run of thirds marks a stumble, and changes nothing.**
 - Proved: the run has exactly the major thirds whose two notes are graded, once each, from the
   bottom up. A third's rate comes from its middle strings' current overtones, whatever the outer
   strings are doing, and it has none just when one of those two is muted.
 - Proved: a third is marked out of step just when the third a semitone lower is listed, both have a
-  figure, and its own is no higher. So a run whose figures all rise has no mark. That the figure
-  that's compared is the one that's shown, to two places and whether wide or narrow, is only tested.
-- Checked by the compiler: neither a row nor its "Listen" button can save anything, and every pin,
-  mute, grade and unison result is in what's saved. That opening the debrief changes none of them
-  is only tested.
-- Only tested: each row's words, aim, bar and mark, by ear too, which keys "Listen" holds, and that
-  the list fits a phone.
+  figure, and its own is no higher. So a run whose figures all rise has no mark. That the figures
+  are compared as they're shown, to two places and whether wide or narrow, is only tested.
+- Checked by the compiler: neither a row nor its "Listen" button can change a pin, mute, grade or
+  unison result. That opening the debrief changes none of them is only tested.
 
-**Where the proofs stop.** They cover the rules, and not the handlers that call them or anything
-that's drawn. Page tests read back the figures, the trace, the debrief's drawings and its table, and
-site/src/model.tests takes random steps on three notes, on the page and in a plain model. A saved
-session is checked as it's read, and set aside if a note has two grades, a reference isn't allowed,
-or the figures of a grade or a result don't fit its pins and references. The page then says so.
+**Saving isn't proved.** The rules above hold for a piano as it's worked on, but no proof stops the
+page from saving an older copy over it. A browser has no lock on its storage, so if two tabs save
+within a few milliseconds, one change may be lost. Saved work is checked as it's read, and set aside
+if a note has two grades, a reference isn't allowed, or the figures of a grade or a result don't fit
+its pins and references. The page then says so.
+
+**How the screen is tested.** Page tests work the lever by mouse, finger and keyboard, read back the
+figures, the trace, the debrief's drawings and its table, and check that it all fits a phone.
+site/src/model.tests takes random steps on three notes, on the page and in a plain model.
 
 What's sent to the loudspeaker is tested, and slow/browser.py times its beats against the figure for
 two pairs, but nobody has listened to it. Touch has been tried only as Chromium simulates it.
