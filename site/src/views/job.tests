@@ -1,4 +1,5 @@
-import test_tabs { BrowserTab, css, open_tab }
+import json
+import test_tabs { BrowserTab, css, open_blank_tab, open_tab, wait }
 import ../bench { open_at }
 import ../rules/notes { Note }
 import ../rules/piano { Side, piano_with }
@@ -231,4 +232,72 @@ test "the page gives every reason that a note can't be graded, and none if it ca
     } else {
       ["{note.label} can't be graded yet. {reasons.join(" ")}"]
     }
+}
+
+// A phone's buttons are taller, so it's given a touch screen and pressed with a finger.
+type Device = phone | laptop
+
+fn open_on(device: Device) -> BrowserTab {
+  tab = open_blank_tab()
+  tab.set_frame_rate(4)
+  if device == :phone {
+    tab.add_touch_screen()
+    tab.resize(360, 740)
+  }
+
+  tab.visit("/")
+  tab
+}
+
+fn press_at(tab: BrowserTab, device: Device, target: Str, x: F64, y: F64) {
+  if device == :phone {
+    tab.finger_down(target, x, y)
+    tab.finger_up()
+  } else {
+    tab.point_at(target, x, y)
+    tab.pointer_down()
+    tab.pointer_up()
+  }
+}
+
+// The second press lands on whatever has taken the button's place by then. On a phone, "Test blow
+// and grade" lies under the foot of a dialog's "Cancel".
+fn press_twice(tab: BrowserTab, device: Device, button: Str, gap: Duration) {
+  (box, page) = (tab.bounding_box(button), tab.bounding_box(css("html")))
+  (x, y) = (box.width / 2.0, box.height - 5.0)
+  press_at(tab, device, button, x, y)
+  wait(gap)
+  press_at(tab, device, css("html"), box.x + x, box.y - page.y + y)
+}
+
+test "a slow second press on New piano's Cancel grades nothing" {
+  device = each(Device.all)
+  tab = open_on(device)
+  for key in ["m", "right"] { tab.press(key) }
+  tab.click("New piano")
+  press_twice(tab, device, "Cancel", 500ms)
+  expect tab.texts(css(".progress, .twist p")) == ["0 of 13 notes graded", "Twisted 0.1¢ sharp"]
+}
+
+test "a slow second press on Next grades nothing" {
+  device = each(Device.all)
+  var session = graded([(:a3, :fork, 0)])
+  session.work_pin(:d4, :middle, :turn(1))
+  tab = open_on(device)
+  tab.store(:unsent, "sitting", json.encode(Sitting { session }))
+  press_twice(tab, device, "Next: D4", 600ms)
+  expect tab.texts(css(".job hgroup *")) == ["1 of 13 notes graded", "Tune D4 from A3"]
+}
+
+test "the button asks before it grades a pin that she has moved, and Cancel leaves it twisted" {
+  tab = open_flat()
+  for button in ["Raise 0.1¢", "Test blow and grade"] { tab.click(button) }
+  expect tab.texts(css("dialog h2")) == ["Grade A3?"]
+  tab.click("Cancel")
+  expect tab.texts(css(".progress, .twist p")) == ["0 of 13 notes graded", "Twisted 0.1¢ sharp"]
+  for button in ["Test blow and grade", "Grade it"] { tab.click(button) }
+  expect result(tab) == ["Off", "0.0¢", "−6.0¢", "−6.0¢"]
+  expect tab.is_visible("The middle pin wasn't settled, and the test blow knocked it 0.1¢ flat.")
+  for button in ["Next: D4", "Test blow and grade"] { tab.click(button) }
+  expect tab.texts(css("dialog h2")) == ["Grade D4 already?"]
 }
