@@ -5,6 +5,7 @@ import widgets/toasts
 import widgets/tooltips
 import ./bench
 import ./commands
+import ./rules/notes { Note }
 import ./rules/session { Session }
 import ./rules/sitting { Sitting }
 import ./sound
@@ -22,6 +23,14 @@ with Speaker = WebAudio {}
 // Starting a session over would wipe its grades, so only a first visit and "New piano" may do that.
 claim never uses Session.new except [bench.new_session]
 claim never uses bench.new_session except [bench.first_sitting, bench.ask_for_new_piano]
+
+spec fn question_on(note: Note, ending: Str) -> Text { "Grade {note.label}{ending}" }
+
+// A grade is final, so no handler may give one without a yes to a question that names its note.
+claim before Session.grade(_, note, _) {
+  dialog.confirm(question_on(note, "?")) returned true
+    or dialog.confirm(question_on(note, " already?")) returned true
+}
 
 // What can't be undone is done only by the code that knows when to ask first.
 claim never uses Session.grade except [bench.give_grade]

@@ -6,20 +6,23 @@ import ./rules/pin { Turn }
 
 pub type Action = turn(Turn) | settle | hard_blow | grade | test_unison | next | play | strip | tap
 
-pub const at_bench: List<Command<Action>> = [
-  Command { id: :turn(-1), label: "Lower a tenth of a cent", keys: "left" },
-  Command { id: :turn(1), label: "Raise a tenth of a cent", keys: "right" },
-  Command { id: :turn(-10), label: "Lower a cent", keys: "shift+left" },
-  Command { id: :turn(10), label: "Raise a cent", keys: "shift+right" },
-  Command { id: :settle, label: "Settle the pin", keys: "s" },
-  Command { id: :hard_blow, label: "Hard blow", keys: "h" },
-  Command { id: :grade, label: "Test blow and grade", keys: "g" },
-  Command { id: :test_unison, label: "Test the unison", keys: "u" },
-  Command { id: :next, label: "Next note", keys: "n" },
-  Command { id: :play, label: "Play or stop", keys: "p" },
-  Command { id: :strip, label: "Lay or lift the felt strip", keys: "m" },
-  Command { id: :tap, label: "Tap the beat", keys: "t" },
-]
+// As a constant, this stalls the proof of app.stet's claim about grades.
+pub fn at_bench() -> List<Command<Action>> {
+  [
+    Command { id: :turn(-1), label: "Lower a tenth of a cent", keys: "left" },
+    Command { id: :turn(1), label: "Raise a tenth of a cent", keys: "right" },
+    Command { id: :turn(-10), label: "Lower a cent", keys: "shift+left" },
+    Command { id: :turn(10), label: "Raise a cent", keys: "shift+right" },
+    Command { id: :settle, label: "Settle the pin", keys: "s" },
+    Command { id: :hard_blow, label: "Hard blow", keys: "h" },
+    Command { id: :grade, label: "Test blow and grade", keys: "g" },
+    Command { id: :test_unison, label: "Test the unison", keys: "u" },
+    Command { id: :next, label: "Next note", keys: "n" },
+    Command { id: :play, label: "Play or stop", keys: "p" },
+    Command { id: :strip, label: "Lay or lift the felt strip", keys: "m" },
+    Command { id: :tap, label: "Tap the beat", keys: "t" },
+  ]
+}
 
 var listener = shortcuts.Listener()
 
@@ -28,7 +31,7 @@ pub fn press(key: KeyEvent) {
   claim never uses bench.grade_note
 
   if bench.screen != :bench { return }
-  wanted = @listener.press(key, at_bench) else return
+  wanted = @listener.press(key, at_bench()) else return
 
   // Holding a key down keeps the lever moving, but does anything else just once.
   if key.repeat and wanted is not :turn(_) { return }

@@ -94,7 +94,7 @@ test "no shortcut gives a grade, or answers the question that G asks" {
   sitting.work_pin(:a3, :middle, :turn(each(0, 10)))
   tab = open_at(sitting)
   if each(false, true) { tab.press("g") }
-  tab.press(each(at_bench).keys)
+  tab.press(each(at_bench()).keys)
   expect tab.texts(css(".progress")) == ["0 of 13 notes graded"]
 }
 

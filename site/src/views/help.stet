@@ -49,7 +49,7 @@ pub view Help(on.close) {
           "For more practice, choose other references, or go by ear. You can also tune a note's outer strings before you grade it."
         </p>
       </div>
-      <shortcuts.Sheet commands={commands.at_bench}/>
+      <shortcuts.Sheet commands={commands.at_bench()}/>
     </div>
   </dialog.Dialog>
 }
