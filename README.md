@@ -80,12 +80,10 @@ figure, word and drawing shows the rule's answer, is only tested, unless a line 
   reference.
 - Proved: if the coach calls a middle string ready, grading it would succeed and say clean. That
   following the coach gets you there is only tested.
-- Checked by the compiler: only a first visit and "New piano" can make a new piano. Only the code
-  behind "Test blow and grade" and the G key gives a grade.
-- No single keystroke of a shortcut gives a grade. The G key always asks first, naming the note, and
-  the button asks only if the middle string is as you found it. The compiler checks that a shortcut
-  can grade only through the code that asks. That it waits for a yes, and that no shortcut counts as
-  one, is only tested.
+- Checked by the compiler: only a first visit and "New piano" can make a new piano.
+- Proved, of the whole page: no note is graded until you've said yes to a question that names it.
+  So "Test blow and grade" and the G key both always ask. That no shortcut counts as a yes is only
+  tested.
 - Only tested: that "New piano" asks first, and that a grade or a new piano is dropped, with a
   message, if another tab has changed anything since you asked for it.
 

@@ -98,7 +98,7 @@ def a_grade_outlasts_a_killed_browser(profile):
         # Chromium writes the first change to disk after five seconds, and later ones less often.
         tab.click("Felt strip")
         time.sleep(7)
-        tab.click("Raise 1.0¢", "Test blow and grade")
+        tab.click("Raise 1.0¢", "Test blow and grade", "Grade it")
         before = tab.text(".result")
         time.sleep(1)
     with opened(profile) as tab:

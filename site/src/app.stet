@@ -32,9 +32,9 @@ claim before Session.grade(_, note, _) {
     or dialog.confirm(question_on(note, " already?")) returned true
 }
 
-// What can't be undone is done only by the code that knows when to ask first.
+// What can't be undone is done only by the code that asks first.
 claim never uses Session.grade except [bench.give_grade]
-claim never uses bench.give_grade except [bench.grade_note, bench.ask_to_grade]
+claim never uses bench.give_grade except [bench.ask_to_grade]
 claim never uses bench.replace_sitting except [bench.give_grade, bench.ask_for_new_piano]
 
 // Only the sitting turns a pin, since it has to know what each note was tuned from.

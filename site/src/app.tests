@@ -30,7 +30,7 @@ fn tune_as_told(tab: BrowserTab) {
     }
   }
 
-  tab.click("Test blow and grade")
+  for button in ["Test blow and grade", "Grade it"] { tab.click(button) }
 }
 
 test "following the coach sets every middle string cleanly, and leads on to the unisons" {
@@ -104,7 +104,7 @@ test "agreeing to a new piano doesn't wipe one that another tab has started sinc
   other = open_tab("/")
   tab.click("New piano")
   for button in ["New piano", "Start again", "Raise 1.0¢"] { other.click(button) }
-  other.click("Test blow and grade")
+  for button in ["Test blow and grade", "Grade it"] { other.click(button) }
   tab.click("Start again")
   expect other.is_visible("1 of 13 notes graded")
 }

@@ -199,11 +199,6 @@ fn give_grade(seen: Sitting) {
   if replace_sitting(seen, next) { show_blow(before) }
 }
 
-// A grade is final, so even the button asks first if the pin seems not to have been tuned at all.
-pub fn grade_note() {
-  if @is_untouched { ask_to_grade() } else { give_grade(copy @sitting) }
-}
-
 pub action ask_to_grade() {
   skip if running
 

@@ -186,7 +186,7 @@ test "an answer can't change a sitting that she wasn't asked about" {
 test "she can grade a note and start again while nothing can be saved" {
   tab = open_tab("/")
   tab.set_storage_full(true)
-  for button in ["Raise 1.0¢", "Test blow and grade"] { tab.click(button) }
+  for button in ["Raise 1.0¢", "Test blow and grade", "Grade it"] { tab.click(button) }
   expect tab.is_visible("1 of 13 notes graded")
   for button in ["New piano", "Start again"] { tab.click(button) }
   expect tab.is_visible("0 of 13 notes graded")

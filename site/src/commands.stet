@@ -27,9 +27,6 @@ pub fn at_bench() -> List<Command<Action>> {
 var listener = shortcuts.Listener()
 
 pub fn press(key: KeyEvent) {
-  // A finger can slip, so no shortcut may take the one way to a grade that needs no yes.
-  claim never uses bench.grade_note
-
   if bench.screen != :bench { return }
   wanted = @listener.press(key, at_bench()) else return
 

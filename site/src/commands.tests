@@ -76,8 +76,10 @@ test "G asks before it grades, and the keys beside it don't answer" {
   tab.click("Grade it")
   expect tab.texts(css(".job hgroup *")) == ["1 of 13 notes graded", "A3, from the fork"]
 
-  // The button is harder to hit by mistake, so it doesn't ask.
+  // The button asks in the same way.
   for button in ["Next: D4", "Raise 0.1¢", "Test blow and grade"] { tab.click(button) }
+  expect tab.has_text(css("dialog"), "Grade D4?")
+  tab.click("Grade it")
   expect tab.texts(css(".job hgroup *")) == ["2 of 13 notes graded", "D4, from A3"]
 }
 

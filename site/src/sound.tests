@@ -57,14 +57,17 @@ test "the test blow is heard, at the pitch that it leaves" {
   tab.click("Turn sound on")
   tab.click("Raise 1.0¢")
   expect Speaker.strike.calls.last()?.args.is_hard == false
-  tab.click("Test blow and grade")
+  for button in ["Test blow and grade", "Grade it"] { tab.click(button) }
   expect Speaker.strike.calls.last()?.args.is_hard == true
   expect (struck()[8].hertz - struck()[3].hertz).to_fixed(2) == "0.83"
 }
 
 test "the test blow strikes the note that's graded, and not a pair that she was checking" {
   tab = open_at(Sitting { session: graded([(:a3, :fork, 0)]), note: :d4 })
-  for button in ["Raise 1.0¢", "Play F3", "Play C4", "Test blow and grade"] { tab.click(button) }
+  for button in ["Raise 1.0¢", "Play F3", "Play C4", "Test blow and grade", "Grade it"] {
+    tab.click(button)
+  }
+
   expect Speaker.strike.calls.last()?.args.is_hard == true
   expect tab.texts(css(".scope h2")) == ["A3 with D4"]
 }
@@ -74,7 +77,8 @@ test "whatever was held, any blow is heard on the note that it strikes" {
   for button in ["Turn sound on", "Raise 1.0¢", "Stop"] { tab.click(button) }
   keys: List<Text> = each([], ["A3"], ["D4"], ["F3", "C4"], ["G3", "D4"])
   for key in keys { tab.click("Play {key}") }
-  tab.click(each("Hard blow", "Test blow and grade"))
+  buttons: List<Text> = each(["Hard blow"], ["Test blow and grade", "Grade it"])
+  for button in buttons { tab.click(button) }
   expect Speaker.strike.calls.last()?.args.is_hard == true
   expect struck().any(sine => sine.hertz.is_near(293.6636, 0.0001))
 }

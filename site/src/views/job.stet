@@ -48,7 +48,7 @@ view Work() {
       class.primary={bench.advice == :ready and bench.side == :middle}
       disabled={not bench.can_grade}
       aria-describedby="obstacles"
-      on.click={bench.grade_note()}
+      on.click={bench.ask_to_grade()}
     >
       "Test blow and grade"
     </button>

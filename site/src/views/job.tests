@@ -28,7 +28,7 @@ test "a first note, from the felt strip to its grade" {
   for _ in 0..3 { tab.click("Raise 0.1¢") }
   tab.click("Settle")
   expect advice(tab)[0] == "That's clean, and the pin is settled."
-  tab.click("Test blow and grade")
+  for button in ["Test blow and grade", "Grade it"] { tab.click(button) }
   expect result(tab) == ["Clean", "0.0¢", "−0.2¢", "−0.2¢"]
   expect tab.is_visible("The middle pin held under the test blow.")
     and tab.is_visible("1 of 13 notes graded")
@@ -39,7 +39,8 @@ test "a first note, from the felt strip to its grade" {
 test "a pin that's graded while twisted springs back first, and there's no second try" {
   tab = open_flat()
   for _ in 0..6 { tab.click("Raise 1.0¢") }
-  tab.double_click("Test blow and grade")
+  tab.click("Test blow and grade")
+  tab.double_click("Grade it")
   tab.reload()
   expect result(tab) == ["Off", "0.0¢", "−2.0¢", "−2.0¢"]
   expect tab.is_visible("The middle pin wasn't settled, and the test blow knocked it 2.0¢ flat.")
@@ -58,7 +59,7 @@ test "a note inherits from the reference that she chose" {
   expect tab.texts(css(".job h2, .scope h2")) == ["Tune F3 from D4", "F3 with D4"]
   tab.click("Lower 1.0¢")
   tab.click("Settle")
-  tab.click("Test blow and grade")
+  for button in ["Test blow and grade", "Grade it"] { tab.click(button) }
   expect result(tab) == ["Clean", "−0.9¢", "+0.1¢", "−0.8¢"]
 }
 
@@ -70,7 +71,13 @@ test "a note that she puts aside is still graded from the reference that she tun
 
   // C4 is F3's usual reference, and she leaves it 1.5 cents sharp.
   for button in ["C4 middle pin", "Raise 1.0¢", "Raise 1.0¢", "Settle"] { tab.click(button) }
-  for button in ["Test blow and grade", "F3 middle pin", "Test blow and grade"] {
+  for button in [
+    "Test blow and grade",
+    "Grade it",
+    "F3 middle pin",
+    "Test blow and grade",
+    "Grade it",
+  ] {
     tab.click(button)
   }
 
@@ -94,7 +101,7 @@ test "two tabs that grade the same note give it one grade" {
   tab.click("Test blow and grade")
   other.click("Raise 1.0¢")
   other.click("Settle")
-  other.click("Test blow and grade")
+  for button in ["Test blow and grade", "Grade it"] { other.click(button) }
   tab.click("Grade it")
   expect result(tab) == ["Off", "0.0¢", "−5.2¢", "−5.2¢"] and result(other) == result(tab)
   expect tab.is_visible("1 of 13 notes graded")
@@ -187,7 +194,7 @@ test "a unison isn't called clean until the middle pin is settled" {
   expect advice(tab)[0] == "Settle the middle pin first."
   for button in ["By ear", "A3 middle pin", "Settle", "A3 left pin"] { tab.click(button) }
   expect advice(tab)[0] == "That unison is clean."
-  tab.click("Test blow and grade")
+  for button in ["Test blow and grade", "Grade it"] { tab.click(button) }
 
   // The blow leaves them 0.2 cents apart.
   expect tab.texts(css(".progress, .rate")) == ["1 of 13 notes graded", "0.10"]
@@ -207,7 +214,7 @@ test "on an outer pin, she's told that the reference's string is muted" {
 
   expect tab.is_disabled("Test blow and grade")
   expect tab.has_text(css(".job"), "A3's middle string is muted.")
-  for button in ["Mute A3 middle string", "Test blow and grade"] { tab.click(button) }
+  for button in ["Mute A3 middle string", "Test blow and grade", "Grade it"] { tab.click(button) }
   expect tab.is_visible("2 of 13 notes graded")
 }
 

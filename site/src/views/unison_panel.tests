@@ -50,7 +50,7 @@ test "a result stands until an outer string's pitch changes" {
   tab = open_at(Sitting { session: sharp_a3(17, 14), side: :left })
   for button in ["Test the unison", "Felt strip", "Hard blow", "Settle"] { tab.click(button) }
   tab.reload()
-  for button in ["Next: D4", "Raise 0.1¢", "Test blow and grade", "A3 left pin"] {
+  for button in ["Next: D4", "Raise 0.1¢", "Test blow and grade", "Grade it", "A3 left pin"] {
     tab.click(button)
   }
 
@@ -62,7 +62,7 @@ test "a result stands until an outer string's pitch changes" {
 
 test "a new piano has no results" {
   tab = open_at(Sitting { session: tested_a3(17, 14) })
-  for button in ["New piano", "Start again", "Raise 0.1¢", "Test blow and grade"] {
+  for button in ["New piano", "Start again", "Raise 0.1¢", "Test blow and grade", "Grade it"] {
     tab.click(button)
   }
 
