@@ -137,3 +137,24 @@ test "a count lasts for two of the fastest beat, but from 8 to 90 seconds" {
   expect count_after(tab, longest - 50ms).starts_with("You counted 1 beat in")
   expect count_after(tab, longest + 50ms) == "Counting…"
 }
+
+// A3 and D4 are true, and beat 0.83 times a second.
+fn open_by_ear() -> BrowserTab {
+  open_at(Sitting { session: graded([(:a3, :fork, 0)]), note: :d4, is_by_ear: true })
+}
+
+test "counting again after a rest gives the same rate" {
+  tab = open_by_ear()
+  for rest in [0s, 6s] {
+    expect count_after(tab, rest) == "Counting…"
+    expect [1.2s, 1.2s, 1.2s, 1.2s, 1.2s].map(gap => count_after(tab, gap)).last()
+      == "You counted 5 beats in 6.0 s, which is 0.83 a second."
+  }
+}
+
+test "a tap may be late by half of the average gap, and no more" {
+  (last_gap, expected) =
+    each((1.5s, "You counted 3 beats in 3.5 s, which is 0.86 a second."), (1.6s, "Counting…"))
+  tab = open_by_ear()
+  expect [0s, 1s, 1s, last_gap].map(gap => count_after(tab, gap)).last() == expected
+}
