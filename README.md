@@ -155,8 +155,11 @@ two pairs, but nobody has listened to it. Touch has been tried only as Chromium 
   at 440 Hz, stretched a little because stiff strings have sharp overtones.
 - The aim is the rate that a pair would have if both notes were true. "You counted" comes from your
   taps, and is dropped when a sounding string changes. Neither is a reading of the strings.
-- A tap begins a new count only after a gap that's longer than both 8 seconds and two of the fastest
-  beat that's sounding, or longer than 90 seconds. That's tested, and not proved.
+- Once a count has two taps, a tap begins a new one if its gap is more than one and a half times the
+  count's average gap so far, going by whole milliseconds. So a rest or a missed swell starts a new
+  count. So does any gap that's longer than both 8 seconds and two of the fastest beat that's
+  sounding, or longer than 90 seconds. A short rest straight after the first tap can't be told from
+  a slow beat, and is counted as one. All of that is tested, and not proved.
 - A reference is the fork, for A3, or any graded note that's a third, a fourth, a fifth, a major
   sixth or an octave away. Its middle string is the one that counts. Once you've worked a note's
   middle pin, it keeps the reference that was shown until you choose another. Only the "From"

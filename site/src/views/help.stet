@@ -43,6 +43,9 @@ pub view Help(on.close) {
           "A cent (¢) is a hundredth of a semitone. A note is clean if it adds no more than {cents(clean_limit)} to its reference's error, and close up to {cents(close_limit)}. A unison has the same limits on its spread, the highest of its three strings less the lowest. That never changes the note's grade."
         </p>
         <p>
+          "To time a beat yourself, tap once at each swell. A rest or a missed swell starts a new count."
+        </p>
+        <p>
           "Check the octave by its run of thirds, in the debrief. From the bottom up, each major third should beat a little faster than the last."
         </p>
         <p>

@@ -158,3 +158,9 @@ test "a tap may be late by half of the average gap, and no more" {
   tab = open_by_ear()
   expect [0s, 1s, 1s, last_gap].map(gap => count_after(tab, gap)).last() == expected
 }
+
+test "the help says what starts a new count" {
+  tab = open_by_ear()
+  tab.click("How to tune")
+  expect tab.has_text(css(".help"), "A rest or a missed swell starts a new count.")
+}
