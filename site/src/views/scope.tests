@@ -4,6 +4,8 @@ import ../rules/overtones { Pitch, plain_overtone }
 import ../rules/piano { piano_with }
 import ../rules/session { Session, graded }
 import ../rules/sitting { Sitting }
+import ../rules/thirds { octave_with }
+import ./debrief { open_debrief }
 
 with test_tabs
 
@@ -163,4 +165,29 @@ test "the help says what starts a new count" {
   tab = open_by_ear()
   tab.click("How to tune")
   expect tab.has_text(css(".help"), "A rest or a missed swell starts a new count.")
+}
+
+// The pair's name, both figures and the trace.
+fn expect_beats_in_window(tab: BrowserTab, width: Int, height: Int) {
+  for part in ["h2", ".aim", ".rate", ".trace"] {
+    box = tab.bounding_box(css(".scope {part}"))
+    expect 0.0 <= box.y and box.y + box.height <= F64(height)
+    expect 0.0 <= box.x and box.x + box.width <= F64(width)
+  }
+}
+
+test "Listen opens the bench with the beats in the window" {
+  set_time_limit(120s)
+  (width, height) = each((360, 740), (1280, 720))
+  tab = open_debrief(octave_with([(:c4, 15)]))
+  tab.resize(width, height)
+  for (name, aim, rate) in [
+    ("C4 with E4", "9.75 wide", "8.61 wide"),
+    ("C4 with F4", "0.87 wide", "0.04 narrow"),
+  ] {
+    tab.click("Debrief")
+    tab.click("Listen to {name}")
+    expect tab.texts(css(".scope h2, .scope dd")) == [name, aim, rate]
+    expect_beats_in_window(tab, width, height)
+  }
 }
