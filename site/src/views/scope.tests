@@ -191,3 +191,22 @@ test "Listen opens the bench with the beats in the window" {
     expect_beats_in_window(tab, width, height)
   }
 }
+
+// With the outer strings open the figures are at their longest, and a phone on its side has a
+// window that's shorter than their panel.
+test "every Listen shows its pair's beats, in a window of any shape" {
+  set_time_limit(120s)
+  (width, height) = each((320, 568), (740, 360), (900, 500), (1280, 500), (1920, 1080))
+  var session = octave_with([(:c4, 15), (:f4, -250)])
+  session.set_strip(false)
+  tab = open_debrief(session)
+  tab.resize(width, height)
+  names = tab.texts(css(".seams b, .thirds b"))
+  expect names.size == 12 and tab.count(css("button", text: "Listen")) == 12
+  for name in names {
+    tab.click("Listen to {name}")
+    expect tab.texts(css(".scope h2")) == [name]
+    expect_beats_in_window(tab, width, height)
+    tab.click("Debrief")
+  }
+}
