@@ -173,7 +173,9 @@ two pairs, but nobody has listened to it. Touch has been tried only as Chromium 
   passes it by.
 - The drawings under "Unisons" share one scale, which reaches the furthest tested string.
 - The bars in the run of thirds share one scale, from no beats to the fastest rate or aim that's
-  listed. "Listen" leaves the mutes alone, so with outer strings open the bench has their beats too.
+  listed.
+- "Listen", in either list, opens the bench with the pair's name, its figures and the trace in the
+  window. It leaves the mutes alone, so with outer strings open the bench has their beats too.
 - Settling keeps three quarters of a pin's twist, so it takes a round or two to land on a pitch.
 - A finger has to slide 16 pixels sideways before the lever moves, so that scrolling the page from
   there turns no pin. The lever follows one finger at a time, and a drag that's interrupted leaves

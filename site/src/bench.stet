@@ -91,10 +91,12 @@ pub fn go_to_pin(to_note: Note, to_side: Side) {
 
   // On a phone, the unison's panel is a long way from the buttons that lead to it. Coming to it
   // from the top leaves the lever in view above it.
-  if to_side != :middle {
-    Window.scroll("html", 0, 0)
-    Window.scroll_into_view("unison")
-  }
+  if to_side != :middle { scroll_down_to("unison") }
+}
+
+fn scroll_down_to(id: Str) {
+  Window.scroll("html", 0, 0)
+  Window.scroll_into_view(id)
 }
 
 pub fn go_to_next_note() {
@@ -131,6 +133,9 @@ pub fn listen_to(lower: Note, upper: Note) {
 
   show(:bench)
   play(:own(:pair(:note(lower), :note(upper))))
+
+  // The bench would otherwise open as far down as she had scrolled the debrief.
+  scroll_down_to("beats")
 }
 
 pub fn set_mute(of_note: Note, of_side: Side, is_muted: Bool) {

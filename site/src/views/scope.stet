@@ -6,7 +6,7 @@ import ./ladder { Ladder }
 import ./trace { Trace }
 
 pub view Scope() {
-  <section class="panel scope" aria-label="The beats">
+  <section id="beats" class="panel scope" aria-label="The beats">
     <header>
       <hgroup>
         <h2>{held_text(bench.held)}</h2>
