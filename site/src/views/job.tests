@@ -2,7 +2,8 @@ import json
 import test_tabs { BrowserTab, css, open_blank_tab, open_tab, wait }
 import ../bench { open_at }
 import ../rules/notes { Note }
-import ../rules/piano { Side, piano_with }
+import ../rules/piano { Side, Wire, piano_with }
+import ../rules/pin { Pin }
 import ../rules/session { Session, graded }
 import ../rules/sitting { Sitting }
 
@@ -307,4 +308,36 @@ test "the button asks before it grades a pin that she has moved, and Cancel leav
   expect tab.is_visible("The middle pin wasn't settled, and the test blow knocked it 0.1¢ flat.")
   for button in ["Next: D4", "Test blow and grade"] { tab.click(button) }
   expect tab.texts(css("dialog h2")) == ["Grade D4 already?"]
+}
+
+const not_yet = "This string is near the middle one, but the three won't test clean yet."
+
+// A3 is ungraded and true, and the lever is on its left pin.
+fn open_unison(left: Wire, right: Wire) -> BrowserTab {
+  var piano = piano_with([])
+  piano.trichord(:a3).left = left
+  piano.trichord(:a3).right = right
+  open_at(Sitting { session: Session(piano), side: :left })
+}
+
+test "outer strings that are near the middle one, but not each other, aren't called clean" {
+  tab = open_unison(Wire { pin: Pin(3, 20) }, Wire { pin: Pin(-3, 20) })
+  expect advice(tab) == [not_yet, "Check the other outer string, or get this one closer."]
+  tab.click("A3 right pin")
+  expect advice(tab)[0] == not_yet
+  for button in ["Raise 0.1¢", "Raise 0.1¢", "Raise 0.1¢", "Settle"] { tab.click(button) }
+  expect advice(tab)[0] == "That unison is clean."
+  tab.click("A3 left pin")
+  expect advice(tab)[0] == "That unison is clean."
+  for button in ["Test blow and grade", "Grade it", "Test the unison"] { tab.click(button) }
+  expect tab.texts(css(".outcome h3")) == ["A3's unison is clean, with a spread of 0.3¢."]
+}
+
+test "a muted string counts toward a clean unison, at the pitch that a blow would leave" {
+  (foot, twist, expected) =
+    each((-40, 0, not_yet), (-10, 10, not_yet), (0, 0, "That unison is clean."))
+  var pin = Pin(foot, 20)
+  pin.turn(twist)
+  tab = open_unison(Wire { pin: Pin(0, 20) }, Wire { pin, is_muted: true })
+  expect advice(tab)[0] == expected
 }
