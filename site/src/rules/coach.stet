@@ -2,8 +2,10 @@
 import ./beats { Held }
 import ./grades { clean_limit }
 import ./notes { Note }
-import ./piano { Piano, Side, is_struck }
+import ./piano { Piano, Side, Trichord, is_struck }
+import ./session { is_test_of }
 import ./sitting { Sitting }
+import ./unison { Unison }
 
 pub type Advice =
   | move_on
@@ -76,15 +78,36 @@ pub fn advise(sitting: Sitting, held: Held) -> Advice {
   if pin.is_settled() { :ready } else { :settle }
 }
 
-// If the coach calls a unison clean, a hard blow leaves those two strings within 0.3 cents.
+// If the coach calls a unison clean, a hard blow leaves no two of its strings over 0.3 cents
+// apart, whether or not they're muted.
 pub proof fn a_clean_unison_holds(sitting: Sitting, held: Held, struck: Piano) {
   require sitting.side != :middle and advise(sitting, held) == :ready
   require is_struck(sitting.session.piano, struck, sitting.note)
 
-  spec outer = struck.wire(sitting.note, sitting.side).pin
-  spec middle = struck.wire(sitting.note, :middle).pin
+  claim every one: Side {
+    every other: Side {
+      (a, b) = (struck.wire(sitting.note, one), struck.wire(sitting.note, other))
+      (a.pin.pitch - b.pin.pitch).abs() <= 3
+    }
+  }
+}
 
-  claim (outer.pitch - middle.pitch).abs() <= 3
+// Nor can the test prove it wrong. `later` is the note's strings after any mutes, blows and grade,
+// since only the lever moves a pin's foot.
+pub proof fn a_clean_unison_tests_clean(
+  sitting: Sitting,
+  held: Held,
+  later: Trichord,
+  tested: Unison,
+) {
+  require sitting.side != :middle and advise(sitting, held) == :ready
+  require every side: Side {
+    later.wire(side).pin.foot == sitting.session.piano.wire(sitting.note, side).pin.foot
+  }
+
+  require is_test_of(later, tested)
+
+  claim tested.verdict() == :clean
 }
 
 // An open string that disagrees with its middle one, and so muddles the beat.

@@ -71,7 +71,7 @@ pub type Session {
 pub Session is Json
 
 // Whether all three strings are open, and that's what a hard blow does to them.
-spec fn is_test_of(strings: Trichord, tested: Unison) -> Bool {
+pub spec fn is_test_of(strings: Trichord, tested: Unison) -> Bool {
   (left, right) = (strings.left.pin, strings.right.pin)
   tested.inherited == strings.middle.pin.foot
     and tested.left.pitch == left.foot
