@@ -62,9 +62,10 @@ figure, word and drawing shows the rule's answer, is only tested, unless a line 
   true. A graded note's middle pin doesn't turn.
 - Proved: turning, settling, a blow, a mute and the strip each change what they're aimed at, and no
   other pin, mute or grade.
-- Proved: if the coach calls an ungraded note's unison clean, a hard blow leaves the string under
-  the lever within 0.3 cents of the middle one. That says nothing of the third string, so the test
-  of all three may not be clean.
+- Proved: if the coach calls an ungraded note's unison clean, a hard blow leaves all three strings,
+  muted or not, within 0.3 cents of each other. So if you turn and settle nothing more, it tests
+  clean. It says that a string is near the middle one, but the three won't test clean yet, only when
+  both are so. That following it gets you to a clean unison is only tested.
 - Proved: with the lever on an outer pin, the coach says to settle the middle pin first just when
   that's twisted, by ear too.
 - Only tested: that turning and settling can reach any pitch in that range.

@@ -5,7 +5,7 @@ import ./notes { Note }
 import ./piano { Piano, Side, Trichord, is_struck }
 import ./session { is_test_of }
 import ./sitting { Sitting }
-import ./unison { Unison }
+import ./unison { Unison, spread_of }
 
 pub type Advice =
   | move_on
@@ -18,6 +18,7 @@ pub type Advice =
   | raise
   | lower
   | settle
+  | near_middle
   | ready
 
 spec fn would_be_clean(sitting: Sitting) -> Bool {
@@ -33,6 +34,12 @@ spec fn would_be_clean(sitting: Sitting) -> Bool {
   is_near and session.refusal(note, reference) is none
 }
 
+// Whether a hard blow would leave those two strings of the note in hand within 0.3 cents.
+spec fn would_agree(sitting: Sitting, one: Side, other: Side) -> Bool {
+  strings = sitting.session.piano.trichord(sitting.note)
+  (strings.wire(one).pin.foot - strings.wire(other).pin.foot).abs() <= 3
+}
+
 pub fn advise(sitting: Sitting, held: Held) -> Advice {
   // The coach never says to grade a pin that would spring back.
   claim if result == :ready {
@@ -42,13 +49,23 @@ pub fn advise(sitting: Sitting, held: Held) -> Advice {
   // Nor does it call a middle string ready if grading would be refused, or wouldn't say clean.
   claim if result == :ready and sitting.side == :middle { would_be_clean(sitting) }
 
+  // It says that an outer string is only near the middle one if so, and the third is at odds.
+  claim if result == :near_middle {
+    third = sitting.side.opposite()
+    sitting.side != :middle
+      and would_agree(sitting, sitting.side, :middle)
+      and not (would_agree(sitting, third, :middle) and would_agree(sitting, third, sitting.side))
+  }
+
   // On an outer pin, a twisted middle pin comes before anything else, by ear too.
   claim (result == :settle_middle)
     == (sitting.side != :middle
       and sitting.session.piano.wire(sitting.note, :middle).pin.twist() != 0)
 
   // By ear, it doesn't give away which way to turn, or when to stop.
-  claim if sitting.is_by_ear { result is not (:raise | :lower | :settle | :ready) }
+  claim if sitting.is_by_ear {
+    result is not (:raise | :lower | :settle | :near_middle | :ready)
+  }
 
   (piano, note, side) = (sitting.session.piano, sitting.note, sitting.side)
   if sitting.session.is_graded(note) { return :move_on }
@@ -75,7 +92,13 @@ pub fn advise(sitting: Sitting, held: Held) -> Advice {
   gap = pin.pitch - (guide.map(other => piano.wire(other, :middle).pin.pitch) else 0)
   if gap < -clean_limit { return :raise }
   if gap > clean_limit { return :lower }
-  if pin.is_settled() { :ready } else { :settle }
+  if not pin.is_settled() { return :settle }
+  if side == :middle or would_test_clean(piano.trichord(note)) { :ready } else { :near_middle }
+}
+
+// The test hears all three strings, after a blow that leaves each at its pin's foot.
+fn would_test_clean(strings: Trichord) -> Bool {
+  spread_of(strings.left.pin.foot, strings.middle.pin.foot, strings.right.pin.foot) <= clean_limit
 }
 
 // If the coach calls a unison clean, a hard blow leaves no two of its strings over 0.3 cents

@@ -10,6 +10,14 @@ fn obey(edit sitting: Sitting) {
       :raise => sitting.session.work_pin(sitting.note, sitting.side, :turn(2))
       :lower => sitting.session.work_pin(sitting.note, sitting.side, :turn(-2))
       :settle => sitting.session.work_pin(sitting.note, sitting.side, :settle)
+      :near_middle => {
+        strings = sitting.session.piano.trichord(sitting.note)
+        gap = strings.middle.pin.pitch - strings.wire(sitting.side).pin.pitch
+
+        // If this string can get no closer, it's the other one that needs work.
+        if gap == 0 { return }
+        sitting.session.work_pin(sitting.note, sitting.side, :turn(gap))
+      }
       :ready => return
       else => break
     }
@@ -26,11 +34,16 @@ test "doing as the coach says tunes every note and unison of any piano cleanly" 
       obey(edit sitting)
     }
 
+    expect advise(sitting, sitting.keys_to_play()) == :ready
     grade = sitting.session.grade(note, note.usual_reference())
     expect grade.verdict() == :clean and grade.sprang == 0
     for side in Side.all {
       expect (sitting.session.piano.wire(note, side).pin.pitch - grade.error).abs() <= 3
     }
+
+    sitting.session.open_strings(note)
+    sitting.session.test_unison(note)
+    expect sitting.session.unisons.get(note)?.verdict() == :clean
   }
 }
 

@@ -54,6 +54,10 @@ fn words_for(advice: Advice) -> (Text, Text) {
       "Now settle the pin.",
       "It's twisted, so a hard blow would spring it back. Settling lets the pitch slip a little, so listen again afterward.",
     )
+    :near_middle => (
+      "This string is near the middle one, but the three won't test clean yet.",
+      "Check the other outer string, or get this one closer.",
+    )
     :ready if bench.side != :middle =>
       ("That unison is clean.", "Go on to the other outer string, or back to the middle one.")
     :ready => (

@@ -333,6 +333,15 @@ test "outer strings that are near the middle one, but not each other, aren't cal
   expect tab.texts(css(".outcome h3")) == ["A3's unison is clean, with a spread of 0.3¢."]
 }
 
+test "saying that the three won't test clean doesn't make the card grow" {
+  tab = open_unison(Wire { pin: Pin(0, 20) }, Wire { pin: Pin(-40, 20), is_muted: true })
+  tab.resize(each(360, 740, 1280), 800)
+  expect advice(tab)[0] == not_yet
+  before = tab.bounding_box(css(".job")).height
+  tab.click("Raise 0.1¢")
+  expect advice(tab)[0] == "Now settle the pin." and tab.bounding_box(css(".job")).height == before
+}
+
 test "a muted string counts toward a clean unison, at the pitch that a blow would leave" {
   (foot, twist, expected) =
     each((-40, 0, not_yet), (-10, 10, not_yet), (0, 0, "That unison is clean."))
