@@ -38,16 +38,19 @@ test "a string counts only while it's open" {
   tab.click("Mute A3 middle string")
   expect readout(tab)[1..] == ["A fourth. Partials 4 and 3 meet.", "0.83 wide", "0.83 wide"]
   tab.click("Mute A3 left string")
-  expect readout(tab)[1..] == ["One tone has nothing to beat with.", "0.83 wide", "—"]
+  expect readout(tab)[1..] == ["One tone has nothing to beat with.", "0.00", "—"]
   tab.click("Mute D4 middle string")
-  expect readout(tab)[1..] == ["Every string is muted.", "0.83 wide", "—"]
+  expect readout(tab)[1..] == ["Every string is muted.", "—"]
 }
 
 test "with all of one key muted, the other's strings beat as a unison" {
   tab = open_with_flat_a3()
   tab.click("Mute A3 left string")
+  expect readout(tab)[2..] == ["0.83 wide", "0.83 to 2.87"]
   tab.click("Mute D4 middle string")
-  expect readout(tab)[1..] == ["A unison.", "0.83 wide", "2.03"]
+  expect readout(tab) == ["A3 with D4", "A unison.", "0.00", "2.03"]
+  for side in ["left", "middle"] { tab.click("Mute A3 {side} string") }
+  expect readout(tab) == ["A3 with D4", "Every string is muted.", "—"]
 }
 
 test "holding a key whose strings are all muted doesn't change the rate" {

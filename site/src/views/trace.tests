@@ -33,6 +33,15 @@ test "the swells are drawn at the rate that's heard, above those to aim for" {
   expect pinches(tab, ".heard").is_empty()
 }
 
+test "the aim's lane has no swells for a unison, and is empty if nothing sounds" {
+  tab = open_at(Sitting { session: graded([(:a3, :fork, -40)]), note: :d4 })
+  for button in ["Mute A3 left string", "Mute D4 middle string"] { tab.click(button) }
+  wait(500ms)
+  expect top_edge(tab, ".wanted").all(it => it == 126.0) and tab.texts(css(".lane")) == ["Aim"]
+  for side in ["left", "middle"] { tab.click("Mute A3 {side} string") }
+  expect top_edge(tab, ".wanted").all(it => it == 140.0) and tab.count(css(".lane")) == 0
+}
+
 test "the swells flow toward the lamp at the pace of the clock" {
   tab = open_at(Sitting { session: graded([(:a3, :fork, 0)]), note: :d4 })
   wait(1s)
