@@ -159,20 +159,22 @@ fn Model.has_open_string(self, name: Str) -> Bool {
   @strings.any(it => it.note.label == name and not it.is_muted)
 }
 
-// The frequencies that meet, for the keys that the page shows as held and that can sound.
-fn Model.meeting(self, tab: BrowserTab) -> List<F64> {
-  has_fork = tab.attribute("Sound the fork", "aria-pressed") == "true"
+// The partials that meet, for the keys that the page shows as held and that can sound.
+fn Model.partials(self, tab: BrowserTab, has_fork: Bool) -> List<(Note, Int)> {
   keys = tab.texts(css(".key[aria-pressed=true] .name")).filter(name => @has_open_string(name))
-  partials: List<(Note, Int)> = match (keys.join(" "), has_fork) {
+  match (keys.join(" "), has_fork) {
     ("A3", true) => [(:a3, 2)]
     ("A3", false) => [(:a3, 4)]
     ("D4", false) => [(:d4, 4)]
     ("G3", false) => [(:g3, 4)]
     ("A3 D4", false) => [(:a3, 4), (:d4, 3)]
     ("G3 D4", false) => [(:g3, 3), (:d4, 2)]
-    else => return []
+    else => []
   }
+}
 
+// Their frequencies, on each open string.
+fn Model.meeting(self, partials: [(Note, Int)], has_fork: Bool) -> List<F64> {
   var found: List<F64> = if has_fork { [440.0] } else { [] }
   for (note, partial) in partials {
     for string in @strings.filter(it => it.note == note and not it.is_muted) {
@@ -194,7 +196,20 @@ fn expect_same(tab: BrowserTab, model: Model) {
   expect strings_of(saved.session) == model.strings
   expect saved.session.grades.map(it => Int(it.error)) == model.errors
 
-  hertz = model.meeting(tab)
+  has_fork = tab.attribute("Sound the fork", "aria-pressed") == "true"
+  partials = model.partials(tab, has_fork)
+
+  // The aim is how those partials would beat on true strings, so a lone key's is 0.
+  true_hertz = partials.map(((note, partial)) => plain_overtone(note, 0, partial))
+  aims: List<F64> = match true_hertz {
+    [] => []
+    [lower, upper] => [(upper - lower).abs().round_to(2)]
+    else => [0.0]
+  }
+
+  expect numbers(tab, ".aim") == aims
+
+  hertz = model.meeting(partials, has_fork)
   var speeds = List<F64>()
   for at, one in hertz {
     for other in hertz[..at] { speeds.push((one - other).abs()) }

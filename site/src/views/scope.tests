@@ -1,7 +1,8 @@
 import test_tabs { BrowserTab, css, wait }
 import ../bench { open_at }
+import ../rules/notes { Note }
 import ../rules/overtones { Pitch, plain_overtone }
-import ../rules/piano { piano_with }
+import ../rules/piano { Side, neglected, piano_with }
 import ../rules/session { Session, graded }
 import ../rules/sitting { Sitting }
 import ../rules/thirds { octave_with }
@@ -60,6 +61,31 @@ test "holding a key whose strings are all muted doesn't change the rate" {
   expect tab.texts(css(".scope h2, .rate")) == ["A3 alone", "2.03"]
   tab.click("Play {key}")
   expect tab.texts(css(".scope h2, .rate")) == ["A3 with {key}", "2.03"]
+}
+
+fn figures_and_lane(tab: BrowserTab) -> (List<Text>, Text?) {
+  (tab.texts(css(".scope :is(dt, dd), .trace text")), tab.attribute(css(".wanted"), "d"))
+}
+
+test "whatever else is held, a wholly muted key changes no figure, and not the aim's lane" {
+  set_time_limit(120s)
+  muted = each(Note.a3, Note.f4)
+  var session = Session(neglected(1))
+  for side in Side.all { session.set_mute(muted, side, true) }
+
+  tab = open_at(Sitting { session })
+  tab.click("Stop")
+  others: List<Text> = Note.all.filter(it => it != muted).map(it => "Play {it.label}")
+  for other in others + ["Sound the fork"] {
+    tab.click(other)
+    alone = figures_and_lane(tab)
+    tab.click("Play {muted.label}")
+    expect tab.has_text(css(".scope h2"), muted.label) and figures_and_lane(tab) == alone
+    tab.click(other)
+    by_itself = figures_and_lane(tab)
+    tab.click("Play {muted.label}")
+    expect figures_and_lane(tab) == by_itself
+  }
 }
 
 test "tapping times the beat, until the pin is moved" {
