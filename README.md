@@ -49,10 +49,12 @@ figure, word and drawing shows the rule's answer, is only tested, unless a line 
 - Proved: the overtones that are picked for two notes are within 1% of each other in the textbook's
   equal temperament. None are picked only if no two of their first six are that close.
 - Proved: nothing that's done to a muted string, short of taking out its mute, changes which strings
-  sound, any rate, or the figure under "Beats a second". Holding a key whose strings are all muted
-  doesn't change which overtones beat.
+  sound, any rate, or the figure under "Beats a second".
+- Proved: holding a key whose strings are all muted, alone or with one other, changes neither which
+  overtones beat, nor any rate, nor the bench's aim. The heading still names it, and as a third key
+  it still takes the place of the one that's been held longest.
 - Only tested: each overtone's frequency, at every pitch, against figures that were worked out
-  separately. So are the aim, how the rates become the figure that's shown, and which overtones are
+  separately. So are the aim's figure, how the rates become the figure that's shown, and which overtones are
   picked for an octave or a fifth, where more than one pair would do.
 
 **A twisted pin springs back under a hard blow, unless it has been settled.**
@@ -156,6 +158,8 @@ two pairs, but nobody has listened to it. Touch has been tried only as Chromium 
   at 440 Hz, stretched a little because stiff strings have sharp overtones.
 - The aim is the rate that a pair would have if both notes were true. "You counted" comes from your
   taps, and is dropped when a sounding string changes. Neither is a reading of the strings.
+- The bench's aim is for the keys that sound, so it's 0.00 for one key, and there's none if every
+  string is muted. A row in the run of thirds keeps its aim whatever is muted.
 - Once a count has two taps, a tap begins a new one if its gap is more than one and a half times the
   count's average gap so far, going by whole milliseconds. So a rest or a missed swell starts a new
   count. So does any gap that's longer than both 8 seconds and two of the fastest beat that's

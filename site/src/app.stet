@@ -5,9 +5,11 @@ import widgets/toasts
 import widgets/tooltips
 import ./bench
 import ./commands
+import ./rules/beats { Held }
 import ./rules/notes { Note }
 import ./rules/session { Session }
 import ./rules/sitting { Sitting }
+import ./rules/thirds { Third }
 import ./sound
 import ./speaker { Speaker, WebAudio }
 import ./views/debrief { Debrief }
@@ -39,6 +41,9 @@ claim never uses bench.replace_sitting except [bench.give_grade, bench.ask_for_n
 
 // Only the sitting turns a pin, since it has to know what each note was tuned from.
 claim never uses Session.work_pin except [Sitting.work_pin]
+
+// On the bench, the aim is for the keys that sound. Only the run of thirds ignores the mutes.
+claim never uses Held.aim except [beats.aim, Third.aim]
 
 view Page() {
   <main class="dark workshop" on.keydown={commands.press(event)}>

@@ -63,6 +63,7 @@ pub live sounding = @held.sounding(@session.piano)
 pub live voices = beats.voices(@session.piano, @held)
 pub live tones = beats.meeting_tones(@session.piano, @held)
 pub live rates = beats.rates(@session.piano, @held)
+pub live aim = beats.aim(@session.piano, @held)
 
 // The keys are struck afresh whenever this changes, but not when a pin is turned.
 pub live strike = (@voices.map(voice => voice.label()), @blows, @is_sound_on)

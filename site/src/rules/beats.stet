@@ -310,6 +310,12 @@ pub proof fn muted_strings_are_silent(one: Piano, other: Piano, held: Held) {
   claim identical(rates(one, held), rates(other, held))
 }
 
+spec fn sound_alike(piano: Piano, one: Held, other: Held) -> Bool {
+  one.sounding(piano) == other.sounding(piano)
+    and identical(rates(piano, one), rates(piano, other))
+    and identical(aim(piano, one), aim(piano, other))
+}
+
 // A key whose strings are all muted might as well not be held.
 pub proof fn a_muted_key_is_silent(piano: Piano, held: Source, muted: Note) {
   require every side: Side { piano.wire(muted, side).is_muted }
@@ -318,6 +324,9 @@ pub proof fn a_muted_key_is_silent(piano: Piano, held: Source, muted: Note) {
 
   claim meeting_tones(piano, :pair(held, :note(muted))) == alone
   claim meeting_tones(piano, :pair(:note(muted), held)) == alone
+  claim sound_alike(piano, :pair(held, :note(muted)), :one(held))
+  claim sound_alike(piano, :pair(:note(muted), held), :one(held))
+  claim sound_alike(piano, :one(:note(muted)), :nothing)
 }
 
 // The rate that the held notes would have if both were true. It's hardly different if both are out
@@ -328,3 +337,6 @@ pub fn Held.aim(self) -> F64? {
   (lower, upper) = if Int(first) < Int(second) { (first, second) } else { (second, first) }
   overtone(upper, 0, interval.upper_partial) - overtone(lower, 0, interval.lower_partial)
 }
+
+// The aim for what can be heard of those keys.
+pub fn aim(piano: Piano, held: Held) -> F64? { held.sounding(piano).aim() }

@@ -68,7 +68,7 @@ fn words_for(advice: Advice) -> (Text, Text) {
 }
 
 fn what_to_expect() -> Text {
-  aim = bench.held.aim() else 0.0
+  aim = bench.aim else 0.0
   [rate] = bench.rates else return "Bring the beats to the pace of the aim."
   if aim.abs() < 0.005 {
     return "The beats will slow down. Go on until they stand still."

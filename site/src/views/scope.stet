@@ -33,8 +33,8 @@ fn description() -> Text {
 
 view Figures() {
   <dl class="figures">
-    if bench.held.aim() is some(aim) {
-      <div><dt>"Aim"</dt><dd class="aim">{rate_text(aim, bench.held)}</dd></div>
+    if bench.aim is some(aim) {
+      <div><dt>"Aim"</dt><dd class="aim">{rate_text(aim, bench.sounding)}</dd></div>
     }
     <div>
       <dt>"Beats a second"</dt>

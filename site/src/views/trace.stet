@@ -15,7 +15,7 @@ pub view Trace() {
   var wants_stillness = Window.matches_media(reduced_motion)
 
   live frequencies = bench.tones.map(tone => tone.hertz())
-  live aim: List<F64> = if bench.held.aim() is some(rate) { [0.0, rate] } else { [] }
+  live aim: List<F64> = if bench.aim is some(rate) { [0.0, rate] } else { [] }
 
   // Fast beats are spread out, so that they can be told apart.
   live seconds_shown = if bench.sounding.interval()?.is_fast() else false { 2 } else { 4 }
