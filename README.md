@@ -11,14 +11,6 @@ tried only in Chromium.
     slow/browser.py     # times the beats in Chromium's sound, and kills it to see what's kept
     slow/planted.py     # plants mistakes in a copy of the page, to see that the tests notice
 
-## A question for the owner
-
-Should the run of thirds give a rate for a graded note whose middle string is muted? The ticket
-gives every row a rate, but the brief says that muted strings contribute nothing to a displayed one.
-The brief's rule is kept: the row stays, with its aim and its button, and says which string is muted
-in place of a rate and a bar. With no figure to compare, neither it nor the third a semitone above
-it is marked. All that comes back when the mute is taken out.
-
 ## Using it
 
 A coach says what to do next, and "How to tune" has a short lesson and the keyboard's shortcuts.
@@ -177,6 +169,8 @@ two pairs, but nobody has listened to it. Touch has been tried only as Chromium 
 - After a result that's close or off, the coach goes on helping with that unison, though "Next"
   passes it by.
 - The drawings under "Unisons" share one scale, which reaches the furthest tested string.
+- A third with a muted middle string has no rate, bar or mark, and its row says which string is
+  muted. With no figure to compare, the third a semitone above it isn't marked either.
 - The bars in the run of thirds share one scale, from no beats to the fastest rate or aim that's
   listed.
 - "Listen", in either list, opens the bench with the pair's name, its figures and the trace in the
