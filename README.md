@@ -78,7 +78,7 @@ figure, word and drawing shows the rule's answer, is only tested, unless a line 
 - Checked by the compiler: only a first visit and "New piano" can make a new piano.
 - Proved, of the whole page: no note is graded until you've said yes to a question that names it.
   So "Test blow and grade" and the G key both always ask. That no shortcut counts as a yes is only
-  tested.
+  tested. Any press on "Grade it" is a yes, and on a phone it can open over the button that asked.
 - Only tested: that "New piano" asks first, and that a grade or a new piano is dropped, with a
   message, if another tab has changed anything since you asked for it.
 
