@@ -96,6 +96,15 @@ MISTAKES = [
      "F64(figure_of(rate).units)", "F64(figure_of(max(rate, third.aim())).units)", "views/thirds"),
     ("a third's button plays from F3", "views/thirds.stet",
      "listen_to(third.lower,", "listen_to(:f3,", "views/thirds"),
+
+    ("a rest is judged by the whole count", "rules/stopwatch.stet",
+     "gap.round() * F64(@beats())", "gap.round()", "rules/stopwatch"),
+    ("a tap that's just in time is a rest", "rules/stopwatch.stet",
+     "> 1.5 *", ">= 1.5 *", "rules/stopwatch"),
+    ("Listen stops at the top of the bench", "bench.stet",
+     'scroll_down_to("beats")', 'Window.scroll("html", 0, 0)', "views/scope"),
+    ("a silent bench has an aim's lane", "views/trace.stet",
+     "{ [0.0, rate] } else { [] }", "{ [0.0, rate] } else { [0.0] }", "views/trace"),
 ]
 
 
