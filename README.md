@@ -43,10 +43,9 @@ figure, word and drawing shows the rule's answer, is only tested, unless a line 
 - Proved: nothing that's done to a muted string, short of taking out its mute, changes which strings
   sound, any rate, or the figure under "Beats a second".
 - Proved: holding a key whose strings are all muted, alone or with one other, changes neither which
-  overtones beat, nor any rate, nor the bench's aim. The heading still names it, and as a third key
-  it still takes the place of the one that's been held longest.
+  overtones beat, nor any rate, nor the bench's aim.
 - Only tested: each overtone's frequency, at every pitch, against figures that were worked out
-  separately. So are the aim's figure, how the rates become the figure that's shown, and which overtones are
+  separately. So are the aim, how the rates become the figure that's shown, and which overtones are
   picked for an octave or a fifth, where more than one pair would do.
 
 **A twisted pin springs back under a hard blow, unless it has been settled.**
@@ -152,6 +151,8 @@ two pairs, but nobody has listened to it. Touch has been tried only as Chromium 
   taps, and is dropped when a sounding string changes. Neither is a reading of the strings.
 - The bench's aim is for the keys that sound, so it's 0.00 for one key, and there's none if every
   string is muted. A row in the run of thirds keeps its aim whatever is muted.
+- The heading names a held key even if it's wholly muted. Only two keys can be held, so a third,
+  muted or not, lets go of the one that's been held longest.
 - Once a count has two taps, a tap begins a new one if its gap is more than one and a half times the
   count's average gap so far, going by whole milliseconds. So a rest or a missed swell starts a new
   count. So does any gap that's longer than both 8 seconds and two of the fastest beat that's
