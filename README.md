@@ -77,7 +77,7 @@ figure, word and drawing shows the rule's answer, is only tested, unless a line 
 - Checked by the compiler: only a first visit and "New piano" can make a new piano.
 - Proved, of the whole page: no note is graded until you've said yes to a question that names it.
   So "Test blow and grade" and the G key both always ask. That no shortcut counts as a yes is only
-  tested. Any press on "Grade it" is a yes, and on a phone it can open over the button that asked.
+  tested.
 - Only tested: that "New piano" asks first, and that a grade or a new piano is dropped, with a
   message, if another tab has changed anything since you asked for it.
 
@@ -185,6 +185,16 @@ two pairs, but nobody has listened to it. Touch has been tried only as Chromium 
 - Held notes don't die away, and the partials that meet are played louder than a piano's.
 - The lamp holds steady for beats faster than three a second. If the device asks for reduced motion,
   the trace stands still too.
+
+## Limits
+
+- Damaged work from an early version is passed over without a word. If today's save is damaged, an
+  early version's piano can come back.
+- With forced colors, the debrief's bars, its color keys and the twist gauge vanish.
+- With reduced motion, the page still says to tap along to a lamp that stands still.
+- After a click on "Bench", the arrow keys move between the tabs, and turn no pin.
+- A press on "Grade it" is a yes wherever that opens, and on a phone it can open over the button
+  that asked.
 
 ## The code
 
