@@ -350,3 +350,51 @@ test "a muted string counts toward a clean unison, at the pitch that a blow woul
   tab = open_unison(Wire { pin: Pin(0, 20) }, Wire { pin, is_muted: true })
   expect advice(tab)[0] == expected
 }
+
+test "a string that was too far from a muted one is still tuned after the grade" {
+  tab = open_unison(Wire { pin: Pin(3, 20) }, Wire { pin: Pin(-3, 20), is_muted: true })
+  expect advice(tab)[0] == not_yet
+  tab.click("Test blow and grade")
+  expect tab.texts(css("dialog h2, dialog p")) == [
+    "Grade A3 already?",
+    "Its middle string is just as you found it, and a note is graded only once.",
+  ]
+  tab.click("Grade it")
+  expect tab.texts(css(".coach p")) == [
+    "Lower the pitch with the lever.",
+    "The beats will slow down. Go on until they stand still.",
+  ]
+}
+
+test "the other outer string has to be muted if it's over 0.3 cents out, by ear too" {
+  tab = open_unison(Wire { pin: Pin(20, 20) }, Wire { pin: Pin(-4, 20) })
+  if each(false, true) { tab.click("By ear") }
+  expect advice(tab)
+    == ["Mute the right string of A3.", "Tune one string at a time to the middle one."]
+  expect tab.count(css(".advice button")) == 0
+}
+
+test "the other outer string may stay open if it's within 0.3 cents" {
+  tab = open_unison(Wire { pin: Pin(20, 20) }, Wire { pin: Pin(-3, 20) })
+  expect advice(tab)
+    == ["Lower the pitch with the lever.", "Bring the beats to the pace of the aim."]
+  tab.click("By ear")
+  expect advice(tab)[0] == "Match the beats to the aim."
+}
+
+test "the coach and the bench have words for silence, a lone fork and a missing reference" {
+  tab = open_at(Sitting { session: Session(piano_with([(:a3, -40)])) })
+  expect advice(tab) == [
+    "Raise the pitch with the lever.",
+    "The beats will slow down. Go on until they stand still.",
+  ]
+  tab.click("Stop")
+  expect advice(tab)[0] == "Press Play."
+  expect tab.texts(css(".scope hgroup *"))
+    == ["Nothing is playing", "Hold two keys, or a key and the fork."]
+  tab.click("Sound the fork")
+  expect tab.texts(css(".scope hgroup *, .scope dt, .scope dd"))
+    == ["The fork alone", "One tone has nothing to beat with.", "Beats a second", "—"]
+  tab.click("B3 middle pin")
+  expect advice(tab)[0] == "There's nothing to tune this from yet."
+}

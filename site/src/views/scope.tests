@@ -239,3 +239,28 @@ test "every Listen shows its pair's beats, in a window of any shape" {
     tab.click("Debrief")
   }
 }
+
+test "a third key lets go of the oldest, even if it's wholly muted" {
+  tab = open_at(Sitting { session: graded([(:a3, :fork, 0)]) })
+  for button in ["Next: D4", "Mute E4 middle string"] { tab.click(button) }
+  expect tab.texts(css(".scope h2, .rate")) == ["A3 with D4", "0.83 wide"]
+  tab.click("Play E4")
+  expect readout(tab) == ["D4 with E4", "One tone has nothing to beat with.", "0.00", "—"]
+}
+
+test "a rest straight after the first tap is counted as a beat" {
+  tab = open_at(Sitting { session: graded([(:a3, :fork, 0)]), note: :d4 })
+  expect [0s, 6s, 1.2s].map(gap => count_after(tab, gap)).last()
+    == "You counted 2 beats in 7.2 s, which is 0.28 a second."
+}
+
+test "a minor third, a major sixth and an octave are named with their partials" {
+  (key, words, figure) = each(
+    ("G♯3", "A minor third. Partials 6 and 5 meet.", "9.93 narrow"),
+    ("D4", "A major sixth. Partials 5 and 3 meet.", "7.57 wide"),
+    ("F4", "An octave. Partials 4 and 2 meet.", "0.00"),
+  )
+  tab = open_at(Sitting { session: graded([]) })
+  for button in ["Play F3", "Play {key}"] { tab.click(button) }
+  expect readout(tab) == ["F3 with {key}", words, figure, figure]
+}
