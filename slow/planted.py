@@ -76,8 +76,8 @@ MISTAKES = [
      "it.session.test_unison(at_note)", "it.session.test_unison(:a3)", "model"),
     ("a unison's left string is shown twice", "views/unison_panel.stet",
      "outer={tested.right}", "outer={tested.left}", "views/unison_panel"),
-    ("a unison's coach mutes the wrong string", "views/hint.stet",
-     "bench.note, side, true)", "bench.note, bench.side, true)", "views/hint"),
+    ("a unison's coach mutes the wrong string", "views/coach_after_grade.stet",
+     "bench.note, side, true)", "bench.note, bench.side, true)", "views/coach_after_grade"),
     ("every key shows the unison in hand", "views/instrument.stet",
      "unisons.get(note)", "unisons.get(bench.note)", "views/instrument"),
     ("a unison is drawn against true pitch", "views/unisons.stet",

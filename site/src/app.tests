@@ -5,7 +5,7 @@ import ./rules/notes { Note, usual_order }
 import ./rules/piano { neglected }
 import ./rules/session { graded }
 import ./rules/sitting { Sitting }
-import ./views/hint { tune_unison_as_told }
+import ./views/coach_after_grade { tune_unison_as_told }
 
 with test_tabs
 

@@ -4,12 +4,12 @@ import storage
 import widgets/dialog
 import widgets/toasts
 import ./rules/beats { Held }
-import ./rules/coach
+import ./rules/coach_after_grade
+import ./rules/coach_before_grade
 import ./rules/notes { Note, Source }
 import ./rules/piano { Side, neglected }
 import ./rules/session { Session, Stroke }
 import ./rules/sitting { Sitting }
-import ./rules/unison_coach
 
 pub fn new_session() -> Session { Session(neglected(Random.below(1_000_000))) }
 
@@ -69,8 +69,8 @@ pub live aim = beats.aim(@session.piano, @held)
 pub live strike = (@voices.map(voice => voice.label()), @blows, @is_sound_on)
 
 pub live is_playing_job = @held.is_same_as(@sitting.keys_to_play())
-pub live advice = coach.advise(@sitting, @held)
-pub live hint = unison_coach.hint(@sitting, @held)
+pub live advice_before_grade = coach_before_grade.advise(@sitting, @held)
+pub live advice_after_grade = coach_after_grade.advise(@sitting, @held)
 
 pub live can_grade = @reference is some(source) and @session.refusal(@note, source) is none
 pub live can_test_unison = @session.can_test_unison(@note)

@@ -4,7 +4,7 @@ import ../bench
 import ../rules/grades { Grade }
 import ../rules/notes { Note, Source, interval_between }
 import ../wording { sharp_or_flat, signed_cents }
-import ./advice { AdviceBox }
+import ./coach_before_grade { CoachBeforeGrade }
 
 pub view Job() {
   <section class="panel job" aria-label="The note in hand" tabindex="-1">
@@ -36,16 +36,16 @@ view Work() {
       for source in @offered key source.height() { <Reference source={source}/> }
     </div>
   }
-  if bench.session.grades.is_empty() and bench.advice is :mute(_, _) {
+  if bench.session.grades.is_empty() and bench.advice_before_grade is :mute(_, _) {
     <p class="remark">
       "Strings that nearly agree pulse, or beat. Time those beats to tune this octave."
     </p>
   }
-  <AdviceBox/>
+  <CoachBeforeGrade/>
   <footer>
     <PlayButton/>
     <button
-      class.primary={bench.advice == :ready and bench.side == :middle}
+      class.primary={bench.advice_before_grade == :ready and bench.side == :middle}
       disabled={not bench.can_grade}
       aria-describedby="obstacles"
       on.click={bench.ask_to_grade()}

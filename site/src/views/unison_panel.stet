@@ -3,16 +3,16 @@ import ../bench
 import ../rules/piano { Side }
 import ../rules/unison { Outer, Unison }
 import ../wording { sharp_or_flat, signed_cents, unison_text, word_list }
-import ./hint { HintBox }
+import ./coach_after_grade { CoachAfterGrade }
 
 pub view UnisonPanel() {
   if bench.grade is none { return }
 
   <section id="unison" class="panel unison" aria-label="The unison" tabindex="-1">
-    <HintBox/>
+    <CoachAfterGrade/>
     <div class="trial">
       <button
-        class.primary={bench.hint == :test_it}
+        class.primary={bench.advice_after_grade == :test_it}
         disabled={not bench.can_test_unison}
         aria-describedby="unison-refusal"
         on.click={bench.test_unison()}

@@ -91,7 +91,7 @@ fn depth_of_piano(tab: BrowserTab) -> F64 {
   tab.bounding_box("Felt strip").y - tab.bounding_box(css(".unison")).y
 }
 
-test "no hint, refusal or result moves the piano, or runs off the screen" {
+test "no advice, refusal or result moves the piano, or runs off the screen" {
   set_time_limit(120s)
   tab = open_at(Sitting { session: sharp_a3(-200, 200), side: :left })
   tab.resize(each(360, 740, 1130, 1280), 800)

@@ -1,4 +1,5 @@
-// What a teacher at her elbow would say next.
+// What a teacher at her elbow would say next about a note that has no grade yet, on any of its
+// pins.
 import ./beats { Held }
 import ./grades { clean_limit }
 import ./notes { Note }
@@ -7,7 +8,7 @@ import ./session { is_test_of }
 import ./sitting { Sitting }
 import ./unison { Unison, spread_of }
 
-pub type Advice =
+pub type AdviceBeforeGrade =
   | move_on
   | settle_middle
   | find_reference
@@ -40,7 +41,7 @@ spec fn would_agree(sitting: Sitting, one: Side, other: Side) -> Bool {
   (strings.wire(one).pin.foot - strings.wire(other).pin.foot).abs() <= 3
 }
 
-pub fn advise(sitting: Sitting, held: Held) -> Advice {
+pub fn advise(sitting: Sitting, held: Held) -> AdviceBeforeGrade {
   // The coach never says to grade a pin that would spring back.
   claim if result == :ready {
     sitting.session.piano.wire(sitting.note, sitting.side).pin.is_settled()

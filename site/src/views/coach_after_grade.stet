@@ -1,10 +1,10 @@
 // The coach's advice on a graded note's unison, in words and with the buttons that carry it out.
 import ../bench
+import ../rules/coach_after_grade { AdviceAfterGrade }
 import ../rules/piano { Side }
-import ../rules/unison_coach { Hint }
 
-pub view HintBox() {
-  (headline, detail) = words_for(bench.hint)
+pub view CoachAfterGrade() {
+  (headline, detail) = words_for(bench.advice_after_grade)
 
   <div class="coach">
     <div class="saying">
@@ -12,7 +12,7 @@ pub view HintBox() {
       <p>{detail}</p>
     </div>
     <div class="offers">
-      match bench.hint {
+      match bench.advice_after_grade {
         none => <PinButton side={:left}/>
         some(:change_pin(side)) => <PinButton side={side}/>
         some(:unmute(side)) => <button on.click={bench.set_mute(bench.note, side, false)}>
@@ -41,9 +41,9 @@ view OpenButton() {
 
 const slowing = "The beats will slow down. Go on until they stand still."
 
-fn words_for(hint: Hint?) -> (Text, Text) {
+fn words_for(advice: AdviceAfterGrade?) -> (Text, Text) {
   given =
-    hint else return ("The middle string is set.", "Its outer strings can still be tuned to it.")
+    advice else return ("The middle string is set.", "Its outer strings can still be tuned to it.")
   name = bench.note.label
   match given {
     :unmute(side) => (

@@ -1,26 +1,26 @@
-// The coach's advice, in words.
+// The coach's advice on an ungraded note, in words and with the buttons that carry it out.
 import ../bench
-import ../rules/coach { Advice }
+import ../rules/coach_before_grade { AdviceBeforeGrade }
 
-pub view AdviceBox() {
-  (headline, detail) = words_for(bench.advice)
+pub view CoachBeforeGrade() {
+  (headline, detail) = words_for(bench.advice_before_grade)
 
   <div class="advice">
     <p role="status"><strong>{headline}</strong></p>
     <p>{detail}</p>
-    if bench.advice is :mute(_, _) and bench.side == :middle {
+    if bench.advice_before_grade is :mute(_, _) and bench.side == :middle {
       <button class="primary" on.click={bench.toggle_strip()}>"Lay the felt strip"</button>
     }
-    if bench.advice is :unmute(note, side) {
+    if bench.advice_before_grade is :unmute(note, side) {
       <button on.click={bench.set_mute(note, side, false)}>"Take out that mute"</button>
     }
-    if bench.advice == :find_reference {
+    if bench.advice_before_grade == :find_reference {
       <button on.click={bench.go_to_next_note()}>"Go to a note that's ready"</button>
     }
   </div>
 }
 
-fn words_for(advice: Advice) -> (Text, Text) {
+fn words_for(advice: AdviceBeforeGrade) -> (Text, Text) {
   match advice {
     :move_on => ("This note is graded.", "Go on to the next.")
     :settle_middle => (

@@ -1,11 +1,11 @@
-// What the coach says on a graded note's outer pin.
+// What the coach says once a note is graded, when all that's left to tune is its unison.
 import ./beats { Held }
 import ./grades { clean_limit }
 import ./piano { Side }
 import ./sitting { Sitting }
 import ./unison { spread_of }
 
-pub type Hint =
+pub type AdviceAfterGrade =
   | unmute(Side)
   | mute(Side)
   | play
@@ -22,7 +22,7 @@ spec fn is_clean(sitting: Sitting) -> Bool {
   sitting.session.unisons.get(sitting.note) is some(tested) and tested.verdict() == :clean
 }
 
-pub fn hint(sitting: Sitting, held: Held) -> Hint? {
+pub fn advise(sitting: Sitting, held: Held) -> AdviceAfterGrade? {
   claim (result is none) == (sitting.side == :middle or not sitting.session.is_graded(sitting.note))
   claim (result == :move_on) == (sitting.side != :middle and is_clean(sitting))
 
@@ -43,7 +43,7 @@ pub fn hint(sitting: Sitting, held: Held) -> Hint? {
   is_other_set =
     other.pin.is_settled() and (other.pin.pitch - middle.pin.pitch).abs() <= clean_limit
   partner = if is_other_set { other } else { middle }
-  work: Hint = if sitting.is_by_ear {
+  work: AdviceAfterGrade = if sitting.is_by_ear {
     :listen
   } else if spread_of(own.pin.pitch, middle.pin.pitch, partner.pin.pitch) > clean_limit {
     if own.pin.pitch < middle.pin.pitch { :raise } else { :lower }
@@ -65,7 +65,7 @@ pub fn hint(sitting: Sitting, held: Held) -> Hint? {
 
 // The sitting once she has done as she's told, turning by a tenth of a cent. Only the proofs
 // and tests call it.
-fn obeyed(sitting: Sitting, given: Hint) -> Sitting? {
+fn obeyed(sitting: Sitting, given: AdviceAfterGrade) -> Sitting? {
   // The prover asks for an optional here, and this keeps the proofs from holding emptily.
   claim result is not none
 
@@ -87,13 +87,13 @@ fn obeyed(sitting: Sitting, given: Hint) -> Sitting? {
 }
 
 pub proof fn a_test_that_it_asks_for_is_clean(sitting: Sitting, held: Held, next: Sitting) {
-  require hint(sitting, held) == :test_it and obeyed(sitting, :test_it) == some(next)
+  require advise(sitting, held) == :test_it and obeyed(sitting, :test_it) == some(next)
 
   claim is_clean(next)
 }
 
-// An upper bound on the hints that come before the test.
-spec fn hints_left(sitting: Sitting, held: Held) -> Int {
+// An upper bound on the steps that come before the test.
+spec fn steps_left(sitting: Sitting, held: Held) -> Int {
   strings = sitting.session.piano.trichord(sitting.note)
   (own, other) = (strings.wire(sitting.side), strings.wire(sitting.side.opposite()))
   middle = strings.middle.pin.pitch
@@ -111,27 +111,27 @@ spec fn hints_left(sitting: Sitting, held: Held) -> Int {
       + Int(held != :one(:note(sitting.note)))
   }
 
-  // No string takes as many as 2,000 hints.
+  // No string takes as many as 2,000 steps.
   strokes + chores + if is_other_set { 0 } else { 2000 }
 }
 
-// Each hint brings the test nearer, so the coach can't lead her round in a circle.
+// Each step brings the test nearer, so the coach can't lead her round in a circle.
 pub proof fn following_it_reaches_the_test(
   sitting: Sitting,
   held: Held,
-  given: Hint,
+  given: AdviceAfterGrade,
   next: Sitting,
 ) {
-  require not sitting.is_by_ear and hint(sitting, held) == given
+  require not sitting.is_by_ear and advise(sitting, held) == given
   require given is not (:test_it | :move_on) and obeyed(sitting, given) == some(next)
 
   spec next_held = if given == :play { sitting.keys_to_play() } else { held }
 
-  claim hint(next, next_held) is not none
-  claim 0 <= hints_left(next, next_held) < hints_left(sitting, held)
+  claim advise(next, next_held) is not none
+  claim 0 <= steps_left(next, next_held) < steps_left(sitting, held)
 
-  // The prover needs the kinds of hint one at a time.
-  spec is_nearer = hints_left(next, next_held) < hints_left(sitting, held)
+  // The prover needs the kinds of advice one at a time.
+  spec is_nearer = steps_left(next, next_held) < steps_left(sitting, held)
   prove if given is :mute(_) | :unmute(_) | :play { is_nearer }
   prove if given is :raise | :lower { is_nearer }
   prove if given is :settle { is_nearer }
@@ -148,5 +148,5 @@ pub proof fn by_ear_it_goes_by_the_mutes(one: Sitting, other: Sitting, held: Hel
       == other.session.piano.wire(one.note, side).is_muted
   }
 
-  claim hint(one, held) == hint(other, held)
+  claim advise(one, held) == advise(other, held)
 }
