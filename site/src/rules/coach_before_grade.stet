@@ -3,24 +3,31 @@
 import ./beats { Held }
 import ./grades { clean_limit }
 import ./notes { Note }
+import ./overtones { Pitch }
 import ./piano { Piano, Side, Trichord, is_struck }
 import ./session { is_test_of }
 import ./sitting { Sitting }
 import ./unison { Unison, spread_of }
 
 pub type AdviceBeforeGrade =
-  | move_on
-  | settle_middle
-  | find_reference
+  // These are for any pin.
   | unmute(note: Note, side: Side)
   | play
-  | mute(note: Note, side: Side)
   | count
   | raise
   | lower
   | settle
+
+  // These are for the middle pin.
+  | find_reference
+  | mute_outer_strings
+  | ready_to_grade
+
+  // These are for an outer pin.
+  | settle_middle
+  | mute_other_string(note: Note, side: Side)
   | near_middle
-  | ready
+  | unison_is_clean
 
 spec fn would_be_clean(sitting: Sitting) -> Bool {
   (session, note) = (sitting.session, sitting.note)
@@ -41,14 +48,16 @@ spec fn would_agree(sitting: Sitting, one: Side, other: Side) -> Bool {
   (strings.wire(one).pin.foot - strings.wire(other).pin.foot).abs() <= 3
 }
 
-pub fn advise(sitting: Sitting, held: Held) -> AdviceBeforeGrade {
+pub fn advise(sitting: Sitting, held: Held) -> AdviceBeforeGrade? {
+  claim (result is none) == sitting.session.is_graded(sitting.note)
+
   // The coach never says to grade a pin that would spring back.
-  claim if result == :ready {
+  claim if result is some(:ready_to_grade | :unison_is_clean) {
     sitting.session.piano.wire(sitting.note, sitting.side).pin.is_settled()
   }
 
   // Nor does it call a middle string ready if grading would be refused, or wouldn't say clean.
-  claim if result == :ready and sitting.side == :middle { would_be_clean(sitting) }
+  claim if result == :ready_to_grade { sitting.side == :middle and would_be_clean(sitting) }
 
   // It says that an outer string is only near the middle one if so, and the third is at odds.
   claim if result == :near_middle {
@@ -65,37 +74,61 @@ pub fn advise(sitting: Sitting, held: Held) -> AdviceBeforeGrade {
 
   // By ear, it doesn't give away which way to turn, or when to stop.
   claim if sitting.is_by_ear {
-    result is not (:raise | :lower | :settle | :near_middle | :ready)
+    result
+      is not some(:raise | :lower | :settle | :ready_to_grade | :near_middle | :unison_is_clean)
   }
 
-  (piano, note, side) = (sitting.session.piano, sitting.note, sitting.side)
-  if sitting.session.is_graded(note) { return :move_on }
-  if side != :middle and not piano.wire(note, :middle).pin.is_settled() { return :settle_middle }
-  if piano.wire(note, side).is_muted { return :unmute(note, side) }
-
-  // The guide is the note whose middle string she's listening to. It's none for the fork.
-  guide: Note? = match sitting.reference() {
-    _ if side != :middle => note
-    none => return :find_reference
-    some(:fork) => none
-    some(:note(other)) => other
-  }
-
-  if guide is some(other) and piano.wire(other, :middle).is_muted { return :unmute(other, :middle) }
-  if not held.is_same_as(sitting.keys_to_play()) { return :play }
-  if stray_string(piano, note, side) is some(stray) { return :mute(note, stray) }
-  if guide is some(other) and stray_string(piano, other, side) is some(stray) {
-    return :mute(other, stray)
-  }
-
-  if sitting.is_by_ear { return :count }
-  pin = piano.wire(note, side).pin
-  gap = pin.pitch - (guide.map(other => piano.wire(other, :middle).pin.pitch) else 0)
-  if gap < -clean_limit { return :raise }
-  if gap > clean_limit { return :lower }
-  if not pin.is_settled() { return :settle }
-  if side == :middle or would_test_clean(piano.trichord(note)) { :ready } else { :near_middle }
+  if sitting.session.is_graded(sitting.note) { return none }
+  if sitting.side == :middle { on_middle_pin(sitting, held) } else { on_outer_pin(sitting, held) }
 }
+
+// The middle string is tuned to its reference.
+fn on_middle_pin(sitting: Sitting, held: Held) -> AdviceBeforeGrade {
+  (piano, note) = (sitting.session.piano, sitting.note)
+  if piano.wire(note, :middle).is_muted { return :unmute(note, :middle) }
+  reference = sitting.reference() else return :find_reference
+  if reference is :note(other) and piano.wire(other, :middle).is_muted {
+    return :unmute(other, :middle)
+  }
+
+  if not held.is_same_as(sitting.keys_to_play()) { return :play }
+  if has_stray(piano.trichord(note))
+      or (reference is :note(other) and has_stray(piano.trichord(other))) {
+    return :mute_outer_strings
+  }
+
+  lever_work(sitting, sitting.session.error_of(reference)) else :ready_to_grade
+}
+
+// An outer string is tuned to its own middle one.
+fn on_outer_pin(sitting: Sitting, held: Held) -> AdviceBeforeGrade {
+  (note, side) = (sitting.note, sitting.side)
+  strings = sitting.session.piano.trichord(note)
+  if not strings.middle.pin.is_settled() { return :settle_middle }
+  if strings.wire(side).is_muted { return :unmute(note, side) }
+  if strings.middle.is_muted { return :unmute(note, :middle) }
+  if not held.is_same_as(sitting.keys_to_play()) { return :play }
+  if is_stray(strings, side.opposite()) { return :mute_other_string(note, side.opposite()) }
+  if lever_work(sitting, strings.middle.pin.pitch) is some(work) { return work }
+  if would_test_clean(strings) { :unison_is_clean } else { :near_middle }
+}
+
+// What's left to do to the pin under the lever. It's none once that's settled near the goal.
+fn lever_work(sitting: Sitting, goal: Pitch) -> AdviceBeforeGrade? {
+  if sitting.is_by_ear { return :count }
+  pin = sitting.session.piano.wire(sitting.note, sitting.side).pin
+  if pin.pitch < goal - clean_limit { return :raise }
+  if pin.pitch > goal + clean_limit { return :lower }
+  if pin.is_settled() { none } else { :settle }
+}
+
+// A stray is an open string that disagrees with its middle one, and so muddles the beat.
+fn is_stray(strings: Trichord, side: Side) -> Bool {
+  wire = strings.wire(side)
+  not wire.is_muted and (wire.pin.pitch - strings.middle.pin.pitch).abs() > clean_limit
+}
+
+fn has_stray(strings: Trichord) -> Bool { is_stray(strings, :left) or is_stray(strings, :right) }
 
 // The test hears all three strings, after a blow that leaves each at its pin's foot.
 fn would_test_clean(strings: Trichord) -> Bool {
@@ -105,7 +138,7 @@ fn would_test_clean(strings: Trichord) -> Bool {
 // If the coach calls a unison clean, a hard blow leaves no two of its strings over 0.3 cents
 // apart, whether or not they're muted.
 pub proof fn a_clean_unison_holds(sitting: Sitting, held: Held, struck: Piano) {
-  require sitting.side != :middle and advise(sitting, held) == :ready
+  require advise(sitting, held) == :unison_is_clean
   require is_struck(sitting.session.piano, struck, sitting.note)
 
   claim every one: Side {
@@ -124,7 +157,7 @@ pub proof fn a_clean_unison_tests_clean(
   later: Trichord,
   tested: Unison,
 ) {
-  require sitting.side != :middle and advise(sitting, held) == :ready
+  require advise(sitting, held) == :unison_is_clean
   require every side: Side {
     later.wire(side).pin.foot == sitting.session.piano.wire(sitting.note, side).pin.foot
   }
@@ -132,13 +165,4 @@ pub proof fn a_clean_unison_tests_clean(
   require is_test_of(later, tested)
 
   claim tested.verdict() == :clean
-}
-
-// An open string that disagrees with its middle one, and so muddles the beat.
-fn stray_string(piano: Piano, note: Note, being_tuned: Side) -> Side? {
-  middle = piano.wire(note, :middle).pin.pitch
-  Side.all.first_where(side => {
-    wire = piano.wire(note, side)
-    side != being_tuned and not wire.is_muted and (wire.pin.pitch - middle).abs() > clean_limit
-  })
 }

@@ -4,9 +4,11 @@ import ./session { Session, graded }
 // Does as the coach says until it has no more to say about this string.
 fn obey(edit sitting: Sitting) {
   for _ in 0..300 {
-    match advise(sitting, sitting.keys_to_play()) {
+    advice = advise(sitting, sitting.keys_to_play()) else break
+    match advice {
       :unmute(note, side) => sitting.session.set_mute(note, side, false)
-      :mute(note, side) => sitting.session.set_mute(note, side, true)
+      :mute_outer_strings => sitting.session.set_strip(true)
+      :mute_other_string(note, side) => sitting.session.set_mute(note, side, true)
       :raise => sitting.session.work_pin(sitting.note, sitting.side, :turn(2))
       :lower => sitting.session.work_pin(sitting.note, sitting.side, :turn(-2))
       :settle => sitting.session.work_pin(sitting.note, sitting.side, :settle)
@@ -18,7 +20,7 @@ fn obey(edit sitting: Sitting) {
         if gap == 0 { return }
         sitting.session.work_pin(sitting.note, sitting.side, :turn(gap))
       }
-      :ready => return
+      :ready_to_grade | :unison_is_clean => return
       else => break
     }
   }
@@ -34,7 +36,7 @@ test "doing as the coach says tunes every note and unison of any piano cleanly" 
       obey(edit sitting)
     }
 
-    expect advise(sitting, sitting.keys_to_play()) == :ready
+    expect advise(sitting, sitting.keys_to_play()) == :unison_is_clean
     grade = sitting.session.grade(note, note.usual_reference())
     expect grade.verdict() == :clean and grade.sprang == 0
     for side in Side.all {

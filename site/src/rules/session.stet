@@ -325,7 +325,8 @@ pub fn Session.grade(edit self, note: Note, reference: Source) -> Grade {
   grade
 }
 
-fn Session.error_of(self, source: Source) -> Pitch {
+// How far a reference is from true pitch.
+pub fn Session.error_of(self, source: Source) -> Pitch {
   match source {
     :fork => 0
     :note(note) => @piano.wire(note, :middle).pin.pitch

@@ -3,26 +3,29 @@ import ../bench
 import ../rules/coach_before_grade { AdviceBeforeGrade }
 
 pub view CoachBeforeGrade() {
-  (headline, detail) = words_for(bench.advice_before_grade)
+  advice = bench.advice_before_grade else return
+  (headline, detail) = words_for(advice)
 
   <div class="advice">
     <p role="status"><strong>{headline}</strong></p>
     <p>{detail}</p>
-    if bench.advice_before_grade is :mute(_, _) and bench.side == :middle {
-      <button class="primary" on.click={bench.toggle_strip()}>"Lay the felt strip"</button>
-    }
-    if bench.advice_before_grade is :unmute(note, side) {
-      <button on.click={bench.set_mute(note, side, false)}>"Take out that mute"</button>
-    }
-    if bench.advice_before_grade == :find_reference {
-      <button on.click={bench.go_to_next_note()}>"Go to a note that's ready"</button>
+    match advice {
+      :mute_outer_strings => <button class="primary" on.click={bench.toggle_strip()}>
+        "Lay the felt strip"
+      </button>
+      :unmute(note, side) => <button on.click={bench.set_mute(note, side, false)}>
+        "Take out that mute"
+      </button>
+      :find_reference => <button on.click={bench.go_to_next_note()}>
+        "Go to a note that's ready"
+      </button>
+      else => {}
     }
   </div>
 }
 
 fn words_for(advice: AdviceBeforeGrade) -> (Text, Text) {
   match advice {
-    :move_on => ("This note is graded.", "Go on to the next.")
     :settle_middle => (
       "Settle the middle pin first.",
       "It's twisted, so a hard blow would part the unison. Put the lever on it, settle it, and then come back.",
@@ -36,11 +39,11 @@ fn words_for(advice: AdviceBeforeGrade) -> (Text, Text) {
       "A muted string makes no sound, so it has no beat.",
     )
     :play => ("Press Play.", "The beat is there only while the right keys are held.")
-    :mute(note, side) if bench.side != :middle => (
+    :mute_other_string(note, side) => (
       "Mute the {side.name} string of {note.label}.",
       "Tune one string at a time to the middle one.",
     )
-    :mute(_, _) => (
+    :mute_outer_strings => (
       "Mute the outer strings.",
       "A key has three strings, and these disagree. Felt leaves just the middle one, and one beat to count.",
     )
@@ -58,9 +61,9 @@ fn words_for(advice: AdviceBeforeGrade) -> (Text, Text) {
       "This string is near the middle one, but the three won't test clean yet.",
       "Check the other outer string, or get this one closer.",
     )
-    :ready if bench.side != :middle =>
+    :unison_is_clean =>
       ("That unison is clean.", "Go on to the other outer string, or back to the middle one.")
-    :ready => (
+    :ready_to_grade => (
       "That's clean, and the pin is settled.",
       "Grade it, or get closer still. What's left is passed on to each note that's tuned from this one.",
     )

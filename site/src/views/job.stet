@@ -36,7 +36,8 @@ view Work() {
       for source in @offered key source.height() { <Reference source={source}/> }
     </div>
   }
-  if bench.session.grades.is_empty() and bench.advice_before_grade is :mute(_, _) {
+  if bench.session.grades.is_empty()
+      and bench.advice_before_grade is some(:mute_outer_strings | :mute_other_string(_, _)) {
     <p class="remark">
       "Strings that nearly agree pulse, or beat. Time those beats to tune this octave."
     </p>
@@ -45,7 +46,7 @@ view Work() {
   <footer>
     <PlayButton/>
     <button
-      class.primary={bench.advice_before_grade == :ready and bench.side == :middle}
+      class.primary={bench.advice_before_grade == :ready_to_grade}
       disabled={not bench.can_grade}
       aria-describedby="obstacles"
       on.click={bench.ask_to_grade()}
