@@ -4,7 +4,7 @@ import ./beats { Held }
 import ./grades { clean_limit }
 import ./notes { Note }
 import ./overtones { Pitch }
-import ./piano { Piano, Side, Trichord, is_struck }
+import ./piano { Side, Trichord }
 import ./session { is_test_of }
 import ./sitting { Sitting }
 import ./unison { Unison, spread_of }
@@ -58,6 +58,13 @@ pub fn advise(sitting: Sitting, held: Held) -> AdviceBeforeGrade? {
 
   // Nor does it call a middle string ready if grading would be refused, or wouldn't say clean.
   claim if result == :ready_to_grade { sitting.side == :middle and would_be_clean(sitting) }
+
+  // It calls a unison clean only if all three strings would agree, whether or not they're muted.
+  claim if result == :unison_is_clean {
+    every one: Side {
+      every other: Side { would_agree(sitting, one, other) }
+    }
+  }
 
   // It says that an outer string is only near the middle one if so, and the third is at odds.
   claim if result == :near_middle {
@@ -135,22 +142,8 @@ fn would_test_clean(strings: Trichord) -> Bool {
   spread_of(strings.left.pin.foot, strings.middle.pin.foot, strings.right.pin.foot) <= clean_limit
 }
 
-// If the coach calls a unison clean, a hard blow leaves no two of its strings over 0.3 cents
-// apart, whether or not they're muted.
-pub proof fn a_clean_unison_holds(sitting: Sitting, held: Held, struck: Piano) {
-  require advise(sitting, held) == :unison_is_clean
-  require is_struck(sitting.session.piano, struck, sitting.note)
-
-  claim every one: Side {
-    every other: Side {
-      (a, b) = (struck.wire(sitting.note, one), struck.wire(sitting.note, other))
-      (a.pin.pitch - b.pin.pitch).abs() <= 3
-    }
-  }
-}
-
-// Nor can the test prove it wrong. `later` is the note's strings after any mutes, blows and grade,
-// since only the lever moves a pin's foot.
+// The test can't prove the coach wrong. `later` is the note's strings after any mutes, blows and
+// grade, since only the lever moves a pin's foot.
 pub proof fn a_clean_unison_tests_clean(
   sitting: Sitting,
   held: Held,
