@@ -2,6 +2,7 @@
 import ../bench
 import ../rules/coach_after_grade { AdviceAfterGrade }
 import ../rules/piano { Side }
+import ./coach_words
 
 pub view CoachAfterGrade() {
   (headline, detail) = words_for(bench.advice_after_grade)
@@ -16,7 +17,7 @@ pub view CoachAfterGrade() {
         none => <PinButton side={:left}/>
         some(:change_pin(side)) => <PinButton side={side}/>
         some(:unmute(side)) => <button on.click={bench.set_mute(bench.note, side, false)}>
-          "Take out that mute"
+          {coach_words.unmute_button}
         </button>
         some(:mute(side)) => <button on.click={bench.set_mute(bench.note, side, true)}>
           "Mute the {side.name} string"
@@ -39,32 +40,24 @@ view OpenButton() {
   <button on.click={bench.open_strings()}>"Open all three"</button>
 }
 
-const slowing = "The beats will slow down. Go on until they stand still."
-
 fn words_for(advice: AdviceAfterGrade?) -> (Text, Text) {
   given =
     advice else return ("The middle string is set.", "Its outer strings can still be tuned to it.")
-  name = bench.note.label
   match given {
-    :unmute(side) => (
-      "The {side.name} string of {name} is muted.",
-      "A muted string makes no sound, so it has no beat.",
-    )
+    :unmute(side) => coach_words.unmute(bench.note, side)
     :mute(side) if bench.is_by_ear => (
       "All three strings are open.",
       "That's right for the test. To tune this string, mute the {side.name} one.",
     )
-    :mute(side) =>
-      ("Mute the {side.name} string of {name}.", "Tune one string at a time to the middle one.")
-    :play => ("Play {name} alone.", "A unison beats among one key's own strings.")
+    :mute(side) => coach_words.mute(bench.note, side)
+    :play => ("Play {bench.note.label} alone.", "A unison beats among one key's own strings.")
     :listen => (
       "Tune out the beats, by ear.",
       "Settle this pin, do the other string, and open all three to test.",
     )
-    :raise => ("Raise the pitch with the lever.", slowing)
-    :lower => ("Lower the pitch with the lever.", slowing)
-    :settle =>
-      ("Now settle the pin.", "Settling lets the pitch slip a little, so listen again afterward.")
+    :raise => (coach_words.raise, coach_words.until_still)
+    :lower => (coach_words.lower, coach_words.until_still)
+    :settle => (coach_words.settle, coach_words.listen_again)
     :change_pin(side) => (
       "Now for the {side.name} string.",
       "This one agrees with the middle one, and its pin is settled.",

@@ -1,6 +1,7 @@
 // The coach's advice on an ungraded note, in words and with the buttons that carry it out.
 import ../bench
 import ../rules/coach_before_grade { AdviceBeforeGrade }
+import ./coach_words
 
 pub view CoachBeforeGrade() {
   advice = bench.advice_before_grade else return
@@ -14,7 +15,7 @@ pub view CoachBeforeGrade() {
         "Lay the felt strip"
       </button>
       :unmute(note, side) => <button on.click={bench.set_mute(note, side, false)}>
-        "Take out that mute"
+        {coach_words.unmute_button}
       </button>
       :find_reference => <button on.click={bench.go_to_next_note()}>
         "Go to a note that's ready"
@@ -34,15 +35,9 @@ fn words_for(advice: AdviceBeforeGrade) -> (Text, Text) {
       "There's nothing to tune this from yet.",
       "A reference has to be a graded note that beats with this one.",
     )
-    :unmute(note, side) => (
-      "The {side.name} string of {note.label} is muted.",
-      "A muted string makes no sound, so it has no beat.",
-    )
+    :unmute(note, side) => coach_words.unmute(note, side)
     :play => ("Press Play.", "The beat is there only while the right keys are held.")
-    :mute_other_string(note, side) => (
-      "Mute the {side.name} string of {note.label}.",
-      "Tune one string at a time to the middle one.",
-    )
+    :mute_other_string(note, side) => coach_words.mute(note, side)
     :mute_outer_strings => (
       "Mute the outer strings.",
       "A key has three strings, and these disagree. Felt leaves just the middle one, and one beat to count.",
@@ -51,11 +46,11 @@ fn words_for(advice: AdviceBeforeGrade) -> (Text, Text) {
       "Match the beats to the aim.",
       "Tap along to time them. To tell wide from narrow, nudge the pin and hear whether they quicken. Settle it before you grade.",
     )
-    :raise => ("Raise the pitch with the lever.", what_to_expect())
-    :lower => ("Lower the pitch with the lever.", what_to_expect())
+    :raise => (coach_words.raise, what_to_expect())
+    :lower => (coach_words.lower, what_to_expect())
     :settle => (
-      "Now settle the pin.",
-      "It's twisted, so a hard blow would spring it back. Settling lets the pitch slip a little, so listen again afterward.",
+      coach_words.settle,
+      "It's twisted, so a hard blow would spring it back. {coach_words.listen_again}",
     )
     :near_middle => (
       "This string is near the middle one, but the three won't test clean yet.",
@@ -73,9 +68,7 @@ fn words_for(advice: AdviceBeforeGrade) -> (Text, Text) {
 fn what_to_expect() -> Text {
   aim = bench.aim else 0.0
   [rate] = bench.rates else return "Bring the beats to the pace of the aim."
-  if aim.abs() < 0.005 {
-    return "The beats will slow down. Go on until they stand still."
-  }
+  if aim.abs() < 0.005 { return coach_words.until_still }
 
   if rate * aim < 0.0 {
     return "It's on the wrong side of pure. The beats will slow to a stop, and then pick up toward the aim."
