@@ -1,9 +1,8 @@
 import test_tabs { BrowserTab, css, open_tab, wait }
 import ./bench { open_at }
-import ./rules/chain { branching }
 import ./rules/notes { Note, usual_order }
 import ./rules/piano { neglected }
-import ./rules/session { graded }
+import ./rules/samples { branching, graded }
 import ./rules/sitting { Sitting }
 import ./views/coach_after_grade { tune_unison_as_told }
 

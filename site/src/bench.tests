@@ -1,7 +1,6 @@
 import test_tabs { BrowserTab, css, open_blank_tab, open_tab }
-import ./rules/chain { whole_octave }
 import ./rules/piano { Side }
-import ./rules/session { graded }
+import ./rules/samples { graded, octave_with, repeating }
 
 with test_tabs
 
@@ -92,7 +91,7 @@ test "N goes to an ungraded note before any unison" {
 }
 
 test "once every note is graded, Next goes to the lowest untested unison, and then the debrief" {
-  var octave = whole_octave([15])
+  var octave = octave_with(repeating([15]))
   octave.set_strip(false)
   for other in Note.all.filter(it => it is not (:g3 | :d4)) { octave.test_unison(other) }
 

@@ -1,6 +1,6 @@
 import test_tabs { css }
 import ./bench { open_at }
-import ./rules/piano { piano_with }
+import ./rules/samples { piano_with }
 import ./rules/session { Session }
 import ./rules/sitting { Sitting }
 

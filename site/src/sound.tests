@@ -1,7 +1,7 @@
 import test_tabs { BrowserTab, css }
 import ./bench { open_at }
 import ./rules/notes { Note }
-import ./rules/session { graded }
+import ./rules/samples { graded }
 import ./rules/sitting { Sitting }
 
 pub data FakeSpeaker {}

@@ -1,5 +1,6 @@
-import ./piano { neglected, piano_with }
+import ./piano { neglected }
 import ./pin { Pin }
+import ./samples { piano_with }
 
 fn figures(piano: Piano, held: Held) -> List<Text> {
   rates(piano, held).map(rate => rate.to_fixed(2))

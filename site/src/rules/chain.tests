@@ -1,32 +1,6 @@
 import ./notes { usual_order }
 import ./overtones { Pitch }
-import ./session { graded }
-
-// The chain forks at A3. One branch slips at G3 and passes that on, and the other stays nearly
-// true.
-pub fn branching() -> Session {
-  graded([
-    (:a3, :fork, 2),
-    (:d4, :note(:a3), -1),
-    (:g3, :note(:d4), 17),
-    (:e4, :note(:a3), 2),
-    (:c4, :note(:g3), 19),
-    (:b3, :note(:e4), -4),
-    (:f3, :note(:c4), 12),
-    (:a_sharp3, :note(:f3), 12),
-    (:f4, :note(:c4), 22),
-  ])
-}
-
-// All thirteen notes in the usual order, where the chain is as long as it can be.
-pub fn whole_octave(errors: [Pitch]) -> Session {
-  graded(
-    List.filled_by(
-      13,
-      at => (usual_order[at], usual_order[at].usual_reference(), errors[at % errors.size]),
-    )
-  )
-}
+import ./samples { branching, graded, octave_with, repeating }
 
 test "a note's lineage follows its references, and not the order of work" {
   expect lineage(branching(), :c4).map(it => (it.note, it.introduced()))
@@ -52,9 +26,8 @@ test "of two equal slips, the earlier is named" {
 }
 
 test "a tenth of a cent at each step adds up where the circle closes" {
-  links: List<(Note, notes.Source, Pitch)> =
-    List.filled_by(13, at => (usual_order[at], usual_order[at].usual_reference(), at))
-  expect seams(graded(links)) == [
+  errors: List<Pitch> = List.filled_by(13, at => at)
+  expect seams(octave_with(repeating(errors))) == [
     Seam { lower: :a3, upper: :e4, excess: 11 },
     Seam { lower: :c4, upper: :f4, excess: 9 },
     Seam { lower: :a_sharp3, upper: :f4, excess: 7 },
@@ -62,9 +35,9 @@ test "a tenth of a cent at each step adds up where the circle closes" {
 }
 
 // Each step grades one of the notes that can be graded next, from one of its possible references.
-pub data Pick { note: u8, reference: u8, error: Pitch }
+data Pick { note: u8, reference: u8, error: Pitch }
 
-pub fn any_chain(picks: [Pick]) -> List<(Note, notes.Source, Pitch)> {
+fn any_chain(picks: [Pick]) -> List<(Note, notes.Source, Pitch)> {
   var links = List<(Note, notes.Source, Pitch)>()
   for pick in picks {
     session = graded(links)

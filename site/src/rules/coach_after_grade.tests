@@ -1,7 +1,6 @@
 import ./overtones { Pitch }
 import ./pin { Turn }
-import ./session { sharp_a3 }
-import ./unison { tested_a3 }
+import ./samples { sharp_a3, tested_a3 }
 
 fn advice_for(sitting: Sitting) -> AdviceAfterGrade? { advise(sitting, sitting.keys_to_play()) }
 

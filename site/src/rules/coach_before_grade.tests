@@ -1,5 +1,6 @@
-import ./piano { neglected, piano_with }
-import ./session { Session, graded }
+import ./piano { neglected }
+import ./samples { graded, piano_with }
+import ./session { Session }
 
 // Does as the coach says until it has no more to say about this string.
 fn obey(edit sitting: Sitting) {

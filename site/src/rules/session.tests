@@ -1,22 +1,5 @@
-import ./piano { neglected, piano_with }
-
-// A session for tests, in which the notes given have been graded at these errors, in this order.
-pub fn graded(links: [(Note, Source, Pitch)]) -> Session {
-  var session = Session(piano_with(links.map(((note, _, error)) => (note, error))))
-  for (note, reference, _) in links { _ = session.grade(note, reference) }
-
-  session
-}
-
-// A3 is graded 1.5 cents sharp of the fork, and its outer strings are open at these pitches.
-pub fn sharp_a3(left: Pitch, right: Pitch) -> Session {
-  var strings = piano_with([(:a3, 15)])
-  strings.trichord(:a3).left = Wire { pin: Pin(left, 20) }
-  strings.trichord(:a3).right = Wire { pin: Pin(right, 20) }
-  var session = Session(strings)
-  _ = session.grade(:a3, :fork)
-  session
-}
+import ./piano { neglected }
+import ./samples { graded, piano_with }
 
 test "a grade is taken after the blow, so a twisted pin loses its twist first" {
   var session = Session(piano_with([(:a3, -60)]))

@@ -1,16 +1,9 @@
 import ../wording { heard_text, rate_text }
 import ./notes { usual_order }
 import ./overtones { Pitch, plain_overtone }
-import ./piano { Side, neglected, piano_with }
+import ./piano { Side, neglected }
 import ./pin { Pin }
-
-// The first `count` notes of the usual order are graded, and are true but for those given.
-pub fn octave_with(errors: [(Note, Pitch)], count: Int = 13) -> Session {
-  var session = Session(piano_with(errors))
-  for note in usual_order[..count] { _ = session.grade(note, note.usual_reference()) }
-
-  session
-}
+import ./samples { octave_with }
 
 fn marked(session: Session) -> List<Note> {
   run(session).filter(it => it.is_out_of_step).map(it => it.lower)

@@ -1,13 +1,7 @@
 import json
 import ./piano { Side }
-import ./session { Session, sharp_a3 }
-
-// As `sharp_a3`, with the unison tested.
-pub fn tested_a3(left: Pitch, right: Pitch) -> Session {
-  var session = sharp_a3(left, right)
-  session.test_unison(:a3)
-  session
-}
+import ./samples { sharp_a3, tested_a3 }
+import ./session { Session }
 
 fn outcome(session: Session) -> (Int, Verdict)? {
   session.unisons.get(:a3).map(it => (it.spread(), it.verdict()))

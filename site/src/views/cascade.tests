@@ -1,7 +1,6 @@
 import test_tabs { BrowserTab, css }
-import ../rules/chain { whole_octave }
 import ../rules/overtones { Pitch }
-import ../rules/session { graded }
+import ../rules/samples { graded, octave_with, repeating }
 import ./debrief { open_debrief }
 
 with test_tabs
@@ -38,7 +37,7 @@ test "no two labels overlap when one note is 25 cents sharp and none is flat" {
 test "no two labels overlap, however lopsided the errors or narrow the screen" {
   set_time_limit(120s)
   errors: List<Pitch> = each([0], [250], [-250], [80, -10], [10, -81], [250, -11], [250, -250])
-  tab = open_debrief(whole_octave(errors))
+  tab = open_debrief(octave_with(repeating(errors)))
   for width in [360, 1280] {
     tab.resize(width, 740)
     expect not labels_overlap(tab) and not tab.overflows_horizontally(css(".cascade .name"))

@@ -1,6 +1,5 @@
 import test_tabs { css }
-import ../rules/chain { branching }
-import ../rules/session { graded }
+import ../rules/samples { branching, graded }
 import ./debrief { open_debrief }
 
 with test_tabs

@@ -1,6 +1,6 @@
 import test_tabs { BrowserTab, css }
 import ../bench { open_at }
-import ../rules/session { sharp_a3 }
+import ../rules/samples { sharp_a3 }
 import ../rules/sitting { Sitting }
 
 with test_tabs

@@ -1,10 +1,10 @@
 import test_tabs { BrowserTab, css }
 import ../bench { open_at }
-import ../rules/chain { branching }
 import ../rules/notes { Source }
 import ../rules/overtones { Pitch }
-import ../rules/piano { Side, piano_with }
-import ../rules/session { Session, graded }
+import ../rules/piano { Side }
+import ../rules/samples { branching, graded, piano_with }
+import ../rules/session { Session }
 import ../rules/sitting { Sitting }
 
 with test_tabs

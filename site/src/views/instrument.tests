@@ -1,9 +1,7 @@
 import test_tabs { BrowserTab, css, open_tab }
 import ../bench { open_at }
-import ../rules/chain { whole_octave }
-import ../rules/session { graded }
+import ../rules/samples { graded, octave_with, tested_a3 }
 import ../rules/sitting { Sitting }
-import ../rules/unison { tested_a3 }
 
 with test_tabs
 
@@ -66,7 +64,7 @@ test "a key's unison is untested again once an outer string has moved" {
 }
 
 test "on a phone, a unison's state fits its key, and no black key covers a white one's" {
-  tab = open_at(Sitting { session: whole_octave([0]) })
+  tab = open_at(Sitting { session: octave_with([]) })
   tab.resize(360, 740)
   keys = tab.bounding_boxes(css(".key"))
   states = tab.bounding_boxes(css(".unison-state"))

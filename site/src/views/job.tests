@@ -2,9 +2,10 @@ import json
 import test_tabs { BrowserTab, css, open_blank_tab, open_tab, wait }
 import ../bench { open_at }
 import ../rules/notes { Note }
-import ../rules/piano { Side, Wire, piano_with }
+import ../rules/piano { Side, Wire }
 import ../rules/pin { Pin }
-import ../rules/session { Session, graded }
+import ../rules/samples { graded, piano_with }
+import ../rules/session { Session }
 import ../rules/sitting { Sitting }
 
 with test_tabs

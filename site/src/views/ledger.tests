@@ -1,12 +1,12 @@
 import test_tabs { BrowserTab, css }
-import ../rules/chain { whole_octave }
+import ../rules/samples { octave_with, repeating }
 import ./debrief { open_debrief }
 
 with test_tabs
 
 // The widest figures, on a screen of this width.
 fn open_wide_figures(width: Int) -> BrowserTab {
-  tab = open_debrief(whole_octave([250, -250, 3]))
+  tab = open_debrief(octave_with(repeating([250, -250, 3])))
   tab.resize(width, 740)
   tab
 }

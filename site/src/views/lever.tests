@@ -1,7 +1,7 @@
 import test_tabs { BrowserTab, css, open_tab, role }
 import ../bench { open_at }
-import ../rules/piano { piano_with }
-import ../rules/session { Session, graded, sharp_a3 }
+import ../rules/samples { graded, piano_with, sharp_a3 }
+import ../rules/session { Session }
 import ../rules/sitting { Sitting }
 
 with test_tabs

@@ -2,10 +2,10 @@ import test_tabs { BrowserTab, css, wait }
 import ../bench { open_at }
 import ../rules/notes { Note }
 import ../rules/overtones { Pitch, plain_overtone }
-import ../rules/piano { Side, neglected, piano_with }
-import ../rules/session { Session, graded }
+import ../rules/piano { Side, neglected }
+import ../rules/samples { graded, octave_with, piano_with }
+import ../rules/session { Session }
 import ../rules/sitting { Sitting }
-import ../rules/thirds { octave_with }
 import ./debrief { open_debrief }
 
 with test_tabs

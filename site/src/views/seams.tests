@@ -1,5 +1,5 @@
 import test_tabs { css }
-import ../rules/session { graded }
+import ../rules/samples { graded }
 import ./debrief { open_debrief }
 
 with test_tabs

@@ -1,12 +1,12 @@
 import test_tabs { BrowserTab, css }
-import ../rules/chain { whole_octave }
+import ../rules/samples { octave_with }
 import ./debrief { open_debrief }
 
 with test_tabs
 
 // The story follows E4, whose chain is the longest.
 fn open_long_story(width: Int) -> BrowserTab {
-  tab = open_debrief(whole_octave([0, 0, 0, 0, 0, 0, 0, 0, 0, 0, 0, 250, 0]))
+  tab = open_debrief(octave_with([(:e4, 250)]))
   tab.resize(width, 740)
   tab
 }

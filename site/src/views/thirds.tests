@@ -1,9 +1,8 @@
 import test_tabs { BrowserTab, css }
 import ../bench { open_at }
-import ../rules/chain { whole_octave }
 import ../rules/notes { Note }
+import ../rules/samples { octave_with, repeating }
 import ../rules/sitting { Sitting }
-import ../rules/thirds { octave_with }
 import ./debrief { open_debrief }
 
 with test_tabs
@@ -60,7 +59,7 @@ test "a true octave's thirds rise with their aims, by ear too, and after a reloa
 }
 
 test "an octave that's sharp throughout is in step, and keeps the same aims" {
-  tab = open_debrief(whole_octave([15]))
+  tab = open_debrief(octave_with(repeating([15])))
   expect rates(tab) == wide("6.75 7.12 7.51 7.92 8.35 8.80 9.27 9.76 10.28")
   expect aims(tab) == wide(true_figures) and marked(tab) == []
 }

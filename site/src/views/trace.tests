@@ -1,6 +1,6 @@
 import test_tabs { BrowserTab, css, wait }
 import ../bench { open_at }
-import ../rules/session { graded }
+import ../rules/samples { graded }
 import ../rules/sitting { Sitting }
 
 with test_tabs

@@ -3,9 +3,8 @@ import test_tabs { BrowserTab, css, open_tab }
 import ../bench { open_at, open_saved, saved_with_a_gap }
 import ../rules/notes { Note }
 import ../rules/overtones { Pitch }
-import ../rules/session { sharp_a3 }
+import ../rules/samples { sharp_a3, tested_a3 }
 import ../rules/sitting { Sitting }
-import ../rules/unison { tested_a3 }
 
 with test_tabs
 

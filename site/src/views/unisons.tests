@@ -1,7 +1,5 @@
 import test_tabs { BrowserTab, css, wait }
-import ../rules/chain { whole_octave }
-import ../rules/session { graded, sharp_a3 }
-import ../rules/unison { tested_a3 }
+import ../rules/samples { graded, octave_with, repeating, sharp_a3, tested_a3 }
 import ./debrief { open_debrief }
 
 with test_tabs
@@ -57,7 +55,7 @@ test "a unison that she goes back to and turns is untested, and gives no figures
 }
 
 test "on a phone, the list fits, and its button brings the lever and the coach into view" {
-  var session = whole_octave([250, -250, 3])
+  var session = octave_with(repeating([250, -250, 3]))
   session.set_strip(false)
   for note in Note.all[2..] { session.test_unison(note) }
 
