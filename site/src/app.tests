@@ -1,5 +1,5 @@
 import test_tabs { BrowserTab, css, open_tab, wait }
-import ./bench { open_at }
+import ./browsing { grade_note, open_at }
 import ./rules/notes { Note, usual_order }
 import ./rules/piano { neglected }
 import ./rules/samples { branching, graded }
@@ -29,7 +29,7 @@ fn tune_as_told(tab: BrowserTab) {
     }
   }
 
-  for button in ["Test blow and grade", "Grade it"] { tab.click(button) }
+  grade_note(tab)
 }
 
 test "following the coach sets every middle string cleanly, and leads on to the unisons" {
@@ -103,7 +103,7 @@ test "agreeing to a new piano doesn't wipe one that another tab has started sinc
   other = open_tab("/")
   tab.click("New piano")
   for button in ["New piano", "Start again", "Raise 1.0¢"] { other.click(button) }
-  for button in ["Test blow and grade", "Grade it"] { other.click(button) }
+  grade_note(other)
   tab.click("Start again")
   expect other.is_visible("1 of 13 notes graded")
 }

@@ -1,21 +1,9 @@
 import test_tabs { BrowserTab, css, open_blank_tab, open_tab }
+import ./browsing { grade_note, open_at, open_saved }
 import ./rules/piano { Side }
 import ./rules/samples { graded, octave_with, repeating }
 
 with test_tabs
-
-// Opens the page at a sitting that's already under way. Frames are slowed, since waits run them
-// all.
-pub fn open_at(sitting: Sitting) -> BrowserTab { open_saved(json.encode(sitting)) }
-
-pub fn open_saved(text: Str) -> BrowserTab {
-  tab = open_blank_tab()
-  tab.set_frame_rate(4)
-  tab.visit("/")
-  tab.store(:unsent, "sitting", text, is_heard: false)
-  tab.reload()
-  tab
-}
 
 fn lever(tab: BrowserTab) -> Text? { tab.attribute(css(".pin[aria-pressed=true]"), "aria-label") }
 
@@ -185,7 +173,8 @@ test "an answer can't change a sitting that she wasn't asked about" {
 test "she can grade a note and start again while nothing can be saved" {
   tab = open_tab("/")
   tab.set_storage_full(true)
-  for button in ["Raise 1.0¢", "Test blow and grade", "Grade it"] { tab.click(button) }
+  tab.click("Raise 1.0¢")
+  grade_note(tab)
   expect tab.is_visible("1 of 13 notes graded")
   for button in ["New piano", "Start again"] { tab.click(button) }
   expect tab.is_visible("0 of 13 notes graded")

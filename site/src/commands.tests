@@ -1,15 +1,10 @@
 import test_tabs { css }
-import ./bench { open_at }
-import ./rules/samples { piano_with }
-import ./rules/session { Session }
-import ./rules/sitting { Sitting }
+import ./browsing { open_a3 }
 
 with test_tabs
 
-const flat_a3 = Sitting { session: Session(piano_with([(:a3, -60)])) }
-
 test "a note can be tuned and graded from the keyboard" {
-  tab = open_at(flat_a3)
+  tab = open_a3()
   for _ in 0..7 { tab.press("shift+right") }
   for key in ["shift+left", "left", "left", "right", "s", "h"] { tab.press(key) }
   expect tab.is_visible("It held")
@@ -26,7 +21,7 @@ test "a note can be tuned and graded from the keyboard" {
 }
 
 test "the arrow keys leave the pin alone in the help, the debrief and the row of tabs" {
-  tab = open_at(flat_a3)
+  tab = open_a3()
   tab.click("How to tune")
   expect tab.is_visible("Raise a cent")
   tab.press("right")
@@ -39,14 +34,14 @@ test "the arrow keys leave the pin alone in the help, the debrief and the row of
 }
 
 test "the help has the steps for a unison, and its shortcut" {
-  tab = open_at(flat_a3)
+  tab = open_a3()
   tab.click("How to tune")
   expect tab.texts(css(".help li b"))[4..] == ["Tune the unison,", "Test the unison"]
   expect tab.has_text(css(".help dl"), "Test the unison")
 }
 
 test "a key that's held down keeps the lever moving, but does anything else once" {
-  tab = open_at(flat_a3)
+  tab = open_a3()
   tab.key_down("right")
   for _ in 0..2 { tab.key_repeat("right") }
   tab.key_up("right")
@@ -58,14 +53,14 @@ test "a key that's held down keeps the lever moving, but does anything else once
 }
 
 test "a hard blow sounds the note that it strikes" {
-  tab = open_at(flat_a3)
+  tab = open_a3()
   tab.press("p")
   tab.press("h")
   expect tab.texts(css(".scope h2, .rate")) == ["A3 with the fork", "1.52"]
 }
 
 test "G asks before it grades, and the keys beside it don't answer" {
-  tab = open_at(flat_a3)
+  tab = open_a3()
   for key in ["shift+right", "g"] { tab.press(key) }
   expect tab.has_text(css("dialog"), "Grade A3?")
   for key in ["t", "h", "g"] { tab.press(key) }
@@ -84,7 +79,7 @@ test "G asks before it grades, and the keys beside it don't answer" {
 }
 
 test "G asks only once about a pin that's untouched" {
-  tab = open_at(flat_a3)
+  tab = open_a3()
   tab.press("g")
   expect tab.has_text(css("dialog"), "Grade A3 already?")
   tab.click("Grade it")
@@ -92,16 +87,15 @@ test "G asks only once about a pin that's untouched" {
 }
 
 test "no shortcut gives a grade, or answers the question that G asks" {
-  var sitting = flat_a3
-  sitting.work_pin(:a3, :middle, :turn(each(0, 10)))
-  tab = open_at(sitting)
+  tab = open_a3()
+  if each(false, true) { tab.press("shift+right") }
   if each(false, true) { tab.press("g") }
   tab.press(each(at_bench()).keys)
   expect tab.texts(css(".progress")) == ["0 of 13 notes graded"]
 }
 
 test "a click beside G's question doesn't hand the keys back to the bench" {
-  tab = open_at(flat_a3)
+  tab = open_a3()
   for key in ["shift+right", "g"] { tab.press(key) }
   tab.point_at(css("dialog"), -20.0, -20.0)
   tab.pointer_down()

@@ -2,7 +2,7 @@
 // handlers that feed them and the figures that are drawn from them.
 import json
 import test_tabs { BrowserTab, css }
-import ./bench { open_at }
+import ./browsing { open_at }
 import ./rules/notes { Note }
 import ./rules/overtones { plain_overtone }
 import ./rules/piano { Side, neglected }

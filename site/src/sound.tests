@@ -1,5 +1,5 @@
 import test_tabs { BrowserTab, css }
-import ./bench { open_at }
+import ./browsing { grade_note, open_at, open_d4 }
 import ./rules/notes { Note }
 import ./rules/samples { graded }
 import ./rules/sitting { Sitting }
@@ -16,7 +16,7 @@ with test_tabs, Speaker = FakeSpeaker {}
 fn struck() -> List<Sine> { Speaker.strike.calls.last()?.args.sines else [] }
 
 test "the page is silent until she asks, and then plays only the open strings" {
-  tab = open_at(Sitting { session: graded([(:a3, :fork, 0)]), note: :d4 })
+  tab = open_d4()
   expect struck().is_empty()
   tab.click("Turn sound on")
   expect struck().size == 12
@@ -27,7 +27,7 @@ test "the page is silent until she asks, and then plays only the open strings" {
 }
 
 test "turning a pin slides the pitch, and a hard blow strikes again" {
-  tab = open_at(Sitting { session: graded([(:a3, :fork, 0)]), note: :d4 })
+  tab = open_d4()
   tab.click("Turn sound on")
   strikes = Speaker.strike.calls.size
   tab.click("Raise 1.0¢")
@@ -53,32 +53,30 @@ test "a key turns the sound on, unless she has turned it off, and a hidden tab i
 }
 
 test "the test blow is heard, at the pitch that it leaves" {
-  tab = open_at(Sitting { session: graded([(:a3, :fork, 0)]), note: :d4 })
+  tab = open_d4()
   tab.click("Turn sound on")
   tab.click("Raise 1.0¢")
   expect Speaker.strike.calls.last()?.args.is_hard == false
-  for button in ["Test blow and grade", "Grade it"] { tab.click(button) }
+  grade_note(tab)
   expect Speaker.strike.calls.last()?.args.is_hard == true
   expect (struck()[8].hertz - struck()[3].hertz).to_fixed(2) == "0.83"
 }
 
 test "the test blow strikes the note that's graded, and not a pair that she was checking" {
-  tab = open_at(Sitting { session: graded([(:a3, :fork, 0)]), note: :d4 })
-  for button in ["Raise 1.0¢", "Play F3", "Play C4", "Test blow and grade", "Grade it"] {
-    tab.click(button)
-  }
+  tab = open_d4()
+  for button in ["Raise 1.0¢", "Play F3", "Play C4"] { tab.click(button) }
+  grade_note(tab)
 
   expect Speaker.strike.calls.last()?.args.is_hard == true
   expect tab.texts(css(".scope h2")) == ["A3 with D4"]
 }
 
 test "whatever was held, any blow is heard on the note that it strikes" {
-  tab = open_at(Sitting { session: graded([(:a3, :fork, 0)]), note: :d4 })
+  tab = open_d4()
   for button in ["Turn sound on", "Raise 1.0¢", "Stop"] { tab.click(button) }
   keys: List<Text> = each([], ["A3"], ["D4"], ["F3", "C4"], ["G3", "D4"])
   for key in keys { tab.click("Play {key}") }
-  buttons: List<Text> = each(["Hard blow"], ["Test blow and grade", "Grade it"])
-  for button in buttons { tab.click(button) }
+  if each(false, true) { grade_note(tab) } else { tab.click("Hard blow") }
   expect Speaker.strike.calls.last()?.args.is_hard == true
   expect struck().any(sine => sine.hertz.is_near(293.6636, 0.0001))
 }

@@ -1,4 +1,4 @@
-import ./notes { usual_order }
+import ./notes
 import ./overtones { Pitch }
 import ./samples { branching, graded, octave_with, repeating }
 

@@ -1,5 +1,5 @@
 import test_tabs { BrowserTab, css }
-import ../bench { open_at }
+import ../browsing { open_at }
 import ../rules/samples { sharp_a3 }
 import ../rules/sitting { Sitting }
 

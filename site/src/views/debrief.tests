@@ -1,5 +1,5 @@
 import test_tabs { BrowserTab, css }
-import ../bench { open_at }
+import ../browsing { grade_note, open_at, open_debrief }
 import ../rules/notes { Source }
 import ../rules/overtones { Pitch }
 import ../rules/piano { Side }
@@ -8,12 +8,6 @@ import ../rules/session { Session }
 import ../rules/sitting { Sitting }
 
 with test_tabs
-
-pub fn open_debrief(session: Session) -> BrowserTab {
-  tab = open_at(Sitting { session })
-  tab.click("Debrief")
-  tab
-}
 
 fn story(tab: BrowserTab) -> List<Text> { tab.texts(css(".story h2, .story li, .story p")) }
 
@@ -80,8 +74,7 @@ test "the debrief has words for no grades, and for no errors" {
   tab = open_debrief(graded([]))
   expect tab.is_visible("Nothing to trace yet")
   tab.click("Back to the bench")
-  tab.click("Test blow and grade")
-  tab.click("Grade it")
+  grade_note(tab)
   tab.click("Debrief")
   expect tab.is_visible("No error began anywhere. Every graded note is true.")
 }

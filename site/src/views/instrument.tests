@@ -1,5 +1,5 @@
 import test_tabs { BrowserTab, css, open_tab }
-import ../bench { open_at }
+import ../browsing { open_at }
 import ../rules/samples { graded, octave_with, tested_a3 }
 import ../rules/sitting { Sitting }
 

@@ -1,6 +1,6 @@
 import json
 import test_tabs { BrowserTab, css, open_blank_tab, open_tab, wait }
-import ../bench { open_at }
+import ../browsing { grade_note, open_a3, open_at, open_d4 }
 import ../rules/notes { Note }
 import ../rules/piano { Side, Wire }
 import ../rules/pin { Pin }
@@ -14,12 +14,8 @@ fn advice(tab: BrowserTab) -> List<Text> { tab.texts(css(".advice p")) }
 
 fn result(tab: BrowserTab) -> List<Text> { tab.texts(css(".verdict, .result dd")) }
 
-fn open_flat() -> BrowserTab {
-  open_at(Sitting { session: Session(piano_with([(:a3, -60)])) })
-}
-
 test "a first note, from the felt strip to its grade" {
-  tab = open_flat()
+  tab = open_a3()
   tab.click("Felt strip")
   expect advice(tab)[0] == "Mute the outer strings."
   tab.click("Lay the felt strip")
@@ -30,7 +26,7 @@ test "a first note, from the felt strip to its grade" {
   for _ in 0..3 { tab.click("Raise 0.1¢") }
   tab.click("Settle")
   expect advice(tab)[0] == "That's clean, and the pin is settled."
-  for button in ["Test blow and grade", "Grade it"] { tab.click(button) }
+  grade_note(tab)
   expect result(tab) == ["Clean", "0.0¢", "−0.2¢", "−0.2¢"]
   expect tab.is_visible("The middle pin held under the test blow.")
     and tab.is_visible("1 of 13 notes graded")
@@ -39,7 +35,7 @@ test "a first note, from the felt strip to its grade" {
 }
 
 test "a pin that's graded while twisted springs back first, and there's no second try" {
-  tab = open_flat()
+  tab = open_a3()
   for _ in 0..6 { tab.click("Raise 1.0¢") }
   tab.click("Test blow and grade")
   tab.double_click("Grade it")
@@ -61,7 +57,7 @@ test "a note inherits from the reference that she chose" {
   expect tab.texts(css(".job h2, .scope h2")) == ["Tune F3 from D4", "F3 with D4"]
   tab.click("Lower 1.0¢")
   tab.click("Settle")
-  for button in ["Test blow and grade", "Grade it"] { tab.click(button) }
+  grade_note(tab)
   expect result(tab) == ["Clean", "−0.9¢", "+0.1¢", "−0.8¢"]
 }
 
@@ -73,44 +69,37 @@ test "a note that she puts aside is still graded from the reference that she tun
 
   // C4 is F3's usual reference, and she leaves it 1.5 cents sharp.
   for button in ["C4 middle pin", "Raise 1.0¢", "Raise 1.0¢", "Settle"] { tab.click(button) }
-  for button in [
-    "Test blow and grade",
-    "Grade it",
-    "F3 middle pin",
-    "Test blow and grade",
-    "Grade it",
-  ] {
-    tab.click(button)
-  }
+  grade_note(tab)
+  tab.click("F3 middle pin")
+  grade_note(tab)
 
   expect tab.texts(css(".job h2")) == ["F3, from A3"]
   expect result(tab) == ["Clean", "0.0¢", "+0.1¢", "+0.1¢"]
 }
 
 test "grading an untouched note has to be confirmed" {
-  tab = open_flat()
+  tab = open_a3()
   tab.click("Test blow and grade")
   tab.press("escape")
   expect tab.is_visible("0 of 13 notes graded")
-  tab.click("Test blow and grade")
-  tab.click("Grade it")
+  grade_note(tab)
   expect result(tab) == ["Off", "0.0¢", "−6.0¢", "−6.0¢"]
 }
 
 test "two tabs that grade the same note give it one grade" {
-  tab = open_flat()
+  tab = open_a3()
   other = open_tab("/")
   tab.click("Test blow and grade")
   other.click("Raise 1.0¢")
   other.click("Settle")
-  for button in ["Test blow and grade", "Grade it"] { other.click(button) }
+  grade_note(other)
   tab.click("Grade it")
   expect result(tab) == ["Off", "0.0¢", "−5.2¢", "−5.2¢"] and result(other) == result(tab)
   expect tab.is_visible("1 of 13 notes graded")
 }
 
 test "agreeing to grade a note doesn't grade it on a piano that another tab has started since" {
-  tab = open_flat()
+  tab = open_a3()
   other = open_tab("/")
   tab.click("Test blow and grade")
   for button in ["New piano", "Start again"] { other.click(button) }
@@ -119,7 +108,7 @@ test "agreeing to grade a note doesn't grade it on a piano that another tab has 
 }
 
 test "a note can't be graded while it's muted, or has no reference" {
-  tab = open_flat()
+  tab = open_a3()
   tab.click("Mute A3 middle string")
   expect tab.is_disabled("Test blow and grade")
   tab.click("Take out that mute")
@@ -131,7 +120,7 @@ test "a note can't be graded while it's muted, or has no reference" {
 }
 
 test "a note can't be graded against a string that's muted" {
-  tab = open_at(Sitting { session: graded([(:a3, :fork, 15)]), note: :d4 })
+  tab = open_d4(a3: 15)
   for button in ["Mute A3 left string", "Mute A3 middle string"] { tab.click(button) }
 
   // She hears A3's left string, which is true, and D4 matches the aim exactly.
@@ -153,21 +142,20 @@ test "the coach says how the beats will change" {
       "It's on the wrong side of pure. The beats will slow to a stop, and then pick up toward the aim.",
     ),
   ] {
-    tab = open_at(Sitting { session: graded([(:a3, :fork, a3)]), note: :d4 })
+    tab = open_d4(a3: a3)
     expect advice(tab)[1] == expected
     tab.close()
   }
 }
 
 test "an outer string is tuned to the middle one, before a grade that says nothing of it" {
-  tab = open_flat()
+  tab = open_a3()
   tab.click("A3 left pin")
   tab.click("Take out that mute")
   expect tab.texts(css(".job h2, .scope h2, .advice strong"))
     == ["Tune the unison of A3", "Lower the pitch with the lever.", "A3 alone"]
   for _ in 0..6 { tab.click("Lower 1.0¢") }
-  tab.click("Test blow and grade")
-  tab.click("Grade it")
+  grade_note(tab)
   expect tab.texts(css(".remark")) == ["The middle pin held under the test blow."]
 }
 
@@ -196,7 +184,7 @@ test "a unison isn't called clean until the middle pin is settled" {
   expect advice(tab)[0] == "Settle the middle pin first."
   for button in ["By ear", "A3 middle pin", "Settle", "A3 left pin"] { tab.click(button) }
   expect advice(tab)[0] == "That unison is clean."
-  for button in ["Test blow and grade", "Grade it"] { tab.click(button) }
+  grade_note(tab)
 
   // The blow leaves them 0.2 cents apart.
   expect tab.texts(css(".progress, .rate")) == ["1 of 13 notes graded", "0.10"]
@@ -204,19 +192,21 @@ test "a unison isn't called clean until the middle pin is settled" {
 
 test "when an outer pin springs back, the grade says that it's the middle one that held" {
   tab = open_at(Sitting { session: Session(piano_with([])), side: :left })
-  for button in ["Raise 1.0¢", "Test blow and grade", "Grade it"] { tab.click(button) }
+  tab.click("Raise 1.0¢")
+  grade_note(tab)
   expect tab.texts(css(".remark")) == ["The middle pin held under the test blow."]
 }
 
 test "on an outer pin, she's told that the reference's string is muted" {
-  tab = open_at(Sitting { session: graded([(:a3, :fork, 0)]), note: :d4 })
+  tab = open_d4()
   for button in ["Raise 0.1¢", "Settle", "Mute A3 middle string", "D4 left pin"] {
     tab.click(button)
   }
 
   expect tab.is_disabled("Test blow and grade")
   expect tab.has_text(css(".job"), "A3's middle string is muted.")
-  for button in ["Mute A3 middle string", "Test blow and grade", "Grade it"] { tab.click(button) }
+  tab.click("Mute A3 middle string")
+  grade_note(tab)
   expect tab.is_visible("2 of 13 notes graded")
 }
 
@@ -299,12 +289,12 @@ test "a slow second press on Next grades nothing" {
 }
 
 test "the button asks before it grades a pin that she has moved, and Cancel leaves it twisted" {
-  tab = open_flat()
+  tab = open_a3()
   for button in ["Raise 0.1¢", "Test blow and grade"] { tab.click(button) }
   expect tab.texts(css("dialog h2")) == ["Grade A3?"]
   tab.click("Cancel")
   expect tab.texts(css(".progress, .twist p")) == ["0 of 13 notes graded", "Twisted 0.1¢ sharp"]
-  for button in ["Test blow and grade", "Grade it"] { tab.click(button) }
+  grade_note(tab)
   expect result(tab) == ["Off", "0.0¢", "−6.0¢", "−6.0¢"]
   expect tab.is_visible("The middle pin wasn't settled, and the test blow knocked it 0.1¢ flat.")
   for button in ["Next: D4", "Test blow and grade"] { tab.click(button) }
@@ -330,7 +320,8 @@ test "outer strings that are near the middle one, but not each other, aren't cal
   expect advice(tab)[0] == "That unison is clean."
   tab.click("A3 left pin")
   expect advice(tab)[0] == "That unison is clean."
-  for button in ["Test blow and grade", "Grade it", "Test the unison"] { tab.click(button) }
+  grade_note(tab)
+  tab.click("Test the unison")
   expect tab.texts(css(".outcome h3")) == ["A3's unison is clean, with a spread of 0.3¢."]
 }
 
@@ -384,7 +375,7 @@ test "the other outer string may stay open if it's within 0.3 cents" {
 }
 
 test "the coach and the bench have words for silence, a lone fork and a missing reference" {
-  tab = open_at(Sitting { session: Session(piano_with([(:a3, -40)])) })
+  tab = open_a3(pitch: -40)
   expect advice(tab) == [
     "Raise the pitch with the lever.",
     "The beats will slow down. Go on until they stand still.",

@@ -1,12 +1,12 @@
 import test_tabs { css }
-import ../bench { open_at }
+import ../browsing { open_at, open_d4 }
 import ../rules/samples { graded }
 import ../rules/sitting { Sitting }
 
 with test_tabs
 
 test "the overtones that meet are marked, with the frequencies whose difference is the beat" {
-  tab = open_at(Sitting { session: graded([(:a3, :fork, -40)]), note: :d4 })
+  tab = open_d4(a3: -40)
   expect tab.texts(css(".source, .meets, .hertz"))
     == ["A3", "4", "879.43 Hz", "D4", "3", "882.29 Hz"]
   tab.click("Mute A3 left string")

@@ -1,6 +1,6 @@
 import test_tabs { BrowserTab, css }
+import ../browsing { open_debrief }
 import ../rules/samples { octave_with, repeating }
-import ./debrief { open_debrief }
 
 with test_tabs
 

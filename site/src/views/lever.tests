@@ -1,20 +1,14 @@
 import test_tabs { BrowserTab, css, open_tab, role }
-import ../bench { open_at }
-import ../rules/samples { graded, piano_with, sharp_a3 }
-import ../rules/session { Session }
+import ../browsing { grade_note, open_a3, open_at, style_of }
+import ../rules/samples { graded, sharp_a3 }
 import ../rules/sitting { Sitting }
 
 with test_tabs
 
-// A3 is six cents flat, and its pin twists by two. Each cent is 0.254 beats a second with the fork.
-fn open_flat() -> BrowserTab {
-  open_at(Sitting { session: Session(piano_with([(:a3, -60)])) })
-}
-
 fn rate_and_twist(tab: BrowserTab) -> List<Text> { tab.texts(css(".rate, .twist p")) }
 
 test "a twisted pin springs back under a hard blow" {
-  tab = open_flat()
+  tab = open_a3()
   expect rate_and_twist(tab) == ["1.52", "No twist in the pin"]
   for _ in 0..6 { tab.click("Raise 1.0¢") }
   expect rate_and_twist(tab) == ["0.00", "Twisted 2.0¢ sharp"]
@@ -23,7 +17,7 @@ test "a twisted pin springs back under a hard blow" {
 }
 
 test "a settled pin holds" {
-  tab = open_flat()
+  tab = open_a3()
   for _ in 0..6 { tab.click("Raise 1.0¢") }
   tab.click("Settle")
   expect rate_and_twist(tab) == ["0.13", "No twist in the pin"]
@@ -32,7 +26,7 @@ test "a settled pin holds" {
 }
 
 test "what a hard blow did is forgotten once the lever is used, or moved to another pin" {
-  tab = open_flat()
+  tab = open_a3()
   tab.click("Hard blow")
   expect twist(tab) == "It held"
   for button in each(
@@ -47,7 +41,7 @@ test "what a hard blow did is forgotten once the lever is used, or moved to anot
 }
 
 test "a spring-back isn't told of a pin that another tab has moved the lever to" {
-  tab = open_flat()
+  tab = open_a3()
   for button in ["Raise 1.0¢", "Hard blow"] { tab.click(button) }
   expect twist(tab) == "It sprang back 1.0¢ flat"
   open_tab("/").click("E4 left pin")
@@ -55,13 +49,13 @@ test "a spring-back isn't told of a pin that another tab has moved the lever to"
 }
 
 test "each button moves the pin as far as it says" {
-  tab = open_flat()
+  tab = open_a3()
   for button in ["Lower 1.0¢", "Lower 0.1¢", "Lower 0.1¢", "Raise 0.1¢"] { tab.click(button) }
   expect rate_and_twist(tab) == ["1.80", "Twisted 1.1¢ flat"]
 }
 
 test "turning a muted string's pin changes no beat" {
-  tab = open_flat()
+  tab = open_a3()
   tab.click("A3 left pin")
   tab.click("Sound the fork")
   tab.click("Raise 1.0¢")
@@ -69,7 +63,7 @@ test "turning a muted string's pin changes no beat" {
 }
 
 test "the lever follows a drag, and only while it's held" {
-  tab = open_flat()
+  tab = open_a3()
   lever = role(:img, "The tuning lever")
   tab.point_at(lever, 0.0, -50.0)
   tab.pointer_down()
@@ -117,25 +111,21 @@ test "a hard blow shakes the outer pins while the lever is on a graded middle on
 }
 
 test "an outer pin tells what the grade's blow did to it" {
-  tab = open_flat()
-  for button in ["A3 left pin", "Raise 1.0¢", "Test blow and grade", "Grade it"] {
-    tab.click(button)
-  }
+  tab = open_a3()
+  for button in ["A3 left pin", "Raise 1.0¢"] { tab.click(button) }
+  grade_note(tab)
 
   expect twist(tab) == "It sprang back 1.0¢ flat"
 }
 
-fn style_of(tab: BrowserTab, part: Str) -> Text {
-  (tab.attribute(css(part), "style") else "").replace(" ", "")
-}
-
 test "the head turns ahead of the foot, and the gauge fills on the side of the twist" {
-  tab = open_flat()
+  tab = open_a3()
   for _ in 0..4 { tab.click("Raise 1.0¢") }
-  expect (style_of(tab, ".head"), style_of(tab, ".foot")) == ("rotate:10deg;", "rotate:5deg;")
-  expect style_of(tab, ".gauge div") == "left:50%;width:50%;"
+  expect (style_of(tab, css(".head")), style_of(tab, css(".foot")))
+    == ("rotate:10deg;", "rotate:5deg;")
+  expect style_of(tab, css(".gauge div")) == "left:50%;width:50%;"
   for _ in 0..3 { tab.click("Lower 1.0¢") }
-  expect style_of(tab, ".gauge div") == "left:25%;width:25%;"
+  expect style_of(tab, css(".gauge div")) == "left:25%;width:25%;"
 }
 
 test "a drag ends if the lever is moved to another pin" {
@@ -153,7 +143,7 @@ const handle = css(".handle")
 // On a phone the lever is 224 pixels wide. So a finger's slack is 20 units of the drawing, and
 // after that each two units are a tenth of a cent.
 fn open_on_phone() -> BrowserTab {
-  tab = open_flat()
+  tab = open_a3()
   tab.resize(360, 500)
   tab
 }

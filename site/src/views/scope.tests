@@ -1,12 +1,11 @@
 import test_tabs { BrowserTab, css, wait }
-import ../bench { open_at }
+import ../browsing { open_a3, open_at, open_d4, open_debrief }
 import ../rules/notes { Note }
 import ../rules/overtones { Pitch, plain_overtone }
 import ../rules/piano { Side, neglected }
 import ../rules/samples { graded, octave_with, piano_with }
 import ../rules/session { Session }
 import ../rules/sitting { Sitting }
-import ./debrief { open_debrief }
 
 with test_tabs
 
@@ -14,13 +13,9 @@ fn readout(tab: BrowserTab) -> List<Text> {
   tab.texts(css(".scope h2, .scope hgroup p, .scope dd"))
 }
 
-// A3 is four cents flat, and all else is true. The rates were worked out apart from this code.
-fn open_with_flat_a3() -> BrowserTab {
-  open_at(Sitting { session: graded([(:a3, :fork, -40)]), note: :d4 })
-}
-
+// A3 is four cents flat in most of these. The rates were worked out apart from this code.
 test "the figures are those of whichever keys are held" {
-  tab = open_with_flat_a3()
+  tab = open_d4(a3: -40)
   expect readout(tab)
     == ["A3 with D4", "A fourth. Partials 4 and 3 meet.", "0.83 wide", "2.87 wide"]
   tab.click("Play G3")
@@ -33,7 +28,7 @@ test "the figures are those of whichever keys are held" {
 }
 
 test "a string counts only while it's open" {
-  tab = open_with_flat_a3()
+  tab = open_d4(a3: -40)
   tab.click("Mute A3 left string")
   expect readout(tab)[1..] == ["3 beats are tangled together.", "0.83 wide", "0.83 to 2.87"]
   tab.click("Mute A3 middle string")
@@ -45,7 +40,7 @@ test "a string counts only while it's open" {
 }
 
 test "with all of one key muted, the other's strings beat as a unison" {
-  tab = open_with_flat_a3()
+  tab = open_d4(a3: -40)
   tab.click("Mute A3 left string")
   expect readout(tab)[2..] == ["0.83 wide", "0.83 to 2.87"]
   tab.click("Mute D4 middle string")
@@ -55,7 +50,7 @@ test "with all of one key muted, the other's strings beat as a unison" {
 }
 
 test "holding a key whose strings are all muted doesn't change the rate" {
-  tab = open_with_flat_a3()
+  tab = open_d4(a3: -40)
   key = each("E4", "B3")
   for button in ["Mute A3 left string", "Mute {key} middle string", "Play D4"] { tab.click(button) }
   expect tab.texts(css(".scope h2, .rate")) == ["A3 alone", "2.03"]
@@ -89,7 +84,7 @@ test "whatever else is held, a wholly muted key changes no figure, and not the a
 }
 
 test "tapping times the beat, until the pin is moved" {
-  tab = open_with_flat_a3()
+  tab = open_d4(a3: -40)
   tab.click("Tap the beat")
   for _ in 0..4 {
     wait(1250ms)
@@ -104,7 +99,7 @@ test "tapping times the beat, until the pin is moved" {
 }
 
 test "by ear, she's given the aim, but not the rate, the frequencies or the way to turn" {
-  tab = open_with_flat_a3()
+  tab = open_d4(a3: -40)
   given = css(".aim, .rate, .advice strong")
   expect tab.texts(given) == ["Lower the pitch with the lever.", "0.83 wide", "2.87 wide"]
   expect tab.has_text(css(".ladder"), "Hz")
@@ -115,17 +110,13 @@ test "by ear, she's given the aim, but not the rate, the frequencies or the way 
 }
 
 test "a count is of the strings that are sounding, and of no others" {
-  tab = open_with_flat_a3()
+  tab = open_d4(a3: -40)
   tab.click("Tap the beat")
   tab.click("Mute C4 left string")
   expect tab.texts(css(".count p")) == ["Counting…"]
   tab.click("Stop")
   tab.press("t")
   expect tab.texts(css(".count p")) == ["Tap as each swell reaches the lamp, to time it yourself."]
-}
-
-fn open_with_fork(a3: Pitch) -> BrowserTab {
-  open_at(Sitting { session: Session(piano_with([(:a3, a3)])) })
 }
 
 fn count_after(tab: BrowserTab, gap: Duration) -> Text {
@@ -135,7 +126,7 @@ fn count_after(tab: BrowserTab, gap: Duration) -> Text {
 }
 
 test "a slow beat can be timed" {
-  tab = open_with_fork(3)
+  tab = open_a3(pitch: 3)
   expect [0s, 13.1s, 13.1s, 30s].map(gap => count_after(tab, gap)) == [
     "Counting…",
     "You counted 1 beat in 13.1 s, which is 0.08 a second.",
@@ -145,7 +136,7 @@ test "a slow beat can be timed" {
 }
 
 test "a count of a fast beat outlasts a gap of 7 seconds, but not one of 9" {
-  tab = open_with_fork(-80)
+  tab = open_a3(pitch: -80)
   expect [0s, 7s, 9s].map(gap => count_after(tab, gap))
     == ["Counting…", "You counted 1 beat in 7.0 s, which is 0.14 a second.", "Counting…"]
 }
@@ -249,7 +240,7 @@ test "a third key lets go of the oldest, even if it's wholly muted" {
 }
 
 test "a rest straight after the first tap is counted as a beat" {
-  tab = open_at(Sitting { session: graded([(:a3, :fork, 0)]), note: :d4 })
+  tab = open_d4()
   expect [0s, 6s, 1.2s].map(gap => count_after(tab, gap)).last()
     == "You counted 2 beats in 7.2 s, which is 0.28 a second."
 }

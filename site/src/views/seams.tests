@@ -1,6 +1,6 @@
 import test_tabs { css }
+import ../browsing { open_debrief }
 import ../rules/samples { graded }
-import ./debrief { open_debrief }
 
 with test_tabs
 

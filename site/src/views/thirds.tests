@@ -1,9 +1,8 @@
 import test_tabs { BrowserTab, css }
-import ../bench { open_at }
+import ../browsing { grade_note, open_at, open_debrief, style_of }
 import ../rules/notes { Note }
 import ../rules/samples { octave_with, repeating }
 import ../rules/sitting { Sitting }
-import ./debrief { open_debrief }
 
 with test_tabs
 
@@ -24,8 +23,8 @@ fn marked(tab: BrowserTab) -> List<Text> {
 
 fn bars(tab: BrowserTab) -> List<Text> {
   List.filled_by(tab.count(css(".thirds li")), at => {
-    style = tab.attribute(css(".thirds li:nth-child({at + 1}) .bar div"), "style") else ""
-    style.replace("width:", "").replace(";", "").trim()
+    style = style_of(tab, css(".thirds li:nth-child({at + 1}) .bar div"))
+    style.replace("width:", "").replace(";", "")
   })
 }
 
@@ -33,7 +32,9 @@ test "there's no list until both notes of a major third are graded" {
   tab = open_at(Sitting { session: octave_with([], count: 4), note: :f3 })
   tab.click("Debrief")
   expect tab.is_visible("Unisons") and not tab.is_visible("The run of thirds")
-  for button in ["Bench", "Test blow and grade", "Grade it", "Debrief"] { tab.click(button) }
+  tab.click("Bench")
+  grade_note(tab)
+  tab.click("Debrief")
   expect tab.is_visible("The run of thirds")
   expect tab.texts(css(".thirds li > :is(b, span)")) == ["F3 with A3", "6.74 wide Aim 6.74 wide"]
 }

@@ -1,5 +1,5 @@
 import test_tabs { BrowserTab, css, wait }
-import ../bench { open_at }
+import ../browsing { open_at, open_d4 }
 import ../rules/samples { graded }
 import ../rules/sitting { Sitting }
 
@@ -26,7 +26,7 @@ fn pinches(tab: BrowserTab, lane: Str) -> List<Int> {
 
 // Four seconds are 540 units, so a beat of 0.833 a second is 162 long, and starts at its loudest.
 test "the swells are drawn at the rate that's heard, above those to aim for" {
-  tab = open_at(Sitting { session: graded([(:a3, :fork, -40)]), note: :d4 })
+  tab = open_d4(a3: -40)
   expect pinches(tab, ".wanted") == [81, 243, 405]
   expect pinches(tab, ".heard").size == 11
   tab.click("Mute D4 middle string")
@@ -34,7 +34,7 @@ test "the swells are drawn at the rate that's heard, above those to aim for" {
 }
 
 test "the aim's lane has no swells for a unison, and is empty if nothing sounds" {
-  tab = open_at(Sitting { session: graded([(:a3, :fork, -40)]), note: :d4 })
+  tab = open_d4(a3: -40)
   for button in ["Mute A3 left string", "Mute D4 middle string"] { tab.click(button) }
   wait(500ms)
   expect top_edge(tab, ".wanted").all(it => it == 126.0) and tab.texts(css(".lane")) == ["Aim"]
@@ -43,7 +43,7 @@ test "the aim's lane has no swells for a unison, and is empty if nothing sounds"
 }
 
 test "the swells flow toward the lamp at the pace of the clock" {
-  tab = open_at(Sitting { session: graded([(:a3, :fork, 0)]), note: :d4 })
+  tab = open_d4()
   wait(1s)
   before = pinches(tab, ".heard")[1]
   wait(1s)
@@ -68,7 +68,7 @@ test "the lamp is as bright as the swell that has reached it" {
 }
 
 test "the trace starts afresh with the sound when she comes back to the tab" {
-  tab = open_at(Sitting { session: graded([(:a3, :fork, 0)]), note: :d4 })
+  tab = open_d4()
   wait(1s)
   expect pinches(tab, ".heard") != [81, 243, 405]
   tab.hide()
@@ -84,7 +84,7 @@ fn drawing(tab: BrowserTab) -> List<Text?> {
 }
 
 test "with reduced motion the trace and the lamp stand still, but show the strings as they are" {
-  tab = open_at(Sitting { session: graded([(:a3, :fork, 0)]), note: :d4 })
+  tab = open_d4()
   tab.set_reduced_motion(true)
   tab.reload()
   before = drawing(tab)
@@ -98,7 +98,7 @@ test "with reduced motion the trace and the lamp stand still, but show the strin
 }
 
 test "the trace stops and starts with reduced motion, even while a note is held" {
-  tab = open_at(Sitting { session: graded([(:a3, :fork, 0)]), note: :d4 })
+  tab = open_d4()
   wait(500ms)
   tab.set_reduced_motion(true)
   wait(500ms)

@@ -1,6 +1,7 @@
 import json
 import test_tabs { BrowserTab, css, open_tab }
-import ../bench { open_at, open_saved, saved_with_a_gap }
+import ../bench { saved_with_a_gap }
+import ../browsing { grade_note, open_at, open_saved }
 import ../rules/notes { Note }
 import ../rules/overtones { Pitch }
 import ../rules/samples { sharp_a3, tested_a3 }
@@ -49,9 +50,9 @@ test "a result stands until an outer string's pitch changes" {
   tab = open_at(Sitting { session: sharp_a3(17, 14), side: :left })
   for button in ["Test the unison", "Felt strip", "Hard blow", "Settle"] { tab.click(button) }
   tab.reload()
-  for button in ["Next: D4", "Raise 0.1¢", "Test blow and grade", "Grade it", "A3 left pin"] {
-    tab.click(button)
-  }
+  for button in ["Next: D4", "Raise 0.1¢"] { tab.click(button) }
+  grade_note(tab)
+  tab.click("A3 left pin")
 
   expect tab.is_visible("2 of 13 notes graded") and outcome(tab) == clean
   for button in ["Raise 0.1¢", "Lower 0.1¢"] { tab.click(button) }
@@ -61,9 +62,8 @@ test "a result stands until an outer string's pitch changes" {
 
 test "a new piano has no results" {
   tab = open_at(Sitting { session: tested_a3(17, 14) })
-  for button in ["New piano", "Start again", "Raise 0.1¢", "Test blow and grade", "Grade it"] {
-    tab.click(button)
-  }
+  for button in ["New piano", "Start again", "Raise 0.1¢"] { tab.click(button) }
+  grade_note(tab)
 
   expect outcome(tab)[0] == "A3's unison is untested."
 }

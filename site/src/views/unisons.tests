@@ -1,6 +1,6 @@
 import test_tabs { BrowserTab, css, wait }
+import ../browsing { open_debrief, style_of }
 import ../rules/samples { graded, octave_with, repeating, sharp_a3, tested_a3 }
-import ./debrief { open_debrief }
 
 with test_tabs
 
@@ -9,10 +9,7 @@ fn listed(tab: BrowserTab) -> List<Text> { tab.texts(css(".unisons .words")) }
 fn clean_count(tab: BrowserTab) -> Text? { tab.texts(css(".summary dd")).last() }
 
 fn place(tab: BrowserTab, row: Int, letter: Str) -> Text {
-  (tab.attribute(css(".unisons li:nth-child({row}) span", text: letter), "style") else "").replace(
-    " ",
-    "",
-  )
+  style_of(tab, css(".unisons li:nth-child({row}) span", text: letter))
 }
 
 test "the graded notes are listed from low to high, and drawn to one scale" {
