@@ -63,7 +63,7 @@ MISTAKES = [
     ("the story says that every heir canceled", "views/story.stet",
      "at {note_list(canceled)}", "at {note_list(heirs)}", "views/debrief"),
     ("a count goes by the first beat alone", "counting.stet",
-     "time, bench.rates)", "time, bench.rates[..1])", "views/scope"),
+     "time, bench.rates)", "time, bench.rates[..1])", "counting"),
     ("the wrong string is said to be muted", "views/job.stet",
      ':muted(note) => "{note.label}', ':muted(_) => "{bench.note.label}', "views/job"),
     ("the aim flows at half speed", "views/trace.stet",
@@ -102,7 +102,7 @@ MISTAKES = [
     ("a tap that's just in time is a rest", "rules/stopwatch.stet",
      "> 1.5 *", ">= 1.5 *", "rules/stopwatch"),
     ("Listen stops at the top of the bench", "bench.stet",
-     'scroll_down_to("beats")', 'Window.scroll("html", 0, 0)', "views/scope"),
+     'scroll_down_to("beats")', 'Window.scroll("html", 0, 0)', "views/listen_button"),
     ("a silent bench has an aim's lane", "views/trace.stet",
      "{ [0.0, rate] } else { [] }", "{ [0.0, rate] } else { [0.0] }", "views/trace"),
 ]

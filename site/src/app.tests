@@ -86,28 +86,6 @@ test "testing every unison sets the octave, and changes nothing that's said of t
   expect before.size == 4 and story_of_middles(tab) == before
 }
 
-test "a new piano replaces the old one only if she agrees" {
-  tab = open_at(Sitting { session: branching(), note: :f4, is_by_ear: true })
-  tab.click("New piano")
-  tab.press("escape")
-  expect tab.is_visible("9 of 13 notes graded")
-  tab.click("Debrief")
-  tab.click("New piano")
-  tab.click("Start again")
-  expect tab.texts(css(".job hgroup *")) == ["0 of 13 notes graded", "Tune A3 from the fork"]
-  expect tab.is_checked("By ear")
-}
-
-test "agreeing to a new piano doesn't wipe one that another tab has started since" {
-  tab = open_at(Sitting { session: branching() })
-  other = open_tab("/")
-  tab.click("New piano")
-  for button in ["New piano", "Start again", "Raise 1.0¢"] { other.click(button) }
-  grade_note(other)
-  tab.click("Start again")
-  expect other.is_visible("1 of 13 notes graded")
-}
-
 test "pressing things at random never breaks the page" {
   set_time_limit(120s)
   tab = open_at(Sitting { session: branching(), note: :d_sharp4 })

@@ -1,6 +1,6 @@
-// What the page's tests share: ways to open it, to grade a note and to read a style.
+// What the page's tests share: ways to open it, to grade a note and to read it back.
 import json
-import test_tabs { BrowserTab, open_blank_tab }
+import test_tabs { BrowserTab, css, open_blank_tab }
 import ./rules/overtones { Pitch }
 import ./rules/samples { graded, piano_with }
 import ./rules/session { Session }
@@ -41,6 +41,9 @@ pub fn grade_note(tab: BrowserTab) {
   tab.click("Test blow and grade")
   tab.click("Grade it")
 }
+
+// The verdict, and then the inherited, new and whole errors.
+pub fn grade_shown(tab: BrowserTab) -> List<Text> { tab.texts(css(".verdict, .result dd")) }
 
 // An element's own style, without its spaces.
 pub fn style_of(tab: BrowserTab, target: Str) -> Text {
