@@ -30,23 +30,25 @@ def running(command, **options):
         process.wait()
 
 
-def wait_until(condition):
+def wait_until(condition, complaint="The page didn't open."):
     for _ in range(240):
         with contextlib.suppress(OSError):
             if condition():
                 return
         time.sleep(0.25)
-    sys.exit("The page didn't open.")
+    sys.exit(complaint)
 
 
 class Tab:
     """The page, driven by the DevTools protocol over a pair of pipes."""
 
-    def __init__(self, commands, replies):
+    def __init__(self, commands, replies, allows_any_script):
         self.commands, self.replies, self.unread, self.count = commands, replies, b"", 0
         self.session = {}
-        target = self.call("Target.createTarget", url=ADDRESS)["targetId"]
+        target = self.call("Target.createTarget", url="about:blank")["targetId"]
         self.session = self.call("Target.attachToTarget", targetId=target, flatten=True)
+        self.call("Page.setBypassCSP", enabled=allows_any_script)
+        self.call("Page.navigate", url=ADDRESS)
         wait_until(lambda: self.text(".progress"))
 
     def call(self, method, **params):
@@ -76,7 +78,7 @@ class Tab:
 
 
 @contextlib.contextmanager
-def opened(profile):
+def opened(profile, allows_any_script=False):
     """Opens the page in a browser of its own, which is killed at the end."""
     (its_input, commands), (replies, its_output) = os.pipe(), os.pipe()
 
@@ -90,7 +92,7 @@ def opened(profile):
                "--remote-debugging-pipe", f"--user-data-dir={profile}"]
     with running(command, preexec_fn=connect, close_fds=False):
         os.close(its_output)
-        yield Tab(commands, replies)
+        yield Tab(commands, replies, allows_any_script)
 
 
 def a_grade_outlasts_a_killed_browser(profile):
@@ -106,30 +108,49 @@ def a_grade_outlasts_a_killed_browser(profile):
         return before is not None and tab.text(".result") == before
 
 
-# Records all that's sent to the loudspeaker.
+# Records all that's sent to the loudspeaker. It's a worklet, which runs on the audio thread and so
+# misses nothing. A ScriptProcessor waits for the page's own thread, and when that was late its
+# recording had a splice, which split one beat in two or hid one.
 RECORDER = """
+    const worklet = `registerProcessor("recorder", class extends AudioWorkletProcessor {
+        process([[heard]]) {
+            this.port.postMessage(heard ?? new Float32Array(128))
+            return true
+        }
+    })`
     const connect = AudioNode.prototype.connect
+    let recorder
+    async function record(context) {
+        await context.audioWorklet.addModule(URL.createObjectURL(new Blob([worklet], { type: "text/javascript" })))
+        const node = new AudioWorkletNode(context, "recorder")
+        node.port.onmessage = event => samples.push(...event.data)
+        window.sampleRate = context.sampleRate
+        connect.call(node, context.destination)
+        return node
+    }
+    window.samples = []
     AudioNode.prototype.connect = function (to) {
         if (to instanceof AudioDestinationNode) {
-            if (!window.recorder) {
-                window.samples = []
-                window.recorder = to.context.createScriptProcessor(16384, 1, 1)
-                recorder.onaudioprocess = event => samples.push(...event.inputBuffer.getChannelData(0))
-                connect.call(recorder, to)
-            }
-            connect.call(this, recorder)
+            recorder ??= record(to.context)
+            recorder.then(node => connect.call(this, node))
         }
         return connect.apply(this, arguments)
     }
 """
 
 
+def recorded(tab, seconds):
+    """The next few seconds of sound. They go by the audio clock, which a busy machine slows."""
+    tab.run("samples.length = 0")
+    wait_until(lambda: tab.run(f"samples.length >= {seconds} * window.sampleRate"), "There's no sound.")
+    return tab.run("[samples.map(it => Math.round(it * 1e4)), sampleRate]")
+
+
 def beats_heard(tab, hertz):
     """How often a second the sound near that frequency fades."""
-    time.sleep(1.5)
-    tab.run("samples.length = 0")
-    time.sleep(5)
-    samples, rate = tab.run("[samples.map(it => Math.round(it * 1e4)), recorder.context.sampleRate]")
+    # A note is loudest just after it's struck, so that part is let go by.
+    recorded(tab, 1.5)
+    samples, rate = recorded(tab, 5)
     size, step = 2048, 256
     probe = [math.sin(math.pi * at / size) ** 2 * cmath.exp(2j * math.pi * hertz * at / rate)
              for at in range(size)]
@@ -145,7 +166,8 @@ def beats_heard(tab, hertz):
 
 
 def the_sound_beats_at_the_rate_shown(profile):
-    with opened(profile) as tab:
+    # The page's content policy would refuse the recorder's worklet.
+    with opened(profile, allows_any_script=True) as tab:
         tab.run(RECORDER)
         tab.click("Felt strip", "Turn sound on")
 
@@ -154,7 +176,9 @@ def the_sound_beats_at_the_rate_shown(profile):
             tab.click(*keys, "Lower 1.0¢")
             while (shown := float(tab.text(".rate").split()[0])) < 1:
                 tab.click("Lower 1.0¢")
-            if abs(beats_heard(tab, hertz) - shown) > 0.03:
+            heard = beats_heard(tab, hertz)
+            if abs(heard - shown) > 0.03:
+                print(f"Near {hertz} Hz the sound beats at {heard:.3f}, but {shown} is shown.")
                 return False
         return True
 
