@@ -43,15 +43,15 @@ MISTAKES = [
     ("reduced motion is ignored later", "views/trace.stet",
      "sound.is_in_view, @wants_stillness", "sound.is_in_view", "views/trace"),
     ("the lever turns only middle pins", "bench.stet",
-     "(at_note, at_side) = (@note, @side)", "(at_note, at_side) = (@note, Side.middle)", "model"),
+     "side) => it.work_pin(note, side,", "_) => it.work_pin(note, :middle,", "model"),
     ("a hard blow strikes only A3", "bench.stet",
-     "it.session.strike_hard(at_note)", "it.session.strike_hard(:a3)", "model"),
+     "note, _) => it.session.strike_hard(note)", "_, _) => it.session.strike_hard(:a3)", "model"),
     ("grading settles the pin first", "bench.stet",
      "  var next = copy seen\n",
      "  var next = copy seen\n  next.work_pin(seen.note, seen.side, :settle)\n", "model"),
     ("the test blow isn't heard", "bench.stet",
-     "if replace_sitting(seen, next) { show_blow(before) }",
-     "_ = (replace_sitting(seen, next), before)", "sound"),
+     "if saving.replace_sitting(seen, next) { show_blow(before) }",
+     "_ = (saving.replace_sitting(seen, next), before)", "sound"),
     ("G's question isn't heeded", "bench.stet",
      'accept: "Grade it") { give_grade', 'accept: "Grade it") or true { give_grade', "commands"),
     ("a new error is labeled as inherited", "views/job.stet",
@@ -73,7 +73,7 @@ MISTAKES = [
      "bench.sounding", "bench.held", "sound"),
 
     ("a unison's test is always of A3", "bench.stet",
-     "it.session.test_unison(at_note)", "it.session.test_unison(:a3)", "model"),
+     "note, _) => it.session.test_unison(note)", "_, _) => it.session.test_unison(:a3)", "model"),
     ("a unison's left string is shown twice", "views/unison_panel.stet",
      "outer={tested.right}", "outer={tested.left}", "views/unison_panel"),
     ("a unison's coach mutes the wrong string", "views/coach_after_grade.stet",

@@ -10,6 +10,7 @@ import ./rules/notes { Note }
 import ./rules/session { Session }
 import ./rules/sitting { Sitting }
 import ./rules/thirds { Third }
+import ./saving
 import ./sound
 import ./speaker { Speaker, WebAudio }
 import ./views/debrief { Debrief }
@@ -23,8 +24,8 @@ import ./views/unison_panel { UnisonPanel }
 with Speaker = WebAudio {}
 
 // Starting a session over would wipe its grades, so only a first visit and "New piano" may do that.
-claim never uses Session.new except [bench.new_session]
-claim never uses bench.new_session except [bench.first_sitting, bench.ask_for_new_piano]
+claim never uses Session.new except [saving.new_session]
+claim never uses saving.new_session except [saving.first_sitting, bench.ask_for_new_piano]
 
 spec fn question_on(note: Note, ending: Str) -> Text { "Grade {note.label}{ending}" }
 
@@ -37,7 +38,7 @@ claim before Session.grade(_, note, _) {
 // What can't be undone is done only by the code that asks first.
 claim never uses Session.grade except [bench.give_grade]
 claim never uses bench.give_grade except [bench.ask_to_grade]
-claim never uses bench.replace_sitting except [bench.give_grade, bench.ask_for_new_piano]
+claim never uses saving.replace_sitting except [bench.give_grade, bench.ask_for_new_piano]
 
 // Only the sitting turns a pin, since it has to know what each note was tuned from.
 claim never uses Session.work_pin except [Sitting.work_pin]
@@ -48,7 +49,7 @@ claim never uses Held.aim except [beats.aim, Third.aim]
 view Page() {
   <main class="dark workshop" on.keydown={commands.press(event)}>
     <Masthead/>
-    if bench.is_unreadable {
+    if saving.is_unreadable {
       <p class="alert warning" role="alert">
         "Your saved work couldn't be read, so it has been set aside."
       </p>

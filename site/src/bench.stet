@@ -1,34 +1,20 @@
-// The page's state: the sitting, which is saved at each change, and what's being played.
-import json
-import storage
+// The page's state: the note in hand, and what's being played.
 import widgets/dialog
-import widgets/toasts
 import ./rules/beats { Held }
 import ./rules/coach_after_grade
 import ./rules/coach_before_grade
 import ./rules/notes { Note, Source }
-import ./rules/piano { Side, neglected }
-import ./rules/session { Session, Stroke }
+import ./rules/piano { Side }
+import ./rules/session { Stroke }
 import ./rules/sitting { Sitting }
+import ./saving
 
-pub fn new_session() -> Session { Session(neglected(Random.below(1_000_000))) }
-
-// Earlier versions of the page saved in `:local`, which doesn't outlast a crash as `:unsent` does.
-fn earlier_sitting() -> Sitting? { json.try_decode<Sitting>(try Storage.get(:local, "sitting")) }
-
-var first_sitting = earlier_sitting() else Sitting { session: new_session() }
-
-live saved =
-  storage.slot("sitting", @first_sitting, area: :unsent, on.outside_change: @sprang = none)
-
-pub live is_unreadable = @saved.is_unreadable
-pub live sitting = @saved.value
-pub live session = @sitting.session
-pub live note = @sitting.note
-pub live side = @sitting.side
-pub live is_by_ear = @sitting.is_by_ear
+pub live session = saving.sitting.session
+pub live note = saving.sitting.note
+pub live side = saving.sitting.side
+pub live is_by_ear = saving.sitting.is_by_ear
 pub live wire = @session.piano.wire(@note, @side)
-pub live reference = @sitting.reference()
+pub live reference = saving.sitting.reference()
 pub live grade = @session.grade_of(@note)
 pub live is_locked = @session.is_locked(@note, @side)
 
@@ -55,7 +41,7 @@ pub var screen = Screen.bench
 
 pub live held: Held = match @playing {
   _ if @screen == :debrief => :nothing
-  :job => @sitting.keys_to_play()
+  :job => saving.sitting.keys_to_play()
   :own(keys) => keys
 }
 
@@ -68,9 +54,9 @@ pub live aim = beats.aim(@session.piano, @held)
 // The keys are struck afresh whenever this changes, but not when a pin is turned.
 pub live strike = (@voices.map(voice => voice.label()), @blows, @is_sound_on)
 
-pub live is_playing_job = @held.is_same_as(@sitting.keys_to_play())
-pub live advice_before_grade = coach_before_grade.advise(@sitting, @held)
-pub live advice_after_grade = coach_after_grade.advise(@sitting, @held)
+pub live is_playing_job = @held.is_same_as(saving.sitting.keys_to_play())
+pub live advice_before_grade = coach_before_grade.advise(saving.sitting, @held)
+pub live advice_after_grade = coach_after_grade.advise(saving.sitting, @held)
 
 pub live can_grade = @reference is some(source) and @session.refusal(@note, source) is none
 pub live can_test_unison = @session.can_test_unison(@note)
@@ -80,19 +66,28 @@ live is_untouched = @middle_pin.pitch == @middle_pin.found_at
 
 pub fn show(next: Screen) { @screen = next }
 
-pub fn move_lever(to_note: Note, to_side: Side) {
-  @saved.change(it => it.move_lever(to_note, to_side))
-  @sprang = none
+pub fn forget_blow() { @sprang = none }
+
+// Changes the note and the pin that this tab shows the lever on. Another tab may have moved the
+// lever since, so going by the saved sitting's own would change one that she isn't looking at.
+fn change_in_hand(make_change: pure fn(edit Sitting, Note, Side)) {
+  (shown_note, shown_side) = (@note, @side)
+  saving.change(it => make_change(edit it, shown_note, shown_side))
+}
+
+pub fn move_lever(note: Note, side: Side) {
+  saving.change(it => it.move_lever(note, side))
+  forget_blow()
   if @held != :nothing { @playing = :job }
 }
 
-pub fn go_to_pin(to_note: Note, to_side: Side) {
+pub fn go_to_pin(note: Note, side: Side) {
   show(:bench)
-  move_lever(to_note, to_side)
+  move_lever(note, side)
 
   // On a phone, the unison's panel is a long way from the buttons that lead to it. Coming to it
   // from the top leaves the lever in view above it.
-  if to_side != :middle { scroll_down_to("unison") }
+  if side != :middle { scroll_down_to("unison") }
 }
 
 fn scroll_down_to(id: Str) {
@@ -102,18 +97,17 @@ fn scroll_down_to(id: Str) {
 
 pub fn go_to_next_note() {
   match @session.next_pin() {
-    some((to_note, to_side)) => go_to_pin(to_note, to_side)
+    some((note, side)) => go_to_pin(note, side)
     none => show(:debrief)
   }
 }
 
 pub fn choose_reference(source: Source) {
-  at_note = @note
-  @saved.change(it => it.chosen_references[at_note] = source)
+  change_in_hand((it, note, _) => it.chosen_references[note] = source)
   if @held != :nothing { @playing = :job }
 }
 
-pub fn set_by_ear(is_on: Bool) { @saved.change(it => it.is_by_ear = is_on) }
+pub fn set_by_ear(is_on: Bool) { saving.change(it => it.is_by_ear = is_on) }
 
 pub fn toggle_sound() { @sound_choice = not @is_sound_on }
 
@@ -139,39 +133,38 @@ pub fn listen_to(lower: Note, upper: Note) {
   scroll_down_to("beats")
 }
 
-pub fn set_mute(of_note: Note, of_side: Side, is_muted: Bool) {
-  @saved.change(it => it.session.set_mute(of_note, of_side, is_muted))
+pub fn set_mute(note: Note, side: Side, is_muted: Bool) {
+  saving.change(it => it.session.set_mute(note, side, is_muted))
 }
 
 pub fn open_strings() {
-  at_note = @note
-  @saved.change(it => it.session.open_strings(at_note))
+  change_in_hand((it, note, _) => it.session.open_strings(note))
 }
 
 pub fn toggle_strip() {
   is_in = not @session.piano.has_strip()
-  @saved.change(it => it.session.set_strip(is_in))
+  saving.change(it => it.session.set_strip(is_in))
 }
 
 pub fn work_pin(stroke: Stroke) {
-  (at_note, at_side) = (@note, @side)
-  @saved.change(it => it.work_pin(at_note, at_side, stroke))
-  @sprang = none
+  change_in_hand((it, note, side) => it.work_pin(note, side, stroke))
+  forget_blow()
 }
 
 pub fn strike_hard() {
-  (at_note, before) = (@note, @wire.pin.pitch)
-  @saved.change(it => it.session.strike_hard(at_note))
+  before = @wire.pin.pitch
+  change_in_hand((it, note, _) => it.session.strike_hard(note))
   show_blow(before)
 }
 
 pub fn test_unison() {
   if not @can_test_unison { return }
-  (at_note, before) = (@note, @wire.pin.pitch)
-  @saved.change(it => it.session.test_unison(at_note))
+  (tested, before) = (@note, @wire.pin.pitch)
+  change_in_hand((it, note, _) => it.session.test_unison(note))
 
-  // The change is made to the newest saved work, in which another tab may have muted a string.
-  if @session.can_test_unison(at_note) { show_blow(before) }
+  // The change is made to the newest saved work, in which another tab may have muted a string
+  // or moved the lever.
+  if @session.can_test_unison(tested) { show_blow(before) }
 }
 
 // A blow is felt through the lever, and heard on its note, whatever else was being played.
@@ -181,28 +174,12 @@ fn show_blow(pitch_before: Int) {
   @blows += 1
 }
 
-// For what can't be undone. She decided on it while looking at `seen`, so it's dropped if another
-// tab has changed the sitting since.
-fn replace_sitting(seen: Sitting, next: Sitting) -> Bool {
-  is_done = @saved.change(it => {
-    if it != seen { return false }
-    it = next
-    true
-  })
-
-  if not is_done {
-    toasts.show("The piano changed meanwhile, so nothing was done.", kind: :warning)
-  }
-
-  is_done
-}
-
 fn give_grade(seen: Sitting) {
   source = seen.reference() else return
   var next = copy seen
   _ = next.session.grade(seen.note, source) catch _ { return }
   before = seen.session.piano.wire(seen.note, seen.side).pin.pitch
-  if replace_sitting(seen, next) { show_blow(before) }
+  if saving.replace_sitting(seen, next) { show_blow(before) }
 }
 
 pub action ask_to_grade() {
@@ -210,7 +187,7 @@ pub action ask_to_grade() {
 
   // The button is disabled where a grade would be refused, but the shortcut isn't.
   if not @can_grade { return }
-  seen = copy @sitting
+  seen = copy saving.sitting
   (question, detail) = if @is_untouched {
     (
       "Grade {seen.note.label} already?",
@@ -226,7 +203,7 @@ pub action ask_to_grade() {
 pub action ask_for_new_piano() {
   skip if running
 
-  seen = copy @sitting
+  seen = copy saving.sitting
   detail = "Your work on this one, and its debrief, will be gone."
   if not await dialog.confirm(
     "Start on a new piano?",
@@ -237,11 +214,14 @@ pub action ask_for_new_piano() {
     return
   }
 
-  if not replace_sitting(seen, Sitting { session: new_session(), is_by_ear: seen.is_by_ear }) {
+  if not saving.replace_sitting(seen, Sitting {
+    session: saving.new_session(),
+    is_by_ear: seen.is_by_ear,
+  }) {
     return
   }
 
-  @sprang = none
+  forget_blow()
   @playing = :job
   show(:bench)
 }

@@ -42,6 +42,10 @@ pub fn grade_note(tab: BrowserTab) {
   tab.click("Grade it")
 }
 
+pub fn pin_in_hand(tab: BrowserTab) -> Text? {
+  tab.attribute(css(".pin[aria-pressed=true]"), "aria-label")
+}
+
 // The verdict, and then the inherited, new and whole errors.
 pub fn grade_shown(tab: BrowserTab) -> List<Text> { tab.texts(css(".verdict, .result dd")) }
 

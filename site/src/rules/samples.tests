@@ -1,4 +1,5 @@
 // The pianos and sessions that tests share.
+import json
 import ./notes { Note, Source, usual_order }
 import ./overtones { Pitch }
 import ./piano { Piano, Trichord, Wire }
@@ -67,4 +68,30 @@ pub fn octave_with(errors: [(Note, Pitch)], count: Int = 13) -> Session {
 // An error for every note, found by going round these again and again in the usual order.
 pub fn repeating(errors: [Pitch]) -> List<(Note, Pitch)> {
   List.filled_by(usual_order.size, at => (usual_order[at], errors[at % errors.size]))
+}
+
+fn earlier_wire(pitch: Int, is_muted: Bool) -> Text {
+  pin = json.fill(`{"pitch":?,"foot":?,"grip":20,"found_at":?}`, pitch, pitch, pitch)
+  `{"pin":` + pin + `,"is_muted":` + "{is_muted}" + `}`
+}
+
+// Five grades, as the page saved them before unisons could be tested. A3 has a gap of 3 cents.
+pub fn saved_with_a_gap() -> Text {
+  var trichords = List<Text>()
+  for at, pitch in [0, 0, 5, 0, 15, 0, 0, -2, 0, 12, 0, 0, 0] {
+    left = if at == 4 { earlier_wire(45, false) } else { earlier_wire(0, true) }
+    right = if at == 4 { earlier_wire(5, false) } else { earlier_wire(0, true) }
+    middle = earlier_wire(pitch, false)
+    trichords.push(`{"left":` + left + `,"middle":` + middle + `,"right":` + right + `}`)
+  }
+
+  `{"session":{"piano":{"trichords":[`
+    + trichords.join(",")
+    + `]},"grades":[`
+    + `{"note":"a3","reference":"fork","error":15,"inherited":0,"sprang":0,"unison_gap":30},`
+    + `{"note":"d4","reference":{"note":"a3"},"error":12,"inherited":15,"sprang":0},`
+    + `{"note":"g3","reference":{"note":"d4"},"error":5,"inherited":12,"sprang":0},`
+    + `{"note":"c4","reference":{"note":"g3"},"error":-2,"inherited":5,"sprang":0},`
+    + `{"note":"f3","reference":{"note":"c4"},"error":0,"inherited":-2,"sprang":0}]},`
+    + `"note":"a3","side":"middle","chosen_references":[],"is_by_ear":false}`
 }

@@ -1,5 +1,5 @@
 import test_tabs { BrowserTab, css, open_tab }
-import ../browsing { open_at }
+import ../browsing { open_at, pin_in_hand }
 import ../rules/samples { graded, octave_with, tested_a3 }
 import ../rules/sitting { Sitting }
 
@@ -32,7 +32,7 @@ test "a third key lets go of the one held longest" {
 test "the lever is on one pin at a time" {
   tab = open_tab("/")
   tab.click("E4 right pin")
-  expect tab.attribute(css(".pin[aria-pressed=true]"), "aria-label") == "E4 right pin"
+  expect pin_in_hand(tab) == "E4 right pin"
 }
 
 test "each key lies under its own middle string" {

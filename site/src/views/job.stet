@@ -3,6 +3,7 @@ import icons { Icon }
 import ../bench
 import ../rules/grades { Grade }
 import ../rules/notes { Note, Source, interval_between }
+import ../saving
 import ../wording { sharp_or_flat, signed_cents }
 import ./coach_before_grade { CoachBeforeGrade }
 
@@ -58,7 +59,7 @@ view Work() {
 }
 
 fn obstacles_text() -> Text {
-  reasons: List<Text> = bench.sitting.obstacles().map(obstacle => match obstacle {
+  reasons: List<Text> = saving.sitting.obstacles().map(obstacle => match obstacle {
     :no_reference => "It has no reference."
     :muted(note) => "{note.label}'s middle string is muted."
   })

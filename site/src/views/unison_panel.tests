@@ -1,10 +1,9 @@
 import json
 import test_tabs { BrowserTab, css, open_tab }
-import ../bench { saved_with_a_gap }
 import ../browsing { grade_note, open_at, open_saved }
 import ../rules/notes { Note }
 import ../rules/overtones { Pitch }
-import ../rules/samples { sharp_a3, tested_a3 }
+import ../rules/samples { saved_with_a_gap, sharp_a3, tested_a3 }
 import ../rules/sitting { Sitting }
 
 with test_tabs
