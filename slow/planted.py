@@ -46,13 +46,13 @@ MISTAKES = [
      "side) => it.work_pin(note, side,", "_) => it.work_pin(note, :middle,", "model"),
     ("a hard blow strikes only A3", "bench.stet",
      "note, _) => it.session.strike_hard(note)", "_, _) => it.session.strike_hard(:a3)", "model"),
-    ("grading settles the pin first", "bench.stet",
+    ("grading settles the pin first", "questions.stet",
      "  var next = copy seen\n",
      "  var next = copy seen\n  next.work_pin(seen.note, seen.side, :settle)\n", "model"),
-    ("the test blow isn't heard", "bench.stet",
-     "if saving.replace_sitting(seen, next) { show_blow(before) }",
+    ("the test blow isn't heard", "questions.stet",
+     "if saving.replace_sitting(seen, next) { bench.show_blow(before) }",
      "_ = (saving.replace_sitting(seen, next), before)", "sound"),
-    ("G's question isn't heeded", "bench.stet",
+    ("G's question isn't heeded", "questions.stet",
      'accept: "Grade it") { give_grade', 'accept: "Grade it") or true { give_grade', "commands"),
     ("a new error is labeled as inherited", "views/job.stet",
      '"New here"', '"Inherited"', "views/job"),

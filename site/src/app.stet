@@ -5,6 +5,7 @@ import widgets/toasts
 import widgets/tooltips
 import ./bench
 import ./commands
+import ./questions
 import ./rules/beats { Held }
 import ./rules/notes { Note }
 import ./rules/session { Session }
@@ -25,7 +26,7 @@ with Speaker = WebAudio {}
 
 // Starting a session over would wipe its grades, so only a first visit and "New piano" may do that.
 claim never uses Session.new except [saving.new_session]
-claim never uses saving.new_session except [saving.first_sitting, bench.ask_for_new_piano]
+claim never uses saving.new_session except [saving.first_sitting, questions.ask_for_new_piano]
 
 spec fn question_on(note: Note, ending: Str) -> Text { "Grade {note.label}{ending}" }
 
@@ -36,9 +37,9 @@ claim before Session.grade(_, note, _) {
 }
 
 // What can't be undone is done only by the code that asks first.
-claim never uses Session.grade except [bench.give_grade]
-claim never uses bench.give_grade except [bench.ask_to_grade]
-claim never uses saving.replace_sitting except [bench.give_grade, bench.ask_for_new_piano]
+claim never uses Session.grade except [questions.give_grade]
+claim never uses questions.give_grade except [questions.ask_to_grade]
+claim never uses saving.replace_sitting except [questions.give_grade, questions.ask_for_new_piano]
 
 // Only the sitting turns a pin, since it has to know what each note was tuned from.
 claim never uses Session.work_pin except [Sitting.work_pin]

@@ -1,5 +1,4 @@
 // The page's state: the note in hand, and what's being played.
-import widgets/dialog
 import ./rules/beats { Held }
 import ./rules/coach_after_grade
 import ./rules/coach_before_grade
@@ -61,9 +60,6 @@ pub live advice_after_grade = coach_after_grade.advise(saving.sitting, @held)
 pub live can_grade = @reference is some(source) and @session.refusal(@note, source) is none
 pub live can_test_unison = @session.can_test_unison(@note)
 
-live middle_pin = @session.piano.wire(@note, :middle).pin
-live is_untouched = @middle_pin.pitch == @middle_pin.found_at
-
 pub fn show(next: Screen) { @screen = next }
 
 pub fn forget_blow() { @sprang = none }
@@ -115,6 +111,8 @@ fn play(what: Playing) {
   @playing = what
   if @sound_choice is none and @held != :nothing { @sound_choice = true }
 }
+
+pub fn play_job() { @playing = :job }
 
 pub fn toggle_playing() {
   play(if @is_playing_job { :own(:nothing) } else { :job })
@@ -168,60 +166,8 @@ pub fn test_unison() {
 }
 
 // A blow is felt through the lever, and heard on its note, whatever else was being played.
-fn show_blow(pitch_before: Int) {
+pub fn show_blow(pitch_before: Int) {
   @sprang = @wire.pin.pitch - pitch_before
   if not @held.has(:note(@note)) { play(:job) }
   @blows += 1
-}
-
-fn give_grade(seen: Sitting) {
-  source = seen.reference() else return
-  var next = copy seen
-  _ = next.session.grade(seen.note, source) catch _ { return }
-  before = seen.session.piano.wire(seen.note, seen.side).pin.pitch
-  if saving.replace_sitting(seen, next) { show_blow(before) }
-}
-
-pub action ask_to_grade() {
-  skip if running
-
-  // The button is disabled where a grade would be refused, but the shortcut isn't.
-  if not @can_grade { return }
-  seen = copy saving.sitting
-  (question, detail) = if @is_untouched {
-    (
-      "Grade {seen.note.label} already?",
-      "Its middle string is just as you found it, and a note is graded only once.",
-    )
-  } else {
-    ("Grade {seen.note.label}?", "It gets a test blow, and a note is graded only once.")
-  }
-
-  if await dialog.confirm(question, detail, accept: "Grade it") { give_grade(seen) }
-}
-
-pub action ask_for_new_piano() {
-  skip if running
-
-  seen = copy saving.sitting
-  detail = "Your work on this one, and its debrief, will be gone."
-  if not await dialog.confirm(
-    "Start on a new piano?",
-    detail,
-    accept: "Start again",
-    is_destructive: true,
-  ) {
-    return
-  }
-
-  if not saving.replace_sitting(seen, Sitting {
-    session: saving.new_session(),
-    is_by_ear: seen.is_by_ear,
-  }) {
-    return
-  }
-
-  forget_blow()
-  @playing = :job
-  show(:bench)
 }

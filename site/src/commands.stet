@@ -2,6 +2,7 @@
 import widgets/shortcuts { Command }
 import ./bench
 import ./counting
+import ./questions
 import ./rules/pin { Turn }
 
 pub type Action = turn(Turn) | settle | hard_blow | grade | test_unison | next | play | strip | tap
@@ -36,7 +37,7 @@ pub fn press(key: KeyEvent) {
     :turn(amount) => bench.work_pin(:turn(amount))
     :settle => bench.work_pin(:settle)
     :hard_blow => bench.strike_hard()
-    :grade => bench.ask_to_grade()
+    :grade => questions.ask_to_grade()
     :test_unison => bench.test_unison()
     :next => bench.go_to_next_note()
     :play => bench.toggle_playing()

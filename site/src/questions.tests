@@ -1,9 +1,7 @@
-// The questions that come before a grade and a new piano.
 import json
 import test_tabs { BrowserTab, css, open_blank_tab, open_tab, wait }
 import ./browsing { grade_note, grade_shown, open_a3, open_at }
 import ./rules/samples { branching, graded }
-import ./rules/session
 import ./rules/sitting { Sitting }
 
 with test_tabs

@@ -1,6 +1,7 @@
 // The note in hand: what it's tuned from, what to do next, and at last its grade.
 import icons { Icon }
 import ../bench
+import ../questions
 import ../rules/grades { Grade }
 import ../rules/notes { Note, Source, interval_between }
 import ../saving
@@ -50,7 +51,7 @@ view Work() {
       class.primary={bench.advice_before_grade == :ready_to_grade}
       disabled={not bench.can_grade}
       aria-describedby="obstacles"
-      on.click={bench.ask_to_grade()}
+      on.click={questions.ask_to_grade()}
     >
       "Test blow and grade"
     </button>

@@ -2,6 +2,7 @@
 import icons { Icon }
 import widgets/tabs
 import ../bench { Screen }
+import ../questions
 import ./help { Help }
 
 pub view Masthead() {
@@ -40,7 +41,7 @@ pub view Masthead() {
       <button class="ghost" on.click={@shows_help = true}>
         <Icon name={icons.book_open}/><span class="words">"How to tune"</span>
       </button>
-      <button class="ghost" on.click={bench.ask_for_new_piano()}>
+      <button class="ghost" on.click={questions.ask_for_new_piano()}>
         <Icon name={icons.piano}/><span class="words">"New piano"</span>
       </button>
     </div>
