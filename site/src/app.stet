@@ -3,7 +3,6 @@ import widgets/dialog
 import widgets/tabs
 import widgets/toasts
 import widgets/tooltips
-import ./bench
 import ./commands
 import ./questions
 import ./rules/beats { Held }
@@ -12,6 +11,7 @@ import ./rules/session { Session }
 import ./rules/sitting { Sitting }
 import ./rules/thirds { Third }
 import ./saving
+import ./screens
 import ./sound
 import ./speaker { Speaker, WebAudio }
 import ./views/debrief { Debrief }
@@ -56,7 +56,7 @@ view Page() {
       </p>
     }
     <tabs.Panel id="screens">
-      match bench.screen {
+      match screens.screen {
         :bench => <div class="bench"><Job/><Scope/><Lever/><UnisonPanel/><Instrument/></div>
         :debrief => <Debrief/>
       }

@@ -7,6 +7,7 @@ import ./rules/piano { Side }
 import ./rules/session { Stroke }
 import ./rules/sitting { Sitting }
 import ./saving
+import ./screens
 
 pub live session = saving.sitting.session
 pub live note = saving.sitting.note
@@ -31,15 +32,8 @@ type Playing = job | own(Held)
 // The page opens with a pair already ringing, so that there are beats to see.
 var playing = Playing.job
 
-pub table Screen | label: Str {
-  bench          | "Bench"
-  debrief        | "Debrief"
-}
-
-pub var screen = Screen.bench
-
 pub live held: Held = match @playing {
-  _ if @screen == :debrief => :nothing
+  _ if screens.screen == :debrief => :nothing
   :job => saving.sitting.keys_to_play()
   :own(keys) => keys
 }
@@ -60,8 +54,6 @@ pub live advice_after_grade = coach_after_grade.advise(saving.sitting, @held)
 pub live can_grade = @reference is some(source) and @session.refusal(@note, source) is none
 pub live can_test_unison = @session.can_test_unison(@note)
 
-pub fn show(next: Screen) { @screen = next }
-
 pub fn forget_blow() { @sprang = none }
 
 // Changes the note and the pin that this tab shows the lever on. Another tab may have moved the
@@ -75,27 +67,6 @@ pub fn move_lever(note: Note, side: Side) {
   saving.change(it => it.move_lever(note, side))
   forget_blow()
   if @held != :nothing { @playing = :job }
-}
-
-pub fn go_to_pin(note: Note, side: Side) {
-  show(:bench)
-  move_lever(note, side)
-
-  // On a phone, the unison's panel is a long way from the buttons that lead to it. Coming to it
-  // from the top leaves the lever in view above it.
-  if side != :middle { scroll_down_to("unison") }
-}
-
-fn scroll_down_to(id: Str) {
-  Window.scroll("html", 0, 0)
-  Window.scroll_into_view(id)
-}
-
-pub fn go_to_next_note() {
-  match @session.next_pin() {
-    some((note, side)) => go_to_pin(note, side)
-    none => show(:debrief)
-  }
 }
 
 pub fn choose_reference(source: Source) {
@@ -118,18 +89,9 @@ pub fn toggle_playing() {
   play(if @is_playing_job { :own(:nothing) } else { :job })
 }
 
-pub fn toggle_key(source: Source) { play(:own(@held.toggled(source))) }
+pub fn play_keys(keys: Held) { play(:own(keys)) }
 
-pub fn listen_to(lower: Note, upper: Note) {
-  // Every pin, mute, grade and result is in the saved sitting, so listening can't change one.
-  claim never uses Storage.set
-
-  show(:bench)
-  play(:own(:pair(:note(lower), :note(upper))))
-
-  // The bench would otherwise open as far down as she had scrolled the debrief.
-  scroll_down_to("beats")
-}
+pub fn toggle_key(source: Source) { play_keys(@held.toggled(source)) }
 
 pub fn set_mute(note: Note, side: Side, is_muted: Bool) {
   saving.change(it => it.session.set_mute(note, side, is_muted))

@@ -4,6 +4,7 @@ import ./bench
 import ./counting
 import ./questions
 import ./rules/pin { Turn }
+import ./screens
 
 pub type Action = turn(Turn) | settle | hard_blow | grade | test_unison | next | play | strip | tap
 
@@ -28,7 +29,7 @@ pub fn at_bench() -> List<Command<Action>> {
 var listener = shortcuts.Listener()
 
 pub fn press(key: KeyEvent) {
-  if bench.screen != :bench { return }
+  if screens.screen != :bench { return }
   wanted = @listener.press(key, at_bench()) else return
 
   // Holding a key down keeps the lever moving, but does anything else just once.
@@ -39,7 +40,7 @@ pub fn press(key: KeyEvent) {
     :hard_blow => bench.strike_hard()
     :grade => questions.ask_to_grade()
     :test_unison => bench.test_unison()
-    :next => bench.go_to_next_note()
+    :next => screens.go_to_next_note()
     :play => bench.toggle_playing()
     :strip => bench.toggle_strip()
     :tap => counting.tap(key.time_stamp)

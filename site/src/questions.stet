@@ -3,6 +3,7 @@ import widgets/dialog
 import ./bench
 import ./rules/sitting { Sitting }
 import ./saving
+import ./screens
 
 pub action ask_to_grade() {
   skip if running
@@ -47,5 +48,5 @@ pub action ask_for_new_piano() {
   if not saving.replace_sitting(seen, fresh) { return }
   bench.forget_blow()
   bench.play_job()
-  bench.show(:bench)
+  screens.show(:bench)
 }

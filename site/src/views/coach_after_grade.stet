@@ -2,6 +2,7 @@
 import ../bench
 import ../rules/coach_after_grade { AdviceAfterGrade }
 import ../rules/piano { Side }
+import ../screens
 import ./coach_words
 
 pub view CoachAfterGrade() {
@@ -25,7 +26,7 @@ pub view CoachAfterGrade() {
         some(:play) => <button on.click={bench.toggle_playing()}>"Play it alone"</button>
         some(:open_all) => <OpenButton/>
         some(:listen) => { <PinButton side={bench.side.opposite()}/><OpenButton/> }
-        some(:move_on) => <button on.click={bench.go_to_next_note()}>"Move on"</button>
+        some(:move_on) => <button on.click={screens.go_to_next_note()}>"Move on"</button>
         some(:raise | :lower | :settle | :test_it) => {}
       }
     </div>

@@ -1,6 +1,7 @@
 // The coach's advice on an ungraded note, in words and with the buttons that carry it out.
 import ../bench
 import ../rules/coach_before_grade { AdviceBeforeGrade }
+import ../screens
 import ./coach_words
 
 pub view CoachBeforeGrade() {
@@ -17,7 +18,7 @@ pub view CoachBeforeGrade() {
       :unmute(note, side) => <button on.click={bench.set_mute(note, side, false)}>
         {coach_words.unmute_button}
       </button>
-      :find_reference => <button on.click={bench.go_to_next_note()}>
+      :find_reference => <button on.click={screens.go_to_next_note()}>
         "Go to a note that's ready"
       </button>
       else => {}

@@ -3,6 +3,7 @@ import ../bench
 import ../rules/chain
 import ../rules/grades { Grade }
 import ../rules/notes { Note }
+import ../screens
 import ../wording { cents, sharp_or_flat }
 import ./cascade { Cascade }
 import ./circle { Circle }
@@ -43,7 +44,7 @@ pub view Debrief() {
       <p>
         "Once you've graded a note or two, this shows where each error began, and which later notes inherited it."
       </p>
-      <button class="primary" on.click={bench.show(:bench)}>"Back to the bench"</button>
+      <button class="primary" on.click={screens.show(:bench)}>"Back to the bench"</button>
     </section>
   }
 }

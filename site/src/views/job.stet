@@ -5,6 +5,7 @@ import ../questions
 import ../rules/grades { Grade }
 import ../rules/notes { Note, Source, interval_between }
 import ../saving
+import ../screens
 import ../wording { sharp_or_flat, signed_cents }
 import ./coach_before_grade { CoachBeforeGrade }
 
@@ -106,7 +107,7 @@ view Result(grade: Grade) {
   </div>
   <footer>
     <PlayButton/>
-    <button class="primary" on.click={bench.go_to_next_note()}>
+    <button class="primary" on.click={screens.go_to_next_note()}>
       match bench.session.next_pin() {
         some((next, :middle)) => "Next: {next.label}"
         some((next, _)) => "Next: {next.label}'s unison"

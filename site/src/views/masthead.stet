@@ -1,8 +1,9 @@
 // The title, and the controls that belong to no one note.
 import icons { Icon }
 import widgets/tabs
-import ../bench { Screen }
+import ../bench
 import ../questions
+import ../screens { Screen }
 import ./help { Help }
 
 pub view Masthead() {
@@ -15,8 +16,8 @@ pub view Masthead() {
       id="screens"
       aria-label="Screens"
       items={Screen.all}
-      selected={bench.screen}
-      on.select={bench.show(value)}
+      selected={screens.screen}
+      on.select={screens.show(value)}
       on.keydown={if event.key.starts_with("Arrow") { event.stop_propagation() }}
     >
       view label(screen) { {screen.label} }

@@ -2,6 +2,7 @@
 import icons { Icon }
 import ../bench
 import ../rules/chain { Seam }
+import ../screens
 import ../wording { cents }
 
 const most_shown = 3
@@ -22,7 +23,7 @@ pub view Seams() {
             <span><b>{name}</b>" is {excess_text(seam)}"</span>
             <button
               aria-label="Listen to {name}"
-              on.click={bench.listen_to(seam.lower, seam.upper)}
+              on.click={screens.listen_to(seam.lower, seam.upper)}
             >
               <Icon name={icons.ear}/>"Listen"
             </button>

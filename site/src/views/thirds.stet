@@ -2,6 +2,7 @@
 import icons { Icon }
 import ../bench
 import ../rules/thirds { Third, figure_of, run }
+import ../screens
 import ../wording { held_text, rate_text }
 
 pub view Thirds() {
@@ -49,7 +50,7 @@ view Row(third: Third, reach: Int) {
       <small class="muted">{muted_text(third)}</small>
     }
     if third.is_out_of_step { <strong>"Out of step"</strong> }
-    <button aria-label="Listen to {name}" on.click={bench.listen_to(third.lower, third.upper)}>
+    <button aria-label="Listen to {name}" on.click={screens.listen_to(third.lower, third.upper)}>
       <Icon name={icons.ear}/>"Listen"
     </button>
   </li>

@@ -3,6 +3,7 @@
 import ../bench
 import ../rules/notes { Note }
 import ../rules/unison { Unison }
+import ../screens
 import ../wording { cents, signed_cents }
 
 pub view Unisons() {
@@ -25,7 +26,7 @@ pub view Unisons() {
           } else {
             <div class="words"><b>{note.label}</b>" is untested"</div>
           }
-          <button aria-label="Tune {note.label}'s unison" on.click={bench.go_to_pin(note, :left)}>
+          <button aria-label="Tune {note.label}'s unison" on.click={screens.go_to_pin(note, :left)}>
             "Tune"
           </button>
         </li>
