@@ -63,14 +63,14 @@ MISTAKES = [
     ("the story says that every heir canceled", "views/story.stet",
      "at {note_list(canceled)}", "at {note_list(heirs)}", "views/debrief"),
     ("a count goes by the first beat alone", "counting.stet",
-     "time, bench.rates)", "time, bench.rates[..1])", "counting"),
+     "time, playing.rates)", "time, playing.rates[..1])", "counting"),
     ("the wrong string is said to be muted", "views/job.stet",
      ':muted(note) => "{note.label}', ':muted(_) => "{bench.note.label}', "views/job"),
     ("the aim flows at half speed", "views/trace.stet",
      "@aim, (now - last_frame) / 1000.0", "@aim, (now - last_frame) / 2000.0", "views/trace"),
-    ("a muted key picks the loud partial", "sound.stet", "bench.sounding", "bench.held", "sound"),
+    ("a muted key picks the loud partial", "sound.stet", "playing.sounding", "playing.held", "sound"),
     ("a muted key picks the marked partial", "views/ladder.stet",
-     "bench.sounding", "bench.held", "sound"),
+     "playing.sounding", "playing.held", "sound"),
 
     ("a unison's test is always of A3", "bench.stet",
      "note, _) => it.session.test_unison(note)", "_, _) => it.session.test_unison(:a3)", "model"),

@@ -1,5 +1,5 @@
-// The page's state: the note in hand, and what's being played.
-import ./rules/beats { Held }
+// The note in hand, and the work that she can do on the piano with the lever, the mutes and a blow.
+import ./playing
 import ./rules/coach_after_grade
 import ./rules/coach_before_grade
 import ./rules/notes { Note, Source }
@@ -7,7 +7,6 @@ import ./rules/piano { Side }
 import ./rules/session { Stroke }
 import ./rules/sitting { Sitting }
 import ./saving
-import ./screens
 
 pub live session = saving.sitting.session
 pub live note = saving.sitting.note
@@ -20,36 +19,9 @@ pub live is_locked = @session.is_locked(@note, @side)
 
 // How far the last hard blow moved the string under the lever, until the lever is used again.
 pub var sprang: Int? = none
-pub var blows = 0
 
-// Until she has chosen, the sound comes on with the first key that she plays.
-var sound_choice: Bool? = none
-pub live is_sound_on = @sound_choice == true
-
-// Unless she picks keys of her own, what's played follows the lever from note to note.
-type Playing = job | own(Held)
-
-// The page opens with a pair already ringing, so that there are beats to see.
-var playing = Playing.job
-
-pub live held: Held = match @playing {
-  _ if screens.screen == :debrief => :nothing
-  :job => saving.sitting.keys_to_play()
-  :own(keys) => keys
-}
-
-pub live sounding = @held.sounding(@session.piano)
-pub live voices = beats.voices(@session.piano, @held)
-pub live tones = beats.meeting_tones(@session.piano, @held)
-pub live rates = beats.rates(@session.piano, @held)
-pub live aim = beats.aim(@session.piano, @held)
-
-// The keys are struck afresh whenever this changes, but not when a pin is turned.
-pub live strike = (@voices.map(voice => voice.label()), @blows, @is_sound_on)
-
-pub live is_playing_job = @held.is_same_as(saving.sitting.keys_to_play())
-pub live advice_before_grade = coach_before_grade.advise(saving.sitting, @held)
-pub live advice_after_grade = coach_after_grade.advise(saving.sitting, @held)
+pub live advice_before_grade = coach_before_grade.advise(saving.sitting, playing.held)
+pub live advice_after_grade = coach_after_grade.advise(saving.sitting, playing.held)
 
 pub live can_grade = @reference is some(source) and @session.refusal(@note, source) is none
 pub live can_test_unison = @session.can_test_unison(@note)
@@ -66,32 +38,15 @@ fn change_in_hand(make_change: pure fn(edit Sitting, Note, Side)) {
 pub fn move_lever(note: Note, side: Side) {
   saving.change(it => it.move_lever(note, side))
   forget_blow()
-  if @held != :nothing { @playing = :job }
+  playing.follow_job()
 }
 
 pub fn choose_reference(source: Source) {
   change_in_hand((it, note, _) => it.chosen_references[note] = source)
-  if @held != :nothing { @playing = :job }
+  playing.follow_job()
 }
 
 pub fn set_by_ear(is_on: Bool) { saving.change(it => it.is_by_ear = is_on) }
-
-pub fn toggle_sound() { @sound_choice = not @is_sound_on }
-
-fn play(what: Playing) {
-  @playing = what
-  if @sound_choice is none and @held != :nothing { @sound_choice = true }
-}
-
-pub fn play_job() { @playing = :job }
-
-pub fn toggle_playing() {
-  play(if @is_playing_job { :own(:nothing) } else { :job })
-}
-
-pub fn play_keys(keys: Held) { play(:own(keys)) }
-
-pub fn toggle_key(source: Source) { play_keys(@held.toggled(source)) }
 
 pub fn set_mute(note: Note, side: Side, is_muted: Bool) {
   saving.change(it => it.session.set_mute(note, side, is_muted))
@@ -127,9 +82,8 @@ pub fn test_unison() {
   if @session.can_test_unison(tested) { show_blow(before) }
 }
 
-// A blow is felt through the lever, and heard on its note, whatever else was being played.
+// A blow is felt through the lever, as well as heard.
 pub fn show_blow(pitch_before: Int) {
   @sprang = @wire.pin.pitch - pitch_before
-  if not @held.has(:note(@note)) { play(:job) }
-  @blows += 1
+  playing.sound_blow(@note)
 }

@@ -2,6 +2,7 @@
 import widgets/shortcuts { Command }
 import ./bench
 import ./counting
+import ./playing
 import ./questions
 import ./rules/pin { Turn }
 import ./screens
@@ -41,7 +42,7 @@ pub fn press(key: KeyEvent) {
     :grade => questions.ask_to_grade()
     :test_unison => bench.test_unison()
     :next => screens.go_to_next_note()
-    :play => bench.toggle_playing()
+    :play => playing.toggle_job()
     :strip => bench.toggle_strip()
     :tap => counting.tap(key.time_stamp)
   }

@@ -1,6 +1,7 @@
 // The two things that can't be undone, a grade and a new piano, and the questions that come first.
 import widgets/dialog
 import ./bench
+import ./playing
 import ./rules/sitting { Sitting }
 import ./saving
 import ./screens
@@ -47,6 +48,6 @@ pub action ask_for_new_piano() {
   fresh = Sitting { session: saving.new_session(), is_by_ear: seen.is_by_ear }
   if not saving.replace_sitting(seen, fresh) { return }
   bench.forget_blow()
-  bench.play_job()
+  playing.start_afresh()
   screens.show(:bench)
 }

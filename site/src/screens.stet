@@ -1,5 +1,6 @@
 // Which screen is showing, and the ways to come to a place on the bench.
 import ./bench
+import ./playing
 import ./rules/notes { Note }
 import ./rules/piano { Side }
 
@@ -33,7 +34,7 @@ pub fn listen_to(lower: Note, upper: Note) {
   claim never uses Storage.set
 
   show(:bench)
-  bench.play_keys(:pair(:note(lower), :note(upper)))
+  playing.hold(:pair(:note(lower), :note(upper)))
 
   // The bench would otherwise open as far down as she had scrolled the debrief.
   scroll_down_to("beats")

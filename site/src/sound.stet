@@ -1,12 +1,22 @@
-// Keeps the loudspeaker in step with the bench.
-import ./bench
+// Switches the sound on and off, and keeps the loudspeaker in step with what's being played.
+import ./playing
 import ./rules/timbre { Sine }
 import ./speaker { Speaker }
 
+// Until she has chosen, the sound comes on with the first key that she plays.
+var choice: Bool? = none
+pub live is_on = @choice == true
+
+pub fn toggle() { @choice = not @is_on }
+
+pub fn turn_on_unless_chosen() {
+  if @choice is none { @choice = true }
+}
+
 pub var is_in_view = true
 
-live sines: List<Sine> = if bench.is_sound_on and @is_in_view {
-  timbre.sines(bench.voices, bench.sounding)
+live sines: List<Sine> = if @is_on and @is_in_view {
+  timbre.sines(playing.voices, playing.sounding)
 } else {
   []
 }
@@ -15,13 +25,13 @@ var blows_heard = 0
 
 // The oscillators start in step whenever the trace does, so the ear and the eye agree.
 task play {
-  restart on bench.strike, @sines.is_empty()
+  restart on playing.strike, @sines.is_empty()
 
-  Speaker.strike(@sines, bench.blows != @blows_heard)
-  @blows_heard = bench.blows
+  Speaker.strike(@sines, playing.blows != @blows_heard)
+  @blows_heard = playing.blows
   loop {
-    playing = copy @sines
-    await until @sines != playing
+    sent = copy @sines
+    await until @sines != sent
     Speaker.retune(@sines)
   }
 }

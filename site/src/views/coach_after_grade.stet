@@ -1,5 +1,6 @@
 // The coach's advice on a graded note's unison, in words and with the buttons that carry it out.
 import ../bench
+import ../playing
 import ../rules/coach_after_grade { AdviceAfterGrade }
 import ../rules/piano { Side }
 import ../screens
@@ -23,7 +24,7 @@ pub view CoachAfterGrade() {
         some(:mute(side)) => <button on.click={bench.set_mute(bench.note, side, true)}>
           "Mute the {side.name} string"
         </button>
-        some(:play) => <button on.click={bench.toggle_playing()}>"Play it alone"</button>
+        some(:play) => <button on.click={playing.toggle_job()}>"Play it alone"</button>
         some(:open_all) => <OpenButton/>
         some(:listen) => { <PinButton side={bench.side.opposite()}/><OpenButton/> }
         some(:move_on) => <button on.click={screens.go_to_next_note()}>"Move on"</button>

@@ -1,5 +1,6 @@
 // The coach's advice on an ungraded note, in words and with the buttons that carry it out.
 import ../bench
+import ../playing
 import ../rules/coach_before_grade { AdviceBeforeGrade }
 import ../screens
 import ./coach_words
@@ -67,8 +68,8 @@ fn words_for(advice: AdviceBeforeGrade) -> (Text, Text) {
 }
 
 fn what_to_expect() -> Text {
-  aim = bench.aim else 0.0
-  [rate] = bench.rates else return "Bring the beats to the pace of the aim."
+  aim = playing.aim else 0.0
+  [rate] = playing.rates else return "Bring the beats to the pace of the aim."
   if aim.abs() < 0.005 { return coach_words.until_still }
 
   if rate * aim < 0.0 {

@@ -1,5 +1,6 @@
 // The open piano, from above: pins at the back, then strings and their mutes, then the keys.
 import ../bench
+import ../playing
 import ../rules/grades { Verdict }
 import ../rules/notes { Note, Source }
 import ../rules/piano { Side }
@@ -53,8 +54,8 @@ view Fork() {
   <button
     class="plain fork"
     aria-label="Sound the fork"
-    aria-pressed={bench.held.has(:fork)}
-    on.click={bench.toggle_key(:fork)}
+    aria-pressed={playing.held.has(:fork)}
+    on.click={playing.toggle_key(:fork)}
   >
     <svg viewBox="0 0 40 120" aria-hidden="true">
       <path class="tines" d="M11 5 V62 a9 9 0 0 0 18 0 V5"/>
@@ -73,10 +74,11 @@ view Trichord(note: Note) {
 
 view Wire(note: Note, side: Side) {
   live is_muted = bench.session.piano.wire(note, side).is_muted
-  live is_ringing = bench.voices.any(voice => voice is :string(n, s, _) and n == note and s == side)
+  live is_ringing =
+    playing.voices.any(voice => voice is :string(n, s, _) and n == note and s == side)
 
   // The Tab key stops at each middle pin, and at the rest only for the notes in use.
-  live is_in_use = bench.note == note or bench.held.has(:note(note))
+  live is_in_use = bench.note == note or playing.held.has(:note(note))
 
   <div class="wire wire-{side.name}" class.is-ringing={@is_ringing}>
     <button
@@ -111,8 +113,8 @@ view Key(note: Note) {
     style.width="{100.0 * width / columns}%"
     aria-label="Play {note.label}"
     aria-description={@description}
-    aria-pressed={bench.held.has(:note(note))}
-    on.click={bench.toggle_key(:note(note))}
+    aria-pressed={playing.held.has(:note(note))}
+    on.click={playing.toggle_key(:note(note))}
   >
     <span class="name">{note.label}</span>
     if bench.session.grade_of(note) is some(grade) {

@@ -1,6 +1,7 @@
 // The note in hand: what it's tuned from, what to do next, and at last its grade.
 import icons { Icon }
 import ../bench
+import ../playing
 import ../questions
 import ../rules/grades { Grade }
 import ../rules/notes { Note, Source, interval_between }
@@ -70,8 +71,8 @@ fn obstacles_text() -> Text {
 }
 
 view PlayButton() {
-  <button on.click={bench.toggle_playing()}>
-    if bench.is_playing_job {
+  <button on.click={playing.toggle_job()}>
+    if playing.is_on_job {
       <Icon name={icons.square}/>"Stop"
     } else {
       <Icon name={icons.play}/>"Play"

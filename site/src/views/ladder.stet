@@ -1,5 +1,6 @@
 // Why there's a beat: each held note's overtones in a row, with the two that nearly agree marked.
 import ../bench
+import ../playing
 import ../rules/beats { Voice }
 import ../rules/notes { Source }
 
@@ -9,8 +10,8 @@ const octaves_shown = 3.85
 
 pub view Ladder() {
   // A key's strings are too close to draw apart, so its first open one stands for them all.
-  live rows = bench.voices.filter(
-    voice => bench.voices.first_where(it => it.source() == voice.source()) == voice
+  live rows = playing.voices.filter(
+    voice => playing.voices.first_where(it => it.source() == voice.source()) == voice
   )
 
   <div class="ladder">
@@ -19,7 +20,7 @@ pub view Ladder() {
 }
 
 view Row(voice: Voice) {
-  live meeting = bench.sounding.meeting_partial(voice.source())
+  live meeting = playing.sounding.meeting_partial(voice.source())
 
   <div class="rung">
     <span class="source">
@@ -43,7 +44,7 @@ fn position(hertz: F64) -> F64 {
 }
 
 fn hertz_text(source: Source) -> Text {
-  own = bench.tones.filter(tone => tone.voice.source() == source).map(tone => tone.hertz())
+  own = playing.tones.filter(tone => tone.voice.source() == source).map(tone => tone.hertz())
   (some(low), some(high)) = (own.min(), own.max()) else return ""
   if own.size == 1 { "{low.to_fixed(2)} Hz" } else { "{low.to_fixed(1)}–{high.to_fixed(1)} Hz" }
 }

@@ -4,6 +4,7 @@ import widgets/tabs
 import ../bench
 import ../questions
 import ../screens { Screen }
+import ../sound
 import ./help { Help }
 
 pub view Masthead() {
@@ -32,8 +33,8 @@ pub view Masthead() {
         />
         "By ear"
       </label>
-      <button class="sound" class.is-off={not bench.is_sound_on} on.click={bench.toggle_sound()}>
-        if bench.is_sound_on {
+      <button class="sound" class.is-off={not sound.is_on} on.click={sound.toggle()}>
+        if sound.is_on {
           <Icon name={icons.volume_2}/><span class="words">"Turn sound off"</span>
         } else {
           <Icon name={icons.volume_x}/><span class="words">"Turn sound on"</span>

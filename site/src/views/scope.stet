@@ -1,6 +1,7 @@
 // What's being played, and how fast it beats.
 import ../bench
 import ../counting
+import ../playing
 import ../wording { heard_text, held_text, rate_text }
 import ./ladder { Ladder }
 import ./trace { Trace }
@@ -9,7 +10,7 @@ pub view Scope() {
   <section id="beats" class="panel scope" aria-label="The beats">
     <header>
       <hgroup>
-        <h2>{held_text(bench.held)}</h2>
+        <h2>{held_text(playing.held)}</h2>
         <p>{description()}</p>
       </hgroup>
       <Figures/>
@@ -21,11 +22,11 @@ pub view Scope() {
 }
 
 fn description() -> Text {
-  if bench.held == :nothing { return "Hold two keys, or a key and the fork." }
-  if bench.voices.is_empty() { return "Every string is muted." }
-  if bench.voices.size == 1 { return "One tone has nothing to beat with." }
-  interval = bench.sounding.interval() else return "No low partials of these two meet."
-  if bench.rates.size > 1 { return "{bench.rates.size} beats are tangled together." }
+  if playing.held == :nothing { return "Hold two keys, or a key and the fork." }
+  if playing.voices.is_empty() { return "Every string is muted." }
+  if playing.voices.size == 1 { return "One tone has nothing to beat with." }
+  interval = playing.sounding.interval() else return "No low partials of these two meet."
+  if playing.rates.size > 1 { return "{playing.rates.size} beats are tangled together." }
   if interval == :unison { return "A unison." }
   article = if interval is :octave | :fork_octave { "An" } else { "A" }
   "{article} {interval.label}. Partials {interval.lower_partial} and {interval.upper_partial} meet."
@@ -33,13 +34,13 @@ fn description() -> Text {
 
 view Figures() {
   <dl class="figures">
-    if bench.aim is some(aim) {
-      <div><dt>"Aim"</dt><dd class="aim">{rate_text(aim, bench.sounding)}</dd></div>
+    if playing.aim is some(aim) {
+      <div><dt>"Aim"</dt><dd class="aim">{rate_text(aim, playing.sounding)}</dd></div>
     }
     <div>
       <dt>"Beats a second"</dt>
       <dd class="rate">
-        if bench.is_by_ear { "?" } else { {heard_text(bench.session.piano, bench.held)} }
+        if bench.is_by_ear { "?" } else { {heard_text(bench.session.piano, playing.held)} }
       </dd>
     </div>
   </dl>

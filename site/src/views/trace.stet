@@ -1,7 +1,7 @@
 // The pulsing itself. The swells that are about to be heard flow leftward into a lamp, and beneath
 // them flow the swells to aim for.
 import browser
-import ../bench
+import ../playing
 import ../rules/pulse { Pulse }
 import ../sound
 
@@ -14,11 +14,11 @@ pub view Trace() {
   var wanted = Pulse()
   var wants_stillness = Window.matches_media(reduced_motion)
 
-  live frequencies = bench.tones.map(tone => tone.hertz())
-  live aim: List<F64> = if bench.aim is some(rate) { [0.0, rate] } else { [] }
+  live frequencies = playing.tones.map(tone => tone.hertz())
+  live aim: List<F64> = if playing.aim is some(rate) { [0.0, rate] } else { [] }
 
   // Fast beats are spread out, so that they can be told apart.
-  live seconds_shown = if bench.sounding.interval()?.is_fast() else false { 2 } else { 4 }
+  live seconds_shown = if playing.sounding.interval()?.is_fast() else false { 2 } else { 4 }
 
   task follow_reduced_motion {
     query = window.match_media(reduced_motion)
@@ -27,7 +27,7 @@ pub view Trace() {
 
   task flow {
     run while not @frequencies.is_empty()
-    restart on bench.strike, sound.is_in_view, @wants_stillness
+    restart on playing.strike, sound.is_in_view, @wants_stillness
 
     @heard = Pulse()
     @wanted = Pulse()
