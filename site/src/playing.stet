@@ -1,6 +1,7 @@
 // What's being played, and what can be heard of it.
 import ./rules/beats { Held }
 import ./rules/notes { Note, Source }
+import ./rules/piano { Side }
 import ./saving
 import ./screens
 import ./sound
@@ -29,8 +30,21 @@ pub live tones = beats.meeting_tones(@piano, @held)
 pub live rates = beats.rates(@piano, @held)
 pub live aim = beats.aim(@piano, @held)
 
-// The keys are struck afresh whenever this changes, but not when a pin is turned.
-pub live strike = (@voices.map(voice => voice.label()), @blows, sound.is_on)
+pub live ringing_strings: List<(Note, Side)> = @voices.filter_map(voice => match voice {
+  :fork => none
+  :string(note, side, _) => (note, side)
+})
+
+// The sound and the trace both start again, in step, whenever one of these changes. No pitch is
+// among them, so turning a pin bends a note without striking it afresh.
+pub data Onset { strings: List<(Note, Side)>, has_fork: Bool, blows: Int, is_sound_on: Bool }
+
+pub live onset = Onset {
+  strings: @ringing_strings,
+  has_fork: @held.has(:fork),
+  blows: @blows,
+  is_sound_on: sound.is_on,
+}
 
 // This is for keys that she plays herself, which may turn the sound on.
 fn play(choice: Choice) {

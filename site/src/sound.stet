@@ -25,7 +25,7 @@ var blows_heard = 0
 
 // The oscillators start in step whenever the trace does, so the ear and the eye agree.
 task play {
-  restart on playing.strike, @sines.is_empty()
+  restart on playing.onset, @sines.is_empty()
 
   Speaker.strike(@sines, playing.blows != @blows_heard)
   @blows_heard = playing.blows

@@ -1,7 +1,9 @@
+import json
 import test_tabs { BrowserTab, css }
-import ./browsing { grade_note, open_at, open_d4 }
+import ./browsing { grade_note, open_a3, open_at, open_d4 }
 import ./rules/notes { Note }
-import ./rules/samples { graded }
+import ./rules/samples { graded, piano_with }
+import ./rules/session { Session }
 import ./rules/sitting { Sitting }
 
 pub data FakeSpeaker {}
@@ -37,6 +39,19 @@ test "turning a pin slides the pitch, and a hard blow strikes again" {
   tab.click("Hard blow")
   expect Speaker.strike.calls.last()?.args.is_hard == true
   expect (struck()[8].hertz - struck()[3].hertz).to_fixed(2) == "0.83"
+}
+
+test "adding the fork, or trading one open string for another, strikes the keys afresh" {
+  tab = open_a3()
+  for button in ["Turn sound on", "Sound the fork"] { tab.click(button) }
+  expect struck().size == 6
+  tab.click("Sound the fork")
+  expect struck().size == 7
+  var traded = Session(piano_with([(:a3, -60)]))
+  traded.set_mute(:a3, :left, false)
+  traded.set_mute(:a3, :middle, true)
+  tab.store(:unsent, "sitting", json.encode(Sitting { session: traded }))
+  expect struck().size == 7 and struck()[1].hertz.is_near(440.0, 1e-9)
 }
 
 test "a key turns the sound on, unless she has turned it off, and a hidden tab is silent" {

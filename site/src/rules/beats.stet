@@ -17,13 +17,6 @@ pub fn Voice.source(self) -> Source {
   }
 }
 
-pub fn Voice.label(self) -> Text {
-  match self {
-    :fork => "Fork"
-    :string(note, side, _) => "{note.label} {side.name}"
-  }
-}
-
 pub fn Voice.partial_count(self) -> Int {
   if self == :fork { 1 } else { overtones.partial_count }
 }

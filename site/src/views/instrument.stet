@@ -74,8 +74,7 @@ view Trichord(note: Note) {
 
 view Wire(note: Note, side: Side) {
   live is_muted = bench.session.piano.wire(note, side).is_muted
-  live is_ringing =
-    playing.voices.any(voice => voice is :string(n, s, _) and n == note and s == side)
+  live is_ringing = playing.ringing_strings.has((note, side))
 
   // The Tab key stops at each middle pin, and at the rest only for the notes in use.
   live is_in_use = bench.note == note or playing.held.has(:note(note))

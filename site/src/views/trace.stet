@@ -27,7 +27,7 @@ pub view Trace() {
 
   task flow {
     run while not @frequencies.is_empty()
-    restart on playing.strike, sound.is_in_view, @wants_stillness
+    restart on playing.onset, sound.is_in_view, @wants_stillness
 
     @heard = Pulse()
     @wanted = Pulse()
