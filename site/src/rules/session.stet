@@ -1,5 +1,6 @@
-// One sitting at one piano: the state of its strings, the grades given so far, and the results of
-// the unisons that have been tested.
+// The work done on one piano: the state of its strings, the grades given so far, and the results of
+// the unisons that have been tested. This file has what must always hold of those, and each of its
+// parts has one kind of work.
 import json { Json }
 import ./grades { Grade }
 import ./notes { Note, Source, interval_between, usual_order }
@@ -7,6 +8,13 @@ import ./overtones { Pitch }
 import ./piano { Piano, Side, Trichord, Wire, differ_only_at, is_struck }
 import ./pin { Pin, Turn }
 import ./unison { Outer, Unison }
+
+part session/references
+part session/next
+part session/lever
+part session/mutes
+part session/grading
+part session/unisons
 
 // The grades are in the order that they were given.
 pub type Session {
@@ -125,244 +133,4 @@ pub fn Session.is_graded(self, note: Note) -> Bool {
   claim result == (@grade_of(note) is not none)
 
   @grades.any(it => it.note == note)
-}
-
-pub fn Session.next_note(self) -> Note? {
-  // Whatever order she has worked in, she's never left with a note that nothing can guide.
-  claim match result {
-    none => every note: Note { @is_graded(note) }
-    some(next) => not @is_graded(next) and @can_guide(next.usual_reference(), next)
-  }
-
-  usual_order.first_where(note => not @is_graded(note))
-}
-
-// Where "Next" puts the lever: on every middle pin first, and then on the lowest untested unison.
-pub fn Session.next_pin(self) -> (Note, Side)? {
-  claim match @next_note() {
-    some(note) => result == some((note, Side.middle))
-    none => match result {
-      none => every note: Note { @unisons.has(note) }
-      some((note, side)) => side == :left and not @unisons.has(note) and every lower: Note {
-        if Int(lower) < Int(note) { @unisons.has(lower) }
-      }
-    }
-  }
-
-  if @next_note() is some(note) { return (note, :middle) }
-  (try Note.all.first_where(note => not @unisons.has(note)), :left)
-}
-
-// A note can be tuned from the fork or from a graded note, as long as the two have a beat to count.
-pub fn Session.can_guide(self, reference: Source, note: Note) -> Bool {
-  // The distances are those of the two thirds, the fourth, the fifth, the major sixth and the
-  // octave.
-  claim result == match reference {
-    :fork => note == :a3
-    :note(other) => @is_graded(other) and (Int(other) - Int(note)).abs() is 3 | 4 | 5 | 7 | 9 | 12
-  }
-
-  is_fixed = match reference {
-    :fork => true
-    :note(other) => other != note and @is_graded(other)
-  }
-
-  is_fixed and interval_between(reference, :note(note)) is not none
-}
-
-// What `note` can be tuned from, with its usual reference first.
-pub fn Session.references_for(self, note: Note) -> List<Source> {
-  claim every source: Source { result.has(source) == @can_guide(source, note) }
-  claim if @can_guide(note.usual_reference(), note) { result.first() == note.usual_reference() }
-
-  others = Note.all.map(other => Source.note(other)).filter(it => it != note.usual_reference())
-
-  // These steps show that no allowed reference is missing from the candidates.
-  prove every other: Note {
-    Note.all.map(it => Source.note(it))[Int(other)] == :note(other)
-  }
-
-  prove every other: Note {
-    others.has(:note(other)) or note.usual_reference() == :note(other)
-  }
-
-  candidates = [note.usual_reference()] + others
-  prove every source: Source {
-    if @can_guide(source, note) { candidates.has(source) }
-  }
-
-  candidates.filter(it => @can_guide(it, note))
-}
-
-pub type Stroke = turn(Turn) | settle
-
-// Whether `now` is `was` after that stroke of the lever.
-spec fn is_worked(was: Pin, now: Pin, stroke: Stroke) -> Bool {
-  now.grip == was.grip and now.found_at == was.found_at and match stroke {
-    :turn(amount) => now.pitch == (was.pitch + amount).clamp(-250, 250)
-      and now.foot == was.foot.clamp(now.pitch - was.grip, now.pitch + was.grip)
-    :settle => now.pitch == was.pitch - (was.pitch - was.foot) / 4 and now.foot == now.pitch
-  }
-}
-
-pub fn Session.is_locked(self, note: Note, side: Side) -> Bool {
-  side == :middle and @is_graded(note)
-}
-
-// Puts the lever on one pin. A graded note's middle pin is left alone.
-pub fn Session.work_pin(edit self, note: Note, side: Side, stroke: Stroke) {
-  spec was = (old @piano).wire(note, side)
-  spec was_locked = side == :middle and old @is_graded(note)
-
-  claim if was_locked { identical(self, old self) }
-  claim if not was_locked { is_worked(was.pin, @piano.wire(note, side).pin, stroke) }
-  claim @piano.wire(note, side).is_muted == was.is_muted
-  claim differ_only_at(old @piano, @piano, note, side) and @grades == old @grades
-  claim if old @is_graded(note) { keeps_middles(old self, self) }
-  claim every other: Note {
-    has_moved = other == note and @piano.wire(note, side).pin.pitch != was.pin.pitch
-    @unisons.get(other) == if has_moved { none } else { (old @unisons).get(other) }
-  }
-
-  if @is_locked(note, side) { return }
-  edit pin = @piano.trichord(note).wire(side).pin
-  before = pin.pitch
-  match stroke {
-    :turn(amount) => pin.turn(amount)
-    :settle => pin.settle()
-  }
-
-  if pin.pitch != before { _ = @unisons.swap_remove(note) }
-}
-
-pub fn Session.set_mute(edit self, note: Note, side: Side, is_muted: Bool) {
-  claim @piano.wire(note, side) == Wire { pin: (old @piano).wire(note, side).pin, is_muted }
-  claim differ_only_at(old @piano, @piano, note, side) and @grades == old @grades
-  claim identical(@unisons, old @unisons)
-
-  @piano.trichord(note).wire(side).is_muted = is_muted
-}
-
-pub fn Session.open_strings(edit self, note: Note) {
-  claim every other: Note {
-    every side: Side {
-      was = (old @piano).wire(other, side)
-      @piano.wire(other, side) == if other == note { Wire { ..was, is_muted: false } } else { was }
-    }
-  }
-
-  claim @grades == old @grades and identical(@unisons, old @unisons)
-
-  for side in Side.all { @set_mute(note, side, false) }
-}
-
-// Lays or lifts the felt strip, which mutes the outer strings of every note.
-pub fn Session.set_strip(edit self, is_in: Bool) {
-  claim every note: Note {
-    every side: Side {
-      was = (old @piano).wire(note, side)
-      @piano.wire(note, side) == if side == :middle { was } else { Wire { ..was, is_muted: is_in } }
-    }
-  }
-
-  claim @piano.has_strip() == is_in and @grades == old @grades
-  claim identical(@unisons, old @unisons)
-
-  for note in Note.all {
-    @set_mute(note, :left, is_in)
-    @set_mute(note, :right, is_in)
-  }
-}
-
-// A hard blow for practice, which isn't graded.
-pub fn Session.strike_hard(edit self, note: Note) {
-  claim is_struck(old @piano, @piano, note) and @grades == old @grades
-  claim if old @is_graded(note) { keeps_middles(old self, self) }
-  claim identical(@unisons, old @unisons)
-
-  @piano.trichord(note).strike_hard()
-}
-
-pub type Refusal = already_graded | bad_reference | muted
-
-// Why the note can't be graded from that reference, if it can't.
-pub fn Session.refusal(self, note: Note, reference: Source) -> Refusal? {
-  claim (result is none)
-    == (not @is_graded(note)
-      and @can_guide(reference, note)
-      and is_audible(@piano, note, reference))
-
-  if @is_graded(note) { return :already_graded }
-  if not @can_guide(reference, note) { return :bad_reference }
-  if @piano.wire(note, :middle).is_muted { return :muted }
-  if reference is :note(other) and @piano.wire(other, :middle).is_muted { return :muted }
-  none
-}
-
-// Gives the note a firm test blow, and then grades what's left.
-pub fn Session.grade(edit self, note: Note, reference: Source) -> Grade {
-  spec middle = (old @piano).wire(note, :middle)
-
-  claim succeeds == (old @refusal(note, reference) is none)
-  claim if fails { identical(self, old self) } else { @grades == old @grades + [result] }
-  claim if succeeds { result.note == note and result.reference == reference }
-  claim identical(@unisons, old @unisons)
-
-  // Twist earns no credit, however right the string sounded before the blow.
-  claim if succeeds { is_struck(old @piano, @piano, note) }
-  claim if succeeds {
-    result.error == middle.pin.foot and result.sprang == -middle.pin.twist()
-  }
-
-  if @refusal(note, reference) is some(refusal) { fail refusal }
-
-  inherited = @error_of(reference)
-  before = @piano.wire(note, :middle).pin.pitch
-  @strike_hard(note)
-  error = @piano.wire(note, :middle).pin.pitch
-  grade = Grade { note, reference, error, inherited, sprang: error - before }
-  @grades.push(grade)
-  grade
-}
-
-// How far a reference is from true pitch.
-pub fn Session.error_of(self, source: Source) -> Pitch {
-  match source {
-    :fork => 0
-    :note(note) => @piano.wire(note, :middle).pin.pitch
-  }
-}
-
-pub fn Session.can_test_unison(self, note: Note) -> Bool {
-  claim result == (@is_graded(note) and every side: Side { not @piano.wire(note, side).is_muted })
-
-  @is_graded(note) and @piano.trichord(note).is_open()
-}
-
-// Gives the note a hard blow, and records how its strings then agree. If that's refused, there's
-// no blow either.
-pub fn Session.test_unison(edit self, note: Note) {
-  claim if old @can_test_unison(note) {
-    is_struck(old @piano, @piano, note)
-      and @unisons.get(note) is some(tested)
-      and is_test_of((old @piano).trichord(note), tested)
-  } else {
-    identical(self, old self)
-  }
-
-  claim every other: Note {
-    other == note or @unisons.get(other) == (old @unisons).get(other)
-  }
-
-  claim keeps_middles(old self, self)
-
-  if not @can_test_unison(note) { return }
-  was = copy @piano.trichord(note)
-  @strike_hard(note)
-  now = @piano.trichord(note)
-  @unisons[note] = Unison {
-    inherited: now.middle.pin.pitch,
-    left: Outer { pitch: now.left.pin.pitch, sprang: now.left.pin.pitch - was.left.pin.pitch },
-    right: Outer { pitch: now.right.pin.pitch, sprang: now.right.pin.pitch - was.right.pin.pitch },
-  }
 }
