@@ -25,13 +25,13 @@ test "a graded note can't be graded again, or have its middle string retuned" {
 
 test "a note needs a graded reference that beats with it, and both middle strings open" {
   var session = graded([(:a3, :fork, 0)])
-  expect session.grade(:g3, :note(:d4)) fails :bad_reference
-  expect session.grade(:b3, :note(:a3)) fails :bad_reference
-  expect session.grade(:d4, :fork) fails :bad_reference
+  expect session.grade(:g3, :note(:d4)) fails :blocked(:no_reference)
+  expect session.grade(:b3, :note(:a3)) fails :blocked(:no_reference)
+  expect session.grade(:d4, :fork) fails :blocked(:no_reference)
   session.set_mute(:d4, :middle, true)
-  expect session.grade(:d4, :note(:a3)) fails :muted
+  expect session.grade(:d4, :note(:a3)) fails :blocked(:muted(:d4))
   session.set_mute(:a3, :middle, true)
-  expect session.grade(:e4, :note(:a3)) fails :muted
+  expect session.grade(:e4, :note(:a3)) fails :blocked(:muted(:a3))
 }
 
 test "a grade keeps what was inherited apart from what's new" {

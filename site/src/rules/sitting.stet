@@ -3,7 +3,7 @@ import json { Json }
 import ./beats { Held }
 import ./notes { Note, Source }
 import ./piano { Side }
-import ./session { Session, Stroke }
+import ./session { Obstacle, Session, Stroke }
 
 // The lever is on one side of one note.
 pub data Sitting {
@@ -43,9 +43,6 @@ pub fn Sitting.reference_of(self, note: Note) -> Source? {
 
 pub fn Sitting.reference(self) -> Source? { @reference_of(@note) }
 
-// Something that keeps a note from being graded. A string that's `muted` is a middle one.
-pub type Obstacle = no_reference | muted(Note)
-
 // All that she has to put right before she can grade the note in hand, whichever pin the lever is
 // on.
 pub fn Sitting.obstacles(self) -> List<Obstacle> {
@@ -60,14 +57,7 @@ pub fn Sitting.obstacles(self) -> List<Obstacle> {
         and (note == @note or @reference() == :note(note)))
   }
 
-  var found = List<Obstacle>()
-  if @reference() is none { found.push(:no_reference) }
-  if @session.piano.wire(@note, :middle).is_muted { found.push(:muted(@note)) }
-  if @reference() is some(:note(other)) and @session.piano.wire(other, :middle).is_muted {
-    found.push(:muted(other))
-  }
-
-  found
+  @session.obstacles(@note, @reference())
 }
 
 // What to play for the string under the lever. An outer string is tuned to its own middle one.

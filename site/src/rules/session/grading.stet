@@ -1,7 +1,22 @@
 // Giving a grade, and what stands in its way.
 part of session
 
-pub type Refusal = already_graded | bad_reference | muted
+// Something that she can put right. With `no_reference`, the note has none that's allowed, and a
+// string that's `muted` is a middle one.
+pub type Obstacle = no_reference | muted(Note)
+
+pub fn Session.obstacles(self, note: Note, reference: Source?) -> List<Obstacle> {
+  var found = List<Obstacle>()
+  if not (reference is some(source) and @can_guide(source, note)) { found.push(:no_reference) }
+  if @piano.wire(note, :middle).is_muted { found.push(:muted(note)) }
+  if reference is some(:note(other)) and @piano.wire(other, :middle).is_muted {
+    found.push(:muted(other))
+  }
+
+  found
+}
+
+pub type Refusal = already_graded | blocked(Obstacle)
 
 // Why the note can't be graded from that reference, if it can't.
 pub fn Session.refusal(self, note: Note, reference: Source) -> Refusal? {
@@ -11,10 +26,7 @@ pub fn Session.refusal(self, note: Note, reference: Source) -> Refusal? {
       and is_audible(@piano, note, reference))
 
   if @is_graded(note) { return :already_graded }
-  if not @can_guide(reference, note) { return :bad_reference }
-  if @piano.wire(note, :middle).is_muted { return :muted }
-  if reference is :note(other) and @piano.wire(other, :middle).is_muted { return :muted }
-  none
+  :blocked(try @obstacles(note, reference).first())
 }
 
 // Gives the note a firm test blow, and then grades what's left.
