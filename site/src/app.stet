@@ -5,7 +5,7 @@ import widgets/toasts
 import widgets/tooltips
 import ./commands
 import ./questions
-import ./rules/beats { Held }
+import ./rules/aims
 import ./rules/notes { Note }
 import ./rules/session { Session }
 import ./rules/sitting { Sitting }
@@ -45,7 +45,7 @@ claim never uses saving.replace_sitting except [questions.give_grade, questions.
 claim never uses Session.work_pin except [Sitting.work_pin]
 
 // On the bench, the aim is for the keys that sound. Only the run of thirds ignores the mutes.
-claim never uses Held.aim except [beats.aim, Third.aim]
+claim never uses aims.ignoring_mutes except [aims.heeding_mutes, Third.aim]
 
 view Page() {
   <main class="dark workshop" on.keydown={commands.press(event)}>

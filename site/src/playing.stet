@@ -1,7 +1,10 @@
 // What's being played, and what can be heard of it.
-import ./rules/beats { Held }
+import ./rules/aims
+import ./rules/beats
+import ./rules/held { Held }
 import ./rules/notes { Note, Source }
 import ./rules/piano { Side }
+import ./rules/ringing
 import ./saving
 import ./screens
 import ./sound
@@ -24,11 +27,11 @@ pub live held: Held = match @choice {
 
 pub live is_on_job = @held.is_same_as(saving.sitting.keys_to_play())
 
-pub live sounding = @held.sounding(@piano)
-pub live voices = beats.voices(@piano, @held)
+pub live sounding = ringing.sounding_keys(@piano, @held)
+pub live voices = ringing.voices(@piano, @held)
 pub live tones = beats.meeting_tones(@piano, @held)
 pub live rates = beats.rates(@piano, @held)
-pub live aim = beats.aim(@piano, @held)
+pub live aim = aims.heeding_mutes(@piano, @held)
 
 pub live ringing_strings: List<(Note, Side)> = @voices.filter_map(voice => match voice {
   :fork => none

@@ -1,7 +1,10 @@
 // How figures and names are put into words.
-import ./rules/beats { Held, have_same_open_strings }
+import ./rules/beats
+import ./rules/held { Held }
 import ./rules/notes { Note }
 import ./rules/piano { Piano }
+import ./rules/ringing { sounding_keys }
+import ./rules/silence { have_same_open_strings }
 import ./rules/unison { Unison }
 
 // These three take tenths of a cent.
@@ -32,7 +35,7 @@ pub fn heard_text(piano: Piano, held: Held) -> Text {
   speeds = rates.map(rate => rate.abs()).sorted()
   match speeds {
     [] => "—"
-    [_] => rate_text(rates[0], held.sounding(piano))
+    [_] => rate_text(rates[0], sounding_keys(piano, held))
     else => "{speeds[0].to_fixed(2)} to {speeds[speeds.size - 1].to_fixed(2)}"
   }
 }
@@ -42,7 +45,7 @@ pub proof fn muted_strings_change_no_figure(one: Piano, other: Piano, held: Held
 
   claim heard_text(one, held) == heard_text(other, held)
 
-  beats.muted_strings_are_silent(one, other, held)
+  silence.muted_strings_are_silent(one, other, held)
 }
 
 pub fn note_list(all: [Note]) -> Text { word_list(all.map(note => note.label)) }

@@ -1,3 +1,4 @@
+import ./notes { Note, Source }
 import ./piano { neglected }
 import ./pin { Pin }
 import ./samples { piano_with }
@@ -53,24 +54,4 @@ test "the overtones that meet are within a fifth of a semitone" (one: Source, ot
   for beat in beats(piano_with([]), :pair(one, other)) {
     expect (1200.0 * (beat.upper.hertz() / beat.lower.hertz()).log2()).abs() < 20.0
   }
-}
-
-test "two notes with the same error beat at very nearly the aim" (error: Pitch) {
-  (one, other) = (each(Note.all), each(Note.all))
-  if one == other { return }
-  aim = pair(one, other).aim() else return
-  expect beats(piano_with([]), pair(one, other))[0].rate().is_near(aim, 1e-9)
-
-  // A quarter of a semitone, which is the most that they can be out, is 1.5% in frequency.
-  heard = beats(piano_with([(one, error), (other, error)]), pair(one, other))
-  expect heard[0].rate().is_near(aim, 0.015 * aim.abs() + 1e-9)
-}
-
-expect Held.pair(:note(:a3), :fork).aim() == 0.0
-expect pair(:a3, :b3).aim() is none
-
-test "a third key takes the place of the one held longest" {
-  held = Held.nothing.toggled(:note(:a3)).toggled(:note(:d4))
-  expect held.toggled(:note(:g3)) == pair(:d4, :g3)
-  expect held.toggled(:note(:a3)) == :one(:note(:d4))
 }

@@ -1,6 +1,6 @@
 // What the coach says once a note is graded, when all that's left to tune is its unison.
-import ./beats { Held }
 import ./grades { clean_limit }
+import ./held { Held }
 import ./piano { Side }
 import ./sitting { Sitting }
 import ./unison { spread_of }

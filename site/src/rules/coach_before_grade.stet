@@ -1,7 +1,7 @@
 // What a teacher at her elbow would say next about a note that has no grade yet, on any of its
 // pins.
-import ./beats { Held }
 import ./grades { clean_limit }
+import ./held { Held }
 import ./notes { Note }
 import ./overtones { Pitch }
 import ./piano { Side, Trichord }

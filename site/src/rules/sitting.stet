@@ -1,6 +1,6 @@
 // All that's kept between visits: the session, and where the tuner had got to in it.
 import json { Json }
-import ./beats { Held }
+import ./held { Held }
 import ./notes { Note, Source }
 import ./piano { Side }
 import ./session { Obstacle, Session, Stroke }

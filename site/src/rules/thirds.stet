@@ -1,6 +1,8 @@
 // The run of thirds: a tuner plays her major thirds from the bottom up, and each should beat a
 // little faster than the last.
-import ./beats { Beat, Held, Tone }
+import ./aims
+import ./beats { Beat, Tone }
+import ./held { Held }
 import ./notes { Note }
 import ./overtones { overtone }
 import ./piano { Piano }
@@ -19,7 +21,9 @@ pub data Third { lower: Note, upper: Note, rate: F64?, is_out_of_step: Bool }
 
 pub fn Third.keys(self) -> Held { :pair(:note(@lower), :note(@upper)) }
 
-pub fn Third.aim(self) -> F64 { @keys().aim() else panic("a major third has an aim") }
+pub fn Third.aim(self) -> F64 {
+  aims.ignoring_mutes(@keys()) else panic("a major third has an aim")
+}
 
 spec fn is_graded_third(session: Session, lower: Note, upper: Note) -> Bool {
   Int(upper) - Int(lower) == 4 and session.is_graded(lower) and session.is_graded(upper)

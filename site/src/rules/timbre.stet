@@ -1,6 +1,7 @@
 // The sine waves that make up the sound. No tremolo is added, so the beats that come out of the
 // loudspeaker are real ones.
-import ./beats { Held, Voice }
+import ./held { Held }
+import ./ringing { Voice }
 
 pub data Sine { hertz: F64, level: F64 }
 

@@ -1,8 +1,8 @@
 // Why there's a beat: each held note's overtones in a row, with the two that nearly agree marked.
 import ../bench
 import ../playing
-import ../rules/beats { Voice }
 import ../rules/notes { Source }
+import ../rules/ringing { Voice }
 
 // The rows run from a little under F3 to a little over F4's sixth partial, evenly by pitch.
 const lowest_hertz = 160.0
