@@ -22,7 +22,7 @@ MISTAKES = [
     ("fast beats aren't spread out", "views/trace.stet",
      "{ 2 } else { 4 }", "{ 4 } else { 4 }", "views/trace"),
     ("the lamp follows the aim", "views/trace.stet",
-     "@heard.glow(@frequencies)", "@wanted.glow(@aim)", "views/trace"),
+     "@heard.glow(@frequencies)", "@wanted.glow(@aim_frequencies)", "views/trace"),
 
     ("a canceled drag keeps the lever", "views/lever.stet",
      "    on.pointercancel={let_go(event)}\n", "", "views/lever"),
@@ -67,7 +67,7 @@ MISTAKES = [
     ("the wrong string is said to be muted", "views/job.stet",
      ':muted(note) => "{note.label}', ':muted(_) => "{bench.note.label}', "views/job"),
     ("the aim flows at half speed", "views/trace.stet",
-     "@aim, (now - last_frame) / 1000.0", "@aim, (now - last_frame) / 2000.0", "views/trace"),
+     "@aim_frequencies, (now - last_frame) / 1000.0", "@aim_frequencies, (now - last_frame) / 2000.0", "views/trace"),
     ("a muted key picks the loud partial", "sound.stet", "playing.sounding", "playing.held", "sound"),
     ("a muted key picks the marked partial", "views/ladder.stet",
      "playing.sounding", "playing.held", "sound"),

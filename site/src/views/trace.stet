@@ -15,7 +15,10 @@ pub view Trace() {
   var wants_stillness = Window.matches_media(reduced_motion)
 
   live frequencies = playing.tones.map(tone => tone.hertz())
-  live aim: List<F64> = if playing.aim is some(rate) { [0.0, rate] } else { [] }
+
+  // A pulse goes only by how far apart its tones are, so two that differ by the aim beat at that
+  // rate.
+  live aim_frequencies: List<F64> = if playing.aim is some(rate) { [0.0, rate] } else { [] }
 
   // Fast beats are spread out, so that they can be told apart.
   live seconds_shown = if playing.sounding.interval()?.is_fast() else false { 2 } else { 4 }
@@ -36,7 +39,7 @@ pub view Trace() {
     loop {
       now = await Window.next_frame()
       @heard.advance(@frequencies, (now - last_frame) / 1000.0)
-      @wanted.advance(@aim, (now - last_frame) / 1000.0)
+      @wanted.advance(@aim_frequencies, (now - last_frame) / 1000.0)
       last_frame = now
     }
   }
@@ -56,10 +59,10 @@ pub view Trace() {
     </defs>
     <Seconds count={@seconds_shown}/>
     <path class="heard" d={outline(@heard, @frequencies, @seconds_shown, 62.0, 52.0)}/>
-    <path class="wanted" d={outline(@wanted, @aim, @seconds_shown, 140.0, 14.0)}/>
+    <path class="wanted" d={outline(@wanted, @aim_frequencies, @seconds_shown, 140.0, 14.0)}/>
     <circle class="socket" cx="30" cy="62" r="20"/>
     <circle class="lamp" cx="30" cy="62" r="17" opacity={@heard.glow(@frequencies).round_to(2)}/>
-    if not @aim.is_empty() { <text class="lane" x="30" y="144">"Aim"</text> }
+    if not @aim_frequencies.is_empty() { <text class="lane" x="30" y="144">"Aim"</text> }
   </svg>
 }
 
