@@ -100,7 +100,7 @@ MISTAKES = [
     ("a rest is judged by the whole count", "rules/stopwatch.stet",
      "gap.round() * F64(@beats())", "gap.round()", "rules/stopwatch"),
     ("a tap that's just in time is a rest", "rules/stopwatch.stet",
-     "> 1.5 *", ">= 1.5 *", "rules/stopwatch"),
+     "> rest_ratio *", ">= rest_ratio *", "rules/stopwatch"),
     ("Listen stops at the top of the bench", "screens.stet",
      'scroll_down_to("beats")', 'Window.scroll("html", 0, 0)', "views/listen_button"),
     ("a silent bench has an aim's lane", "views/trace.stet",
