@@ -95,7 +95,7 @@ MISTAKES = [
     ("a third's bar shows its aim", "views/thirds.stet",
      "F64(figure_of(rate).units)", "F64(figure_of(max(rate, third.aim())).units)", "views/thirds"),
     ("a third's button plays from F3", "views/thirds.stet",
-     "listen_to(third.lower,", "listen_to(:f3,", "views/thirds"),
+     "lower={third.lower}", "lower={:f3}", "views/thirds"),
 
     ("a rest is judged by the whole count", "rules/stopwatch.stet",
      "gap.round() * F64(@beats())", "gap.round()", "rules/stopwatch"),

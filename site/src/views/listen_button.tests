@@ -1,7 +1,6 @@
 import test_tabs { BrowserTab, css }
 import ../browsing { open_debrief }
 import ../rules/samples { octave_with }
-import ../rules/session
 
 with test_tabs
 

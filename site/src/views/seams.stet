@@ -1,9 +1,8 @@
 // The intervals that were never tuned directly, which a tuner plays last to check her work.
-import icons { Icon }
 import ../bench
 import ../rules/chain { Seam }
-import ../screens
-import ../wording { cents }
+import ../wording { cents, held_text }
+import ./listen_button { ListenButton }
 
 const most_shown = 3
 
@@ -18,15 +17,12 @@ pub view Seams() {
       </p>
       <ul>
         for seam in @worst[..min(most_shown, @worst.size)] key (seam.lower, seam.upper) {
-          name = "{seam.lower.label} with {seam.upper.label}"
           <li>
-            <span><b>{name}</b>" is {excess_text(seam)}"</span>
-            <button
-              aria-label="Listen to {name}"
-              on.click={screens.listen_to(seam.lower, seam.upper)}
-            >
-              <Icon name={icons.ear}/>"Listen"
-            </button>
+            <span>
+              <b>{held_text(:pair(:note(seam.lower), :note(seam.upper)))}</b>
+              " is {excess_text(seam)}"
+            </span>
+            <ListenButton lower={seam.lower} upper={seam.upper}/>
           </li>
         }
       </ul>

@@ -3,7 +3,7 @@ ul { display: grid; gap: 0.25rem; margin: 0; padding: 0; list-style: none; }
 li { display: grid; grid-template: "name figures bar mark listen" / 7.5rem 13rem minmax(0, 1fr) 5.5rem auto; align-items: center; gap: 0 0.5rem; margin: 0; padding: 0.25rem 0.4rem 0.25rem 0.75rem; border-radius: var(--radius); background: #15100b; white-space: nowrap; }
 b { grid-area: name; }
 strong { grid-area: mark; color: var(--fresh); font-size: 0.8rem; text-align: end; }
-button { grid-area: listen; }
+li > :global(button) { grid-area: listen; }
 small { color: var(--muted-foreground); }
 
 .figures { grid-area: figures; font-variant-numeric: tabular-nums; }

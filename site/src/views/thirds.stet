@@ -1,9 +1,8 @@
 // The major thirds from the bottom up, which a tuner plays in turn to hear their beats quicken.
-import icons { Icon }
 import ../bench
 import ../rules/thirds { Third, figure_of, run }
-import ../screens
 import ../wording { held_text, rate_text }
+import ./listen_button { ListenButton }
 
 pub view Thirds() {
   live listed = run(bench.session)
@@ -29,13 +28,11 @@ fn reach_for(all: [Third]) -> Int {
 }
 
 view Row(third: Third, reach: Int) {
-  // Nothing in a row may save a change to the piano, not even a mute that would help her to hear.
+  // Nothing in a row may save a change to the piano.
   claim never uses Storage.set
 
-  name = held_text(third.keys())
-
   <li class.is-out-of-step={third.is_out_of_step}>
-    <b>{name}</b>
+    <b>{held_text(third.keys())}</b>
     <span class="figures">
       <span class="rate">
         if third.rate is some(rate) { {rate_text(rate, third.keys())} } else { "—" }
@@ -50,9 +47,7 @@ view Row(third: Third, reach: Int) {
       <small class="muted">{muted_text(third)}</small>
     }
     if third.is_out_of_step { <strong>"Out of step"</strong> }
-    <button aria-label="Listen to {name}" on.click={screens.listen_to(third.lower, third.upper)}>
-      <Icon name={icons.ear}/>"Listen"
-    </button>
+    <ListenButton lower={third.lower} upper={third.upper}/>
   </li>
 }
 
