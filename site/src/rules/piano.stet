@@ -23,10 +23,6 @@ pub fn Trichord.wire(self, side: Side) -> edit Wire {
   }
 }
 
-pub fn Trichord.is_settled(self) -> Bool {
-  @left.pin.is_settled() and @middle.pin.is_settled() and @right.pin.is_settled()
-}
-
 pub fn Trichord.is_open(self) -> Bool {
   not (@left.is_muted or @middle.is_muted or @right.is_muted)
 }

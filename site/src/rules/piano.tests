@@ -7,6 +7,6 @@ test "a neglected piano needs work on every note and every unison" (seed: Int) {
       expect 12 <= (outer.pin.pitch - trichord.middle.pin.pitch).abs() <= 45
     }
 
-    expect trichord.is_settled()
+    expect Side.all.all(side => trichord.wire(side).pin.is_settled())
   }
 }
