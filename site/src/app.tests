@@ -1,5 +1,5 @@
 import test_tabs { BrowserTab, css, open_tab, wait }
-import ./browsing { grade_note, open_at }
+import ./browsing { grade_note, grade_shown, open_at }
 import ./rules/notes { Note, usual_order }
 import ./rules/piano { neglected }
 import ./rules/samples { branching, graded }
@@ -8,7 +8,7 @@ import ./views/coach_after_grade { tune_unison_as_told }
 
 with test_tabs
 
-// Does as the coach says, going by its words alone, and then grades the note.
+// Does as the coach says, going by its words alone, until it has nothing more for the lever.
 fn tune_as_told(tab: BrowserTab) {
   var step = "1.0¢", last_advice = ""
   for _ in 0..60 {
@@ -28,8 +28,23 @@ fn tune_as_told(tab: BrowserTab) {
       else => break
     }
   }
+}
 
-  grade_note(tab)
+test "README.md's example runs as shown" {
+  set_time_limit(120s)
+  tab = open_at(Sitting { session: Session(neglected(each(0..6))) })
+  expect tab.texts(css(".job h2, .advice strong"))
+    == ["Tune A3 from the fork", "Mute the outer strings."]
+  expect tab.texts(css(".nudges button")) == ["−1.0¢", "−0.1¢", "+0.1¢", "+1.0¢"]
+  tune_as_told(tab)
+  expect tab.is_visible("That's clean, and the pin is settled.")
+  tab.click("Test blow and grade")
+  expect tab.texts(css("dialog h2")) == ["Grade A3?"]
+  tab.click("Grade it")
+  expect grade_shown(tab)[..2] == ["Clean", "0.0¢"]
+  expect tab.texts(css(".progress, .remark"))
+    == ["1 of 13 notes graded", "The middle pin held under the test blow."]
+  expect tab.is_visible("Next: D4")
 }
 
 test "following the coach sets every middle string cleanly, and leads on to the unisons" {
@@ -38,10 +53,12 @@ test "following the coach sets every middle string cleanly, and leads on to the 
   tab.set_frame_rate(4)
   for next in ["D4", "G3", "C4", "F3", "A♯3", "D♯4", "G♯3", "C♯4", "F♯3", "B3", "E4", "F4"] {
     tune_as_told(tab)
+    grade_note(tab)
     tab.click("Next: {next}")
   }
 
   tune_as_told(tab)
+  grade_note(tab)
   expect tab.is_visible("Next: F3's unison")
   tab.click("Debrief")
   expect tab.is_visible("The middle strings are set")

@@ -1,17 +1,18 @@
 import ./piano { neglected }
+import ./pin { Pin, Turn }
 import ./samples { graded, piano_with }
 import ./session { Session }
 
 // Does as the coach says until it has no more to say about this string.
-fn obey(edit sitting: Sitting) {
+fn obey(edit sitting: Sitting, step: Turn = 2) {
   for _ in 0..300 {
     advice = advise(sitting, sitting.keys_to_play()) else break
     match advice {
       :unmute(note, side) => sitting.session.set_mute(note, side, false)
       :mute_outer_strings => sitting.session.set_strip(true)
       :mute_other_string(note, side) => sitting.session.set_mute(note, side, true)
-      :raise => sitting.session.work_pin(sitting.note, sitting.side, :turn(2))
-      :lower => sitting.session.work_pin(sitting.note, sitting.side, :turn(-2))
+      :raise => sitting.session.work_pin(sitting.note, sitting.side, :turn(step))
+      :lower => sitting.session.work_pin(sitting.note, sitting.side, :turn(-step))
       :settle => sitting.session.work_pin(sitting.note, sitting.side, :settle)
       :near_middle => {
         strings = sitting.session.piano.trichord(sitting.note)
@@ -48,6 +49,22 @@ test "doing as the coach says tunes every note and unison of any piano cleanly" 
     sitting.session.test_unison(note)
     expect sitting.session.unisons.get(note)?.verdict() == :clean
   }
+}
+
+// A new piano's A3 is from 3 to 8 cents out, either way.
+test "README.md's example ends in a clean grade, whatever A3's pitch and grip" {
+  var piano = piano_with([])
+  piano.trichord(:a3).middle.pin = Pin(each(-1, 1) * each(30..=80), each(10..=40))
+  var sitting = Sitting { session: Session(piano) }
+  first = advise(sitting, sitting.keys_to_play())
+  expect first is some(:raise | :lower)
+  while advise(sitting, sitting.keys_to_play()) == first {
+    sitting.work_pin(:a3, :middle, :turn(if first == :raise { 10 } else { -10 }))
+  }
+
+  obey(edit sitting, step: 1)
+  grade = sitting.session.grade(:a3, :fork)
+  expect grade.verdict() == :clean and grade.sprang == 0
 }
 
 test "the coach steers toward the reference, since that's all that she can hear" {
