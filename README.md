@@ -24,6 +24,8 @@ crash, until you ask for a new piano.
   turns, and a **hard blow** on the key springs it back, unless you've **settled** it.
 - A note's middle string is tuned from a **reference**, which is the tuning fork or a note that you
   have already graded.
+- The **bench** is the screen where you work. Its **trace** draws the swells that are coming, and
+  its **lamp** glows with each one as you hear it.
 
 ## Running it
 
@@ -274,7 +276,7 @@ from saving an older copy over it. It's only tested that earlier versions' work 
 | silence | It proves that muted strings contribute nothing. |
 | coach_before_grade, coach_after_grade | They decide what the coach says. |
 | chain, thirds | They work out the debrief. |
-| stopwatch, pulse, timbre | They time her taps, and shape the trace and the sound. |
+| stopwatch, pulse, timbre | They time the tuner's taps, and shape the trace and the sound. |
 
 **site/src** has the page's state. app.stet lays out the page, and has the claims about all of it.
 
@@ -286,7 +288,7 @@ from saving an older copy over it. It's only tested that earlier versions' work 
 | playing | It decides which keys are held, and has what can be heard of them. |
 | sound, speaker | They switch the sound, and drive the loudspeaker. |
 | screens | It moves between the bench and the debrief, and scrolls. |
-| commands, counting, wording | They have the shortcuts, her count of the beats, and how figures are worded. |
+| commands, counting, wording | They have the shortcuts, the count of the beats, and how figures are worded. |
 
 **site/src/views** has a file for each part of the screen, with its styles beside it.
 
