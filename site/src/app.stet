@@ -3,6 +3,7 @@ import widgets/dialog
 import widgets/tabs
 import widgets/toasts
 import widgets/tooltips
+import ./bench
 import ./commands
 import ./questions
 import ./rules/aims
@@ -40,6 +41,15 @@ claim before Session.grade(_, note, _) {
 claim never uses Session.grade except [questions.give_grade]
 claim never uses questions.give_grade except [questions.ask_to_grade]
 claim never uses saving.replace_sitting except [questions.give_grade, questions.ask_for_new_piano]
+
+// Every other change is saved by the bench, so no view can edit the sitting for itself.
+claim never uses saving.change except [
+  bench.change_in_hand,
+  bench.move_lever,
+  bench.set_by_ear,
+  bench.set_mute,
+  bench.toggle_strip,
+]
 
 // Only the sitting turns a pin, since it has to know what each note was tuned from.
 claim never uses Session.work_pin except [Sitting.work_pin]
